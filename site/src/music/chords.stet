@@ -1,0 +1,37 @@
+import json { Json }
+import ./pitches { Pitch, PitchClass, octave }
+
+pub table Quality | label: Str {
+  major           | "maj"
+  minor           | "min"
+  seventh         | "7"
+  major_seventh   | "maj7"
+  minor_seventh   | "min7"
+  suspended       | "sus4"
+  diminished      | "dim"
+}
+
+pub Quality is Json
+
+table has_interval(quality: Quality, semitones: Int) -> Bool {
+  _              | 0            => true
+  :major         | 4 or 7       => true
+  :minor         | 3 or 7       => true
+  :seventh       | 4 or 7 or 10 => true
+  :major_seventh | 4 or 7 or 11 => true
+  :minor_seventh | 3 or 7 or 10 => true
+  :suspended     | 5 or 7       => true
+  :diminished    | 3 or 6       => true
+  _              | _            => false
+}
+
+pub data Chord { root: PitchClass, quality: Quality }
+pub Chord is Json
+
+pub fn Chord.has(self, pitch: Pitch) -> Bool { has_interval(@quality, (pitch - @root) % octave) }
+
+pub fn Chord.nearest(self, pitch: Pitch) -> Pitch {
+  pitches.nearest(pitch, other => @has(other)) else panic("every chord has a root")
+}
+
+pub fn Chord.name(self) -> Text { "{pitches.class_name(@root)}{@quality.label}" }
