@@ -1,0 +1,81 @@
+// Decides what one backing note does about the lead. gentleness.stet says what the answer must be.
+import json { Json }
+import ../music/chords { Chord }
+import ../music/notes { End, Note }
+import ../music/pitches { Pitch, octave }
+import ./gentleness { clears, harshness, is_permitted }
+
+pub const max_clearance = 12
+
+// A note that's this many semitones from the lead, or fewer, is in its way.
+pub type Clearance = Int where 0 <= it <= max_clearance
+
+// The changes that a stall agrees to. Dropping a note needs no permit, so there's always a way.
+pub data Permits { shorten: Bool = true, octave: Bool = true, chord_note: Bool = true }
+pub Permits is Json
+
+pub type Fold = keep | shorten(end: End) | octave(to: Pitch) | chord_note(to: Pitch) | drop
+
+// The lead, and the room that it needs on each side.
+pub data Railway { lead: List<Note>, clearance: Clearance }
+
+pub fn Railway.is_crowded_by(self, note: Note) -> Bool { @clear_until(note) < note.end }
+
+// Returns the step at which the note first gets in the way, or its end if it never does.
+fn Railway.clear_until(self, note: Note) -> Int {
+  claim note.start <= result <= note.end
+  claim every step in note.start..result { gentleness.is_free(self, step, note.pitch) }
+  claim result == note.end or not gentleness.is_free(self, result, note.pitch)
+
+  var until: Int = note.end
+  for lead_note in @lead {
+    if lead_note.overlaps(note) and pitches.distance(lead_note.pitch, note.pitch) <= @clearance {
+      until = min(until, max(lead_note.start, note.start))
+    }
+  }
+
+  until
+}
+
+// Returns the pitch that's this far from the note's, if it's in range and out of the way.
+fn Railway.refuge(self, note: Note, semitones: Int) -> Pitch? {
+  pitch = try Pitch.of(note.pitch + semitones)
+  if @is_crowded_by(Note { ..note, pitch }) { none } else { pitch }
+}
+
+fn Railway.chord_refuge(self, note: Note, chord: Chord) -> Pitch? {
+  for semitones in 1..octave {
+    if @refuge(note, -semitones) is some(below) and chord.has(below) { return below }
+    if @refuge(note, semitones) is some(above) and chord.has(above) { return above }
+  }
+
+  none
+}
+
+pub fn choose(note: Note, chord: Chord, permits: Permits, railway: Railway) -> Fold {
+  claim is_permitted(result, note, chord, permits) and clears(result, note, railway)
+  claim every other: Fold {
+    if is_permitted(other, note, chord, permits) and clears(other, note, railway) {
+      harshness(result, note) <= harshness(other, note)
+    }
+  }
+
+  end = railway.clear_until(note)
+  if end == note.end { return :keep }
+  if permits.shorten and 2 * (end - note.start) >= note.length() { return :shorten(end) }
+  if permits.octave and railway.refuge(note, -octave) is some(below) { return :octave(below) }
+  if permits.octave and railway.refuge(note, octave) is some(above) { return :octave(above) }
+  if permits.chord_note and railway.chord_refuge(note, chord) is some(to) { return :chord_note(to) }
+  if permits.shorten and end > note.start { return :shorten(end) }
+  :drop
+}
+
+// Returns what's left of the note to hear.
+pub fn Fold.apply(self, note: Note) -> Note? {
+  match self {
+    :keep => note
+    :shorten(end) => Note { ..note, end }
+    :octave(pitch) | :chord_note(pitch) => Note { ..note, pitch }
+    :drop => none
+  }
+}
