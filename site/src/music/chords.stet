@@ -1,4 +1,5 @@
 import json { Json }
+import ./notes { Step, bar_count, steps_per_bar }
 import ./pitches { Pitch, PitchClass, octave }
 
 pub table Quality | label: Str {
@@ -35,3 +36,8 @@ pub fn Chord.nearest(self, pitch: Pitch) -> Pitch {
 }
 
 pub fn Chord.name(self) -> Text { "{pitches.class_name(@root)}{@quality.label}" }
+
+// There's one chord for each bar.
+pub type Progression = List<Chord> where it.size == bar_count
+
+pub fn at(progression: Progression, step: Step) -> Chord { progression[step / steps_per_bar] }

@@ -1,6 +1,6 @@
 // A shorthand for the music in the source code. It never reads what a person types, so a slip in
 // it is a bug, and panics.
-import ./chords { Chord, Quality }
+import ./chords { Chord, Progression, Quality }
 import ./notes { Note }
 import ./pitches { Pitch }
 
@@ -22,6 +22,8 @@ pub fn chord(name: Str) -> Chord {
 
   panic("unknown chord")
 }
+
+pub fn progression(names: Str) -> Progression { names.words().list().map(name => chord(name)) }
 
 // Each word is a step: "C4" starts a note, "C4+E4" starts several, "-" holds them and "." rests.
 // A "|" marks a bar line for the reader, and takes no time.

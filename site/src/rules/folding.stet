@@ -3,7 +3,7 @@ import json { Json }
 import ../music/chords { Chord }
 import ../music/notes { End, Note }
 import ../music/pitches { Pitch, octave }
-import ./gentleness { clears, harshness, is_permitted }
+import ./gentleness
 
 pub const max_clearance = 12
 
@@ -53,11 +53,13 @@ fn Railway.chord_refuge(self, note: Note, chord: Chord) -> Pitch? {
 }
 
 pub fn choose(note: Note, chord: Chord, permits: Permits, railway: Railway) -> Fold {
-  claim is_permitted(result, note, chord, permits) and clears(result, note, railway)
-  claim every other: Fold {
-    if is_permitted(other, note, chord, permits) and clears(other, note, railway) {
-      harshness(result, note) <= harshness(other, note)
-    }
+  claim gentleness.is_gentlest(result, note, chord, permits, railway)
+
+  // Making way never lengthens a note, or brings in one that's foreign to the harmony.
+  claim match result {
+    :shorten(end) => note.start < end < note.end
+    :octave(to) | :chord_note(to) => to % octave == note.pitch % octave or chord.has(to)
+    :keep | :drop => true
   }
 
   end = railway.clear_until(note)

@@ -1,0 +1,13 @@
+import json { Json }
+
+pub table Instrument | label: Str {
+  flute              | "Flute"
+  reed               | "Reed"
+  strings            | "Strings"
+  keys               | "Electric piano"
+  guitar             | "Guitar"
+  marimba            | "Marimba"
+  bass               | "Bass"
+}
+
+pub Instrument is Json

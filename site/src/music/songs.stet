@@ -1,0 +1,32 @@
+// A song is all that a person writes. Folding never changes it, and is worked out afresh from it.
+import json { Json }
+import ../rules/folding { Clearance, Railway }
+import ./chords { Progression }
+import ./instruments { Instrument }
+import ./notes { Note }
+import ./stalls { Stall, max_stalls }
+
+pub const min_tempo = 50
+pub const max_tempo = 180
+
+// In beats a minute.
+pub type Tempo = Int where min_tempo <= it <= max_tempo
+
+pub type Stalls = List<Stall> where it.size <= max_stalls
+
+pub data Song {
+  tempo: Tempo,
+  progression: Progression,
+  lead: List<Note>,
+  lead_instrument: Instrument,
+  // Switching the lead off removes it from the market, but keeps its notes for later.
+  has_lead: Bool = true,
+  clearance: Clearance,
+  stalls: Stalls,
+}
+
+pub Song is Json
+
+pub fn Song.railway(self) -> Railway {
+  Railway { lead: if @has_lead { @lead } else { [] }, clearance: @clearance }
+}

@@ -1,0 +1,44 @@
+// A stall is an accompaniment loop, which repeats for the length of the song.
+import json { Json }
+import ../rules/folding { Permits }
+import ./chords { Progression }
+import ./instruments { Instrument }
+import ./notes { Note, bar_count, steps_per_bar }
+
+pub const max_stalls = 6
+
+pub type Bars = Int where it is 1 | 2 | 4 | 8
+
+// Each stall in a song has its own color of cloth.
+pub type Cloth = Int where 0 <= it < max_stalls
+
+pub data Stall {
+  name: Text,
+  cloth: Cloth,
+  instrument: Instrument,
+  bars: Bars,
+  notes: List<Note>,
+  follows_chords: Bool = true,
+  is_muted: Bool = false,
+  permits: Permits = Permits {},
+} where notes.all(note => note.end <= bars * steps_per_bar)
+
+pub Stall is Json
+
+pub fn Stall.loop_steps(self) -> Int { @bars * steps_per_bar }
+
+// Returns the stall's original notes for the whole song, one repeat after another.
+pub fn Stall.lay_out(self, progression: Progression) -> List<Note> {
+  var laid_out = List<Note>()
+  for repeat in 0..bar_count / @bars {
+    offset = repeat * @loop_steps()
+    for note in @notes {
+      start = note.start + offset
+      chord = chords.at(progression, start)
+      pitch = if @follows_chords { chord.nearest(note.pitch) } else { note.pitch }
+      laid_out.push(Note { start, end: note.end + offset, pitch })
+    }
+  }
+
+  laid_out
+}

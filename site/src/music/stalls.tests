@@ -1,0 +1,26 @@
+import ./notation { line, progression }
+import ./pitches
+
+const changes = progression("Cmaj Gmaj Amin Fmaj Cmaj Cmaj Dmin Gmaj")
+
+test "a loop that follows the chords takes the nearest note of each" {
+  stall = Stall { name: "Tea", cloth: 0, instrument: :keys, bars: 1, notes: line(". C4 -") }
+  laid_out = stall.lay_out(changes)
+  expect laid_out.map(note => pitches.name(note.pitch)).join(" ") == "C4 B3 C4 C4 C4 C4 D4 B3"
+  expect laid_out.map(note => note.start) == [1, 9, 17, 25, 33, 41, 49, 57]
+  expect laid_out.all(note => note.length() == 2)
+}
+
+test "any other loop repeats exactly" {
+  four_bars = "F♯4 - . . . . . . | . . . . . . . . | . . . . . . . . | . . . . . . . A♭3"
+  stall = Stall {
+    name: "Tea",
+    cloth: 0,
+    instrument: :keys,
+    bars: 4,
+    notes: line(four_bars),
+    follows_chords: false,
+  }
+
+  expect stall.lay_out(changes) == line("{four_bars} | {four_bars}")
+}

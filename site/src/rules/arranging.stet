@@ -1,0 +1,101 @@
+// Folds every stall of a song. The page draws the awnings, and plays and exports the score.
+import ../music/chords
+import ../music/instruments { Instrument }
+import ../music/notes { Note }
+import ../music/songs { Song }
+import ../music/stalls { Stall }
+import ./folding { Fold }
+import ./gentleness
+
+// The two sides of the comparison switch.
+pub type Version = as_written | making_way
+
+// An awning is one backing note, and what it does when the lead comes by.
+pub data Awning { written: Note, fold: Fold }
+
+pub fn Awning.heard(self) -> Note? { @fold.apply(@written) }
+
+pub data Track { name: Text, instrument: Instrument, notes: List<Note>, is_muted: Bool = false }
+pub data Score { lead: Track, backing: List<Track> }
+
+pub fn awnings(song: Song, stall: Stall) -> List<Awning> {
+  claim result.map(awning => awning.written) == stall.lay_out(song.progression)
+  claim every awning in result {
+    chord = chords.at(song.progression, awning.written.start)
+    gentleness.is_gentlest(awning.fold, awning.written, chord, stall.permits, song.railway())
+  }
+
+  railway = song.railway()
+  stall.lay_out(song.progression).map(written => {
+    chord = chords.at(song.progression, written.start)
+    Awning { written, fold: folding.choose(written, chord, stall.permits, railway) }
+  })
+}
+
+fn folded_notes(song: Song, stall: Stall) -> List<Note> {
+  claim every note in result {
+    gentleness.keeps_away(note, song.railway().lead, song.clearance)
+  }
+
+  claim if song.railway().lead.is_empty() { result == stall.lay_out(song.progression) }
+  claim result == awnings(song, stall).filter_map(awning => awning.heard())
+
+  folded = awnings(song, stall)
+  var notes = List<Note>()
+  for at, awning in folded {
+    invariant every note in notes {
+      gentleness.keeps_away(note, song.railway().lead, song.clearance)
+    }
+
+    invariant if song.railway().lead.is_empty() { notes == stall.lay_out(song.progression)[..at] }
+    invariant notes == folded[..at].filter_map(each_one => each_one.heard())
+
+    prove if song.railway().lead.is_empty() { awning.fold == :keep }
+    note = awning.heard() else continue
+    proof gentleness.free_notes_keep_away(note, song.railway())
+    notes.push(note)
+  }
+
+  notes
+}
+
+fn backing_track(song: Song, stall: Stall, version: Version) -> Track {
+  notes = match version {
+    :as_written => stall.lay_out(song.progression)
+    :making_way => folded_notes(song, stall)
+  }
+
+  Track { name: stall.name, instrument: stall.instrument, notes, is_muted: stall.is_muted }
+}
+
+pub fn score(song: Song, version: Version) -> Score {
+  // No backing note sounds within the clearance of the lead.
+  claim if version == :making_way {
+    every track in result.backing {
+      every note in track.notes {
+        gentleness.keeps_away(note, result.lead.notes, song.clearance)
+      }
+    }
+  }
+
+  // Removing the lead restores every stall's original notes, and so does the comparison switch.
+  claim result.backing.size == song.stalls.size
+  claim if not song.has_lead or song.lead.is_empty() or version == :as_written {
+    every i, stall in song.stalls { result.backing[i].notes == stall.lay_out(song.progression) }
+  }
+
+  // What's heard is just what each note's gentlest fold leaves of it.
+  claim if version == :making_way {
+    every i, stall in song.stalls {
+      result.backing[i].notes == awnings(song, stall).filter_map(awning => awning.heard())
+    }
+  }
+
+  // The lead never gives way.
+  claim if song.has_lead { result.lead.notes == song.lead } else { result.lead.notes.is_empty() }
+
+  Score {
+    lead: Track { name: "Lead", instrument: song.lead_instrument, notes: song.railway().lead },
+    backing: song.stalls.map(stall => backing_track(song, stall, version)),
+  }
+}
