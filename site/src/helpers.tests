@@ -1,0 +1,40 @@
+// Ways to read the market's drawing back.
+import test_tabs { BrowserTab, css }
+import ./music/pitches
+
+// Reads each awning of a stall as its pitch and step, as in "C5@0", with "×0.5" after it if it's
+// squeezed to half its length, or "↑" if it's rolled up.
+pub fn drawn_awnings(tab: BrowserTab, cloth: Int) -> List<Text> {
+  awning = "#market .cloth-{cloth} .awning"
+  List.filled_by(tab.count(css(awning)), i => {
+    style = tab.attribute(css("{awning}:nth-child({i + 1}) .cloth"), "style") else ""
+    [x, y, across, down] = numbers_in(style) else panic("the awning has no transform")
+    fold = if down < 1.0 { "↑" } else if across < 1.0 { "×{across}" } else { "" }
+    place(x, y) + fold
+  })
+}
+
+// Reads each note of the lead as its pitch, step and length, as in "D5@2+2".
+pub fn drawn_lead(tab: BrowserTab) -> List<Text> {
+  List.filled_by(tab.count(css(".lead-note")), i => {
+    note = css(".lead-note:nth-child({i + 1})")
+    steps = whole(number(tab, note, "width") / 20.0)
+    "{place(number(tab, note, "x"), number(tab, note, "y"))}+{steps}"
+  })
+}
+
+pub fn number(tab: BrowserTab, target: Str, attribute: Str) -> F64 {
+  tab.attribute(target, attribute)?.to_float() else panic("the attribute isn't a number")
+}
+
+pub fn numbers_in(text: Str) -> List<F64> {
+  spaced = text.replace("(", " ").replace(")", " ").replace("px", " ").replace(",", " ")
+  spaced.words().list().filter_map(word => word.to_float())
+}
+
+fn place(x: F64, y: F64) -> Text { "{pitches.name(85 - whole(y / 10.0))}@{whole(x / 20.0)}" }
+
+fn whole(x: F64) -> Int {
+  expect x == x.round()
+  x.to_int() else panic("it's too large")
+}

@@ -1,0 +1,14 @@
+.cloth { transition: transform 0.4s cubic-bezier(0.3, 1.25, 0.5, 1); }
+.dyed { fill: var(--cloth); }
+.pale { fill: color-mix(in srgb, var(--cloth) 50%, white); }
+.pole { fill: color-mix(in srgb, var(--cloth) 15%, black); }
+
+.outline, .rope, .cross { fill: none; stroke: var(--cloth); opacity: 0; transition: opacity 0.4s; }
+.outline { stroke-dasharray: 2 2; }
+.folded .outline { opacity: 0.6; }
+.folded .cross { opacity: 1; stroke-width: 2; }
+.folded .rope { opacity: 0.35; }
+
+@media (prefers-reduced-motion: reduce) {
+  .cloth, .outline, .rope, .cross { transition: none; }
+}
