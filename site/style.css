@@ -6,6 +6,7 @@
 :root, .dark {
   --gold: #ffc94d;
   --alarm: #ff6259;
+  --all-clear: #62e0a0;
   --background: #120f24;
   --foreground: #f6efe4;
   --card: #1d1936;

@@ -1,4 +1,6 @@
+import ./views/controls { SignalBox, SongTools }
 import ./views/market { Market }
+import ./views/tally { TallyBoard }
 
 view Page() {
   <main class="dark">
@@ -7,7 +9,10 @@ view Page() {
         <h1>"Make Way for the " <em>"Melody"</em></h1>
         <p>"Backing loops fold out of the tune’s path like market awnings before a train."</p>
       </hgroup>
+      <SongTools/>
     </header>
+    <SignalBox/>
     <Market/>
+    <TallyBoard/>
   </main>
 }

@@ -1,5 +1,5 @@
 import test_tabs { css, open_tab }
-import ./helpers { drawn_awnings, drawn_lead }
+import ./helpers { drawn_awnings, drawn_lead, figures, number, open_song, small_song }
 
 with test_tabs
 
@@ -7,4 +7,78 @@ test "a first visit shows a market that has already made way" {
   tab = open_tab("/")
   expect drawn_lead(tab)[..4] == ["E5@0+3", "D5@3+1", "C5@4+2", "G4@6+2"]
   expect drawn_awnings(tab, 0)[..2] == ["E4@0×0.75", "C4@0"]
+}
+
+test "each kind of fold is drawn and counted" {
+  tab = open_song(small_song)
+  expect drawn_lead(tab) == ["D5@2+2", "C5@4+3"]
+  expect drawn_awnings(tab, 0) == ["C5@0×0.5", "C4@4", "C5@7"]
+  expect drawn_awnings(tab, 1) == ["E5@5", "E5@6"]
+  expect drawn_awnings(tab, 2) == ["B4@4↑", "B4@5↑", "B4@6↑", "A4@6", "F3@8", "F3@9"]
+  expect figures(tab) == "0 4 1 1 2 3"
+}
+
+test "the comparison switch shows the stalls as written, and marks what's in the way" {
+  tab = open_song(small_song)
+  tab.click("As written")
+  expect drawn_awnings(tab, 0) == ["C5@0", "C5@4", "C5@7"]
+  expect figures(tab) == "7 11 0 0 0 0" and tab.count(css(".crowding")) == 7
+  tab.click("Making way")
+  expect figures(tab) == "0 4 1 1 2 3" and tab.count(css(".crowding")) == 0
+}
+
+test "the clearance sets the width of the ballast, and what has to fold" {
+  tab = open_song(small_song)
+  ballast = css(".ballast[x='40']")
+  expect (number(tab, ballast, "y"), number(tab, ballast, "height")) == (90.0, 50.0)
+  tab.type("Clearance", "0")
+  expect (number(tab, ballast, "y"), number(tab, ballast, "height")) == (110.0, 10.0)
+  expect tab.is_visible("0 semitones") and figures(tab) == "0 8 0 1 2 0"
+}
+
+test "taking the lead off restores every stall, and putting it back folds them again" {
+  tab = open_song(small_song)
+  tab.click("Lead on the line")
+  expect drawn_lead(tab) == [] and figures(tab) == "0 11 0 0 0 0"
+  expect drawn_awnings(tab, 0) == ["C5@0", "C5@4", "C5@7"]
+  expect drawn_awnings(tab, 1) == ["C5@5", "C5@6"]
+  tab.click("Lead on the line")
+  expect figures(tab) == "0 4 1 1 2 3"
+}
+
+test "a sweep of the slider is undone in one step" {
+  tab = open_song(small_song)
+  for semitones in ["3", "4", "5"] { tab.type("Clearance", semitones) }
+  tab.click("Undo")
+  expect tab.value("Clearance") == "2" and tab.is_disabled("Undo")
+  tab.click("Redo")
+  expect tab.value("Clearance") == "5" and tab.is_disabled("Redo")
+}
+
+test "the song outlasts a reload" {
+  tab = open_song(small_song)
+  tab.type("Clearance", "0")
+  tab.reload()
+  expect figures(tab) == "0 8 0 1 2 0"
+}
+
+test "Undo can't erase another tab's work" {
+  tab = open_song(small_song)
+  tab.type("Clearance", "5")
+  open_tab("/").type("Clearance", "7")
+  expect tab.value("Clearance") == "7" and tab.is_disabled("Undo")
+}
+
+test "the page goes on working when it can't save" {
+  tab = open_song(small_song)
+  tab.set_storage_full(true)
+  tab.type("Clearance", "12")
+  expect tab.is_visible("12 semitones")
+}
+
+test "a saved song that can't be read gives way to the first example" {
+  tab = open_song(small_song)
+  tab.store(:local, "song", `{"tempo": 0}`)
+  tab.reload()
+  expect tab.is_visible("3 semitones")
 }

@@ -1,6 +1,52 @@
-// Ways to read the market's drawing back.
-import test_tabs { BrowserTab, css }
+// A small song whose folds were worked out by hand, and ways to read the market's drawing back.
+import json
+import test_tabs { BrowserTab, css, open_blank_tab }
+import ./music/notation { line, progression }
 import ./music/pitches
+import ./music/songs { Song }
+import ./music/stalls { Stall }
+import ./rules/folding { Permits }
+
+// Tea's first note is shortened, its second goes down an octave and its third is kept. Silk's
+// notes move to the chord note E5. Fish's first three are dropped, and its last three are kept.
+pub const small_song = Song {
+  tempo: 120,
+  progression: progression("Cmaj Fmaj Cmaj Cmaj Cmaj Cmaj Cmaj Cmaj"),
+  lead: line(". . D5 - C5 - -"),
+  lead_instrument: :flute,
+  clearance: 2,
+  stalls: [
+    Stall { name: "Tea", cloth: 0, instrument: :keys, bars: 8, notes: line("C5 - - - C5 . . C5") },
+    Stall {
+      name: "Silk",
+      cloth: 1,
+      instrument: :strings,
+      bars: 8,
+      notes: line(". . . . . C5 C5"),
+      permits: Permits { octave: false },
+    },
+    Stall {
+      name: "Fish",
+      cloth: 2,
+      instrument: :guitar,
+      bars: 8,
+      notes: line(". . . . B4 B4 B4+A4 . | F3 F3"),
+      follows_chords: false,
+      permits: Permits { octave: false, chord_note: false },
+    },
+  ],
+}
+
+pub fn open_song(song: Song) -> BrowserTab {
+  tab = open_blank_tab()
+  tab.store(:local, "song", json.encode(song))
+  tab.visit("/")
+  tab
+}
+
+// Gives the notes that crowd the lead, and then those that are untouched, shortened, moved an
+// octave, on another chord note and dropped.
+pub fn figures(tab: BrowserTab) -> Text { tab.texts(css(".tally dd")).join(" ") }
 
 // Reads each awning of a stall as its pitch and step, as in "C5@0", with "×0.5" after it if it's
 // squeezed to half its length, or "↑" if it's rolled up.

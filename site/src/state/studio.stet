@@ -1,11 +1,57 @@
-// The song that's open, and all that follows from it.
+// The song that's open, and all that follows from it. Each change is saved, and can be undone.
+import storage
+import extra/undo { History }
 import ../music/examples
+import ../music/songs { Song }
 import ../rules/arranging { Version }
 
-pub var song = examples.morning_market
+// A control that makes a burst of changes, which are undone together.
+pub type Dial = clearance
+
+live saved = storage.slot("song", examples.morning_market, on.outside_change: forget_history())
+var history = History<Song>.new(max_steps: 200)
+var last_dial: Dial? = none
+
 pub var version = Version.making_way
 
+pub live song = @saved.value
 pub live railway = @song.railway()
+pub live score = arranging.score(@song, @version)
+pub live can_undo = @history.can_undo()
+pub live can_redo = @history.can_redo()
 
 // There's a list for each stall.
 pub live awnings = @song.stalls.map(stall => arranging.awnings(@song, stall))
+
+pub fn compare(chosen: Version) { @version = chosen }
+
+pub fn change(make_change: fn(edit Song), dial: Dial? = none) {
+  var changed = copy @saved.value
+  make_change(edit changed)
+  if changed == @saved.value { return }
+
+  if dial is none or dial != @last_dial { @history.record(@saved.value) }
+  save(changed)
+  @last_dial = dial
+}
+
+pub fn undo() {
+  var earlier = copy @saved.value
+  if @history.undo(edit earlier) { save(earlier) }
+}
+
+pub fn redo() {
+  var later = copy @saved.value
+  if @history.redo(edit later) { save(later) }
+}
+
+fn save(changed: Song) {
+  @saved.set(changed)
+  @last_dial = none
+}
+
+// Another tab has changed the song, and Undo mustn't erase its work.
+fn forget_history() {
+  @history.clear()
+  @last_dial = none
+}

@@ -9,6 +9,9 @@
 .folded .cross { opacity: 1; stroke-width: 2; }
 .folded .rope { opacity: 0.35; }
 
+.crowding .pale { fill: var(--alarm); }
+.crowding .outline { opacity: 1; stroke: var(--alarm); stroke-width: 3; stroke-dasharray: none; }
+
 @media (prefers-reduced-motion: reduce) {
   .cloth, .outline, .rope, .cross { transition: none; }
 }

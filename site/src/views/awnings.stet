@@ -31,12 +31,12 @@ fn stripes(note: Note, first: Int) -> Text {
   path
 }
 
-pub view Canopy(awning: Awning, is_folded: Bool, ...g) {
+pub view Canopy(awning: Awning, is_folded: Bool, is_crowding: Bool) {
   live note = awning.written
   live x = plan.left(@note.start)
   live hung = pose(awning, is_folded)
 
-  <g class="awning" class.folded={is_folded} ...>
+  <g class="awning" class.folded={is_folded} class.crowding={is_crowding}>
     if awning.fold != :keep {
       <rect
         class="outline"

@@ -55,7 +55,11 @@ view Stalls() {
   for i, stall in studio.song.stalls key i {
     <g class="stall cloth-{stall.cloth}">
       for j, awning in studio.awnings[i] key j {
-        <Canopy awning={awning} is_folded={studio.version == :making_way}/>
+        <Canopy
+          awning={awning}
+          is_folded={studio.version == :making_way}
+          is_crowding={studio.version == :as_written and awning.fold != :keep}
+        />
       }
     </g>
   }

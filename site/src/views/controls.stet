@@ -1,0 +1,59 @@
+// The controls above the market.
+import icons { Icon }
+import ../rules/arranging { Version }
+import ../rules/folding { max_clearance }
+import ../state/studio
+
+pub view SongTools() {
+  <div class="row tools">
+    <button class="ghost" disabled={not studio.can_undo} on.click={studio.undo()}>
+      <Icon name={icons.undo_2}/>"Undo"
+    </button>
+    <button class="ghost" disabled={not studio.can_redo} on.click={studio.redo()}>
+      <Icon name={icons.redo_2}/>"Redo"
+    </button>
+  </div>
+}
+
+pub view SignalBox() {
+  <div class="signal-box">
+    <div class="comparison" role="group" aria-label="Backing to hear">
+      <VersionButton version={:as_written} label="As written"/>
+      <VersionButton version={:making_way} label="Making way"/>
+    </div>
+    <ClearanceSlider/>
+    <label>
+      <input
+        type="checkbox"
+        role="switch"
+        checked={studio.song.has_lead}
+        on.change={studio.change(song => song.has_lead = checked)}
+      />
+      "Lead on the line"
+    </label>
+  </div>
+}
+
+view VersionButton(version: Version, label: Str) {
+  <button
+    class="plain version-{version.name}"
+    aria-pressed={studio.version == version}
+    on.click={studio.compare(version)}
+  >
+    {label}
+  </button>
+}
+
+view ClearanceSlider() {
+  <label class="slider clearance">
+    <span>"Clearance " <b>{studio.song.clearance.with_noun("semitone", "semitones")}</b></span>
+    <input
+      type="range"
+      aria-label="Clearance"
+      min="0"
+      max={max_clearance}
+      value={studio.song.clearance}
+      on.input={studio.change(song => song.clearance = value, dial: :clearance)}
+    />
+  </label>
+}
