@@ -15,8 +15,11 @@
   --accent: #352d5c;
   --muted-foreground: #b5add0;
   --border: #352e58;
-  --input: #7b72a6;
+  --input: #857cb0;
+  --sidebar: #1d1936;
+  --ring: #ffc94d;
   --primary: #ffc94d;
+  --primary-text: #ffc94d;
   --primary-foreground: #2a1b00;
   --font-heading: "Iowan Old Style", "Palatino Linotype", Georgia, serif;
 }

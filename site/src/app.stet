@@ -1,6 +1,11 @@
+import widgets/toasts { ToastList }
+import ./sound/speaker { Speaker }
+import ./sound/synth { Synth }
 import ./views/controls { SignalBox, SongTools }
 import ./views/market { Market }
 import ./views/tally { TallyBoard }
+
+with Speaker = Synth {}
 
 view Page() {
   <main class="dark">
@@ -14,5 +19,6 @@ view Page() {
     <SignalBox/>
     <Market/>
     <TallyBoard/>
+    <ToastList/>
   </main>
 }

@@ -1,4 +1,4 @@
-import test_tabs { css, open_tab }
+import test_tabs { browser_only, css, open_tab, wait }
 import ./helpers { drawn_awnings, drawn_lead, figures, number, open_song, small_song }
 
 with test_tabs
@@ -81,4 +81,13 @@ test "a saved song that can't be read gives way to the first example" {
   tab.store(:local, "song", `{"tempo": 0}`)
   tab.reload()
   expect tab.is_visible("3 semitones")
+}
+
+test "the real synthesizer plays the first example without a fault" {
+  browser_only()
+  tab = open_tab("/")
+  tab.click("Play")
+  wait(1s)
+  tab.click("Stop")
+  expect tab.browser_messages() == []
 }

@@ -1,11 +1,13 @@
 // A small song whose folds were worked out by hand, and ways to read the market's drawing back.
 import json
-import test_tabs { BrowserTab, css, open_blank_tab }
+import test_tabs { BrowserTab, css, open_blank_tab, wait }
 import ./music/notation { line, progression }
 import ./music/pitches
 import ./music/songs { Song }
 import ./music/stalls { Stall }
 import ./rules/folding { Permits }
+import ./sound/speaker { Speaker }
+import ./sound/tones { Tone }
 
 // Tea's first note is shortened, its second goes down an octave and its third is kept. Silk's
 // notes move to the chord note E5. Fish's first three are dropped, and its last three are kept.
@@ -83,4 +85,19 @@ fn place(x: F64, y: F64) -> Text { "{pitches.name(85 - whole(y / 10.0))}@{whole(
 fn whole(x: F64) -> Int {
   expect x == x.round()
   x.to_int() else panic("it's too large")
+}
+
+// It makes no sound. Its clock is the test's.
+pub data FakeSpeaker {}
+
+pub FakeSpeaker is Speaker {
+  fn wake(self) -> Bool { true }
+  fn now(self) -> F64 { F64(Clock.now().ms()) / 1000.0 }
+  fn start(self, _tone: Tone, _time: F64) {}
+  fn silence(self, _tone: Tone, _time: F64) {}
+}
+
+// The test's clock only catches up with the page's after a wait, so this waits a little at a time.
+pub fn listen(time: Duration) {
+  for _ in 0..time.ms() / 50 { wait(50ms) }
 }

@@ -6,7 +6,7 @@ import ../music/songs { Song }
 import ../rules/arranging { Version }
 
 // A control that makes a burst of changes, which are undone together.
-pub type Dial = clearance
+pub type Dial = clearance | tempo
 
 live saved = storage.slot("song", examples.morning_market, on.outside_change: forget_history())
 var history = History<Song>.new(max_steps: 200)

@@ -2,6 +2,8 @@
 
 .signal-box { display: flex; flex-wrap: wrap; gap: 12px 28px; align-items: center; }
 
+.play { width: 112px; height: 46px; border-radius: 999px; font-size: 1.05rem; font-weight: 700; }
+
 .slider { flex: 1 1 130px; gap: 2px; }
 .slider span { display: flex; justify-content: space-between; color: var(--muted-foreground); }
 .slider b { color: var(--foreground); font-variant-numeric: tabular-nums; }

@@ -2,6 +2,8 @@
 import icons { Icon }
 import ../rules/arranging { Version }
 import ../rules/folding { max_clearance }
+import ../music/songs { max_tempo, min_tempo }
+import ../state/player
 import ../state/studio
 
 pub view SongTools() {
@@ -17,11 +19,19 @@ pub view SongTools() {
 
 pub view SignalBox() {
   <div class="signal-box">
+    <button class="primary play" on.click={player.play_or_stop()}>
+      if player.is_playing {
+        <Icon name={icons.square}/>"Stop"
+      } else {
+        <Icon name={icons.play}/>"Play"
+      }
+    </button>
     <div class="comparison" role="group" aria-label="Backing to hear">
       <VersionButton version={:as_written} label="As written"/>
       <VersionButton version={:making_way} label="Making way"/>
     </div>
     <ClearanceSlider/>
+    <TempoSlider/>
     <label>
       <input
         type="checkbox"
@@ -54,6 +64,20 @@ view ClearanceSlider() {
       max={max_clearance}
       value={studio.song.clearance}
       on.input={studio.change(song => song.clearance = value, dial: :clearance)}
+    />
+  </label>
+}
+
+view TempoSlider() {
+  <label class="slider">
+    <span>"Tempo " <b>"{studio.song.tempo} bpm"</b></span>
+    <input
+      type="range"
+      aria-label="Tempo"
+      min={min_tempo}
+      max={max_tempo}
+      value={studio.song.tempo}
+      on.input={studio.change(song => song.tempo = value, dial: :tempo)}
     />
   </label>
 }

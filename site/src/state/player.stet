@@ -1,0 +1,72 @@
+// Plays the score. Each step is sent to the speaker just before it's due, and from the score as it
+// is then, so a change is heard at once, even in the middle of a long note.
+import widgets/toasts
+import ../music/notes { step_count, steps_per_beat }
+import ../sound/speaker { Speaker }
+import ../sound/tones { Tone }
+import ./studio
+
+// The speaker is told of a step between this many seconds ahead, which leaves time for a fade.
+const least_notice = 0.04
+const most_notice = 0.16
+
+pub var is_playing = false
+
+var sounding: List<Tone> = []
+var steps_sent = 0
+var next_step_time = 0.0
+
+live step_seconds = 60.0 / F64(studio.song.tempo * steps_per_beat)
+
+pub fn play_or_stop() {
+  if @is_playing { stop() } else { play() }
+}
+
+fn play() {
+  if not Speaker.wake() {
+    return toasts.show("This browser can’t make sound.", kind: :error)
+  }
+
+  @steps_sent = 0
+  @next_step_time = 0.0
+  @is_playing = true
+}
+
+fn stop() {
+  @is_playing = false
+  sound_only([], Speaker.now() + least_notice)
+}
+
+task send_steps {
+  run while @is_playing
+
+  loop {
+    // If the page has stalled, the music goes on from where it was, and doesn't rush to catch up.
+    now = Speaker.now()
+    @next_step_time = max(@next_step_time, now + least_notice)
+    if @next_step_time < now + most_notice { send_next_step() }
+    await sleep(20ms)
+  }
+}
+
+fn send_next_step() {
+  step = @steps_sent % step_count
+
+  // Even a note that lasts the whole song is struck again each time round.
+  if step == 0 { sound_only([], @next_step_time) }
+  sound_only(tones.at(studio.score, step), @next_step_time)
+  @steps_sent += 1
+  @next_step_time += @step_seconds
+}
+
+fn sound_only(wanted: List<Tone>, time: F64) {
+  for tone in @sounding {
+    if not wanted.has(tone) { Speaker.silence(tone, time) }
+  }
+
+  for tone in wanted {
+    if not @sounding.has(tone) { Speaker.start(tone, time) }
+  }
+
+  @sounding = wanted
+}

@@ -1,0 +1,96 @@
+import tasks
+import test_tabs
+import ../helpers { FakeSpeaker, listen, open_song, small_song }
+import ../music/notation { line }
+import ../music/pitches
+import ../music/songs { Song }
+import ../music/stalls { Stall }
+
+with test_tabs, Speaker = FakeSpeaker {}
+
+// Lists the channel and pitch of all that the speaker sounds, this many seconds into the music.
+fn heard_at(seconds: F64) -> Text {
+  time = Speaker.start.calls[0].args.time + seconds
+  var held = List<Tone>()
+  for call in Speaker.start.calls {
+    if call.args.time <= time { held.push(call.args.tone) }
+  }
+
+  for call in Speaker.silence.calls {
+    if call.args.time <= time {
+      _ = held.remove(held.find(call.args.tone) else panic("it never started"))
+    }
+  }
+
+  held.map(tone => "{tone.channel}:{pitches.name(tone.note.pitch)}").sorted().join(" ")
+}
+
+// A step of the small song takes a quarter of a second.
+test "the folded notes are what's heard, each time round" {
+  open_song(small_song).click("Play")
+  listen(19s)
+  for lap in [0.0, 16.0] {
+    expect heard_at(lap + 0.49) == "1:C5"
+    expect heard_at(lap + 0.51) == "0:D5"
+    expect heard_at(lap + 1.1) == "0:C5 1:C4"
+    expect heard_at(lap + 1.6) == "0:C5 2:E5 3:A4"
+    expect heard_at(lap + 2.6) == ""
+  }
+}
+
+test "as written, the crowding is heard" {
+  tab = open_song(small_song)
+  tab.click("As written")
+  tab.click("Play")
+  listen(2s)
+  expect heard_at(0.9) == "0:D5 1:C5" and heard_at(1.1) == "0:C5 1:C5 3:B4"
+}
+
+test "a note that's already sounding makes way when the clearance grows" {
+  tab = open_song(Song { ..small_song, clearance: 0 })
+  tab.click("Play")
+  listen(550ms)
+  tab.type("Clearance", "2")
+  listen(1s)
+  expect heard_at(0.6) == "0:D5 1:C5" and heard_at(0.76) == "0:D5"
+}
+
+test "the tempo sets the length of a step" {
+  tab = open_song(small_song)
+  tab.type("Tempo", "60")
+  tab.click("Play")
+  listen(2s)
+  expect tab.is_visible("60 bpm") and heard_at(0.99) == "1:C5" and heard_at(1.01) == "0:D5"
+}
+
+test "Stop leaves nothing sounding, and Play starts from the top" {
+  tab = open_song(small_song)
+  tab.click("Play")
+  listen(1100ms)
+  tab.click("Stop")
+  listen(900ms)
+  tab.click("Play")
+  listen(1s)
+  expect heard_at(1.05) == "0:C5 1:C4" and heard_at(1.2) == "" and heard_at(2.2) == "1:C5"
+}
+
+test "two notes that fold onto each other sound as one" {
+  stall = Stall { ..small_song.stalls[0], notes: line("C4+C5") }
+  open_song(Song { ..small_song, lead: line("C5"), stalls: [stall] }).click("Play")
+  listen(1s)
+  expect heard_at(0.1) == "0:C5 1:C4"
+}
+
+test "a browser with no sound says so" {
+  tab = open_song(small_song)
+  Speaker.wake.answer_next(false)
+  tab.click("Play")
+  expect tab.is_visible("This browser can’t make sound.") and tab.is_visible("Play")
+}
+
+test "after a stall, the music goes on from where it was" {
+  open_song(small_song).click("Play")
+  _ = tasks.sleep(10s)
+  listen(1s)
+  expect heard_at(10.2) == "1:C5" and heard_at(10.4) == "0:D5"
+}
