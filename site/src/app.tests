@@ -1,4 +1,4 @@
-import test_tabs { browser_only, css, open_tab, wait }
+import test_tabs { css, open_tab, wait }
 import ./helpers { drawn_awnings, drawn_lead, figures, number, open_song, small_song }
 
 with test_tabs
@@ -84,10 +84,12 @@ test "a saved song that can't be read gives way to the first example" {
 }
 
 test "the real synthesizer plays the first example without a fault" {
-  browser_only()
   tab = open_tab("/")
   tab.click("Play")
   wait(1s)
+
+  // Measuring the playhead moves this test to Chromium, which has Web Audio.
+  expect tab.bounding_box(css(".playhead")).height > 0.0
   tab.click("Stop")
   expect tab.browser_messages() == []
 }

@@ -1,7 +1,7 @@
 // Plays the score. Each step is sent to the speaker just before it's due, and from the score as it
 // is then, so a change is heard at once, even in the middle of a long note.
 import widgets/toasts
-import ../music/notes { step_count, steps_per_beat }
+import ../music/notes { Step, step_count, steps_per_beat }
 import ../sound/speaker { Speaker }
 import ../sound/tones { Tone }
 import ./studio
@@ -11,6 +11,10 @@ const least_notice = 0.04
 const most_notice = 0.16
 
 pub var is_playing = false
+
+// How many steps into the song the music is, with the part of a step that has passed.
+pub var position = 0.0
+pub live step: Step = @position.floor().to_int_clamped(0, step_count - 1)
 
 var sounding: List<Tone> = []
 var steps_sent = 0
@@ -29,6 +33,7 @@ fn play() {
 
   @steps_sent = 0
   @next_step_time = 0.0
+  @position = 0.0
   @is_playing = true
 }
 
@@ -49,12 +54,22 @@ task send_steps {
   }
 }
 
+task follow_the_music {
+  run while @is_playing
+
+  loop {
+    _ = await Window.next_frame()
+    steps_played = F64(@steps_sent) - (@next_step_time - Speaker.now()) / @step_seconds
+    @position = steps_played.clamp(0.0, F64(@steps_sent)) % F64(step_count)
+  }
+}
+
 fn send_next_step() {
-  step = @steps_sent % step_count
+  next = @steps_sent % step_count
 
   // Even a note that lasts the whole song is struck again each time round.
-  if step == 0 { sound_only([], @next_step_time) }
-  sound_only(tones.at(studio.score, step), @next_step_time)
+  if next == 0 { sound_only([], @next_step_time) }
+  sound_only(tones.at(studio.score, next), @next_step_time)
   @steps_sent += 1
   @next_step_time += @step_seconds
 }

@@ -1,6 +1,6 @@
 import tasks
-import test_tabs
-import ../helpers { FakeSpeaker, listen, open_song, small_song }
+import test_tabs { css }
+import ../helpers { FakeSpeaker, drawn_awnings, listen, number, open_song, small_song }
 import ../music/notation { line }
 import ../music/pitches
 import ../music/songs { Song }
@@ -27,7 +27,10 @@ fn heard_at(seconds: F64) -> Text {
 
 // A step of the small song takes a quarter of a second.
 test "the folded notes are what's heard, each time round" {
-  open_song(small_song).click("Play")
+  set_time_limit(120s)
+  tab = open_song(small_song)
+  tab.set_frame_rate(2)
+  tab.click("Play")
   listen(19s)
   for lap in [0.0, 16.0] {
     expect heard_at(lap + 0.49) == "1:C5"
@@ -93,4 +96,17 @@ test "after a stall, the music goes on from where it was" {
   _ = tasks.sleep(10s)
   listen(1s)
   expect heard_at(10.2) == "1:C5" and heard_at(10.4) == "0:D5"
+}
+
+test "the train keeps time with the sound, and the awnings spread out behind it" {
+  set_time_limit(120s)
+  tab = open_song(small_song)
+  tab.click("Play")
+  listen(1s)
+  expect 72.0 <= number(tab, css(".playhead"), "x") <= 80.0 and tab.count(css(".engine")) > 0
+  expect drawn_awnings(tab, 0) == ["C5@0×0.5", "C4@4", "C5@7"]
+  listen(2500ms)
+  expect drawn_awnings(tab, 0) == ["C5@0", "C5@4", "C5@7"]
+  tab.click("Stop")
+  expect drawn_awnings(tab, 0) == ["C5@0×0.5", "C4@4", "C5@7"]
 }

@@ -1,11 +1,14 @@
 // The market is a piano roll, with the stalls' notes as awnings and the lead as a railway.
 import ../music/notes { bar_count, step_count, steps_per_bar, steps_per_beat }
 import ../music/pitches { highest, lowest, octave }
+import ../state/player
 import ../state/studio
 import ./awnings { Canopy }
+import ./passing
 import ./plan
 import ./railway { Ballast, LeadNotes, Rails }
 import ./route { Route }
+import ./train { Train }
 
 pub view Market() {
   live rails = Route.through(studio.railway.lead)
@@ -21,6 +24,7 @@ pub view Market() {
           <LeadNotes railway={studio.railway}/>
           <Stalls/>
         </svg>
+        if player.is_playing { <Train route={@rails}/> }
       </div>
     </div>
   </div>
@@ -55,9 +59,10 @@ view Stalls() {
   for i, stall in studio.song.stalls key i {
     <g class="stall cloth-{stall.cloth}">
       for j, awning in studio.awnings[i] key j {
+        is_needed = not player.is_playing or passing.is_near(awning.written, player.step)
         <Canopy
           awning={awning}
-          is_folded={studio.version == :making_way}
+          is_folded={studio.version == :making_way and is_needed}
           is_crowding={studio.version == :as_written and awning.fold != :keep}
         />
       }

@@ -45,3 +45,26 @@ pub fn Route.svg_path(self) -> Text {
 
   path
 }
+
+// Where a vehicle's front is, and which way it faces.
+pub data Place { x: F64, y: F64, degrees: F64 }
+
+// Couples vehicles one behind another, with both ends of each on the rails.
+pub fn Route.places(self, front: F64, count: Int, length: F64) -> List<Place> {
+  var places = List<Place>(), x = front
+  for _ in 0..count {
+    y = @height_between(x)
+    var back = x
+    while (x - back).hypot(y - @height_between(back)) < length { back -= 0.1 }
+
+    places.push(Place { x, y, degrees: (y - @height_between(back)).atan2(x - back).to_degrees() })
+    x = back
+  }
+
+  places
+}
+
+fn Route.height_between(self, x: F64) -> F64 {
+  left = x.floor().to_int() else panic("x is near the plan")
+  @height(left) + (@height(left + 1) - @height(left)) * (x - F64(left))
+}

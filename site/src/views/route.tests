@@ -12,3 +12,10 @@ test "one note makes a straight line, even at the end of the song" {
 }
 
 expect Route.through([]) is none
+
+test "vehicles follow each other, and tilt on a slope" {
+  route = route_of("C6 - - - - - - - C5 - - -")
+  expect route.places(100.0, 2, 30.0).map(place => (place.x.round(), place.y, place.degrees))
+    == [(100.0, 15.0, 0.0), (70.0, 15.0, 0.0)]
+  expect 70.0 < route.places(160.0, 1, 30.0)[0].degrees < 90.0
+}
