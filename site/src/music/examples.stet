@@ -7,6 +7,7 @@ import ./stalls { Stall }
 pub const morning_market = Song {
   tempo: 104,
   progression: progression("Cmaj Gmaj Amin Emin Fmaj Cmaj Dmin7 Gmaj"),
+  snap_to: 0,
   lead: line("""
     E5 - - D5 C5 - G4 - | B4 - D5 - - - . . | C5 - - B4 A4 - E4 - | G4 - - - . . . . |
     . . C4 D4 F4 - A4 - | G4 - E4 G4 C5 - E5 - | F5 - - E5 D5 - A4 C5 | B4 - D5 - - - . .

@@ -3,6 +3,7 @@ import json { Json }
 import ../rules/folding { Clearance, Railway }
 import ./chords { Progression }
 import ./instruments { Instrument }
+import ./keys { Key }
 import ./notes { Note }
 import ./stalls { Stall, max_stalls }
 
@@ -12,12 +13,25 @@ pub const max_tempo = 180
 // In beats a minute.
 pub type Tempo = Int where min_tempo <= it <= max_tempo
 
+// The notes are in order, and only one sounds at a time.
+pub type Melody = List<Note> where is_melody(it)
+
+fn is_melody(notes: [Note]) -> Bool {
+  for i in 1..notes.size {
+    if notes[i - 1].end > notes[i].start { return false }
+  }
+
+  true
+}
+
 pub type Stalls = List<Stall> where it.size <= max_stalls
 
 pub data Song {
   tempo: Tempo,
   progression: Progression,
-  lead: List<Note>,
+  // The key that notes snap to as they're drawn.
+  snap_to: Key? = none,
+  lead: Melody,
   lead_instrument: Instrument,
   // Switching the lead off removes it from the market, but keeps its notes for later.
   has_lead: Bool = true,

@@ -1,0 +1,106 @@
+// A gesture is one press, drag and release. It's applied afresh to the song as it was at the press,
+// so a note that's dragged across others leaves them as they were.
+import ../music/notes { Note, step_count }
+import ../music/pitches { highest, lowest }
+import ../music/songs { Song }
+import ../rules/arranging { Awning }
+import ./parts { Cell, Part }
+
+// `index` is the note's place in its loop, and `laid_out` is the repeat of it that was pressed.
+pub data Held { index: Size, laid_out: Note }
+
+pub type Grip = empty_cell | body(Held) | end(Held)
+
+pub type Gesture {
+  pub readonly part: Part,
+  pub readonly grip: Grip,
+  from: Cell,
+  to: Cell,
+  has_moved: Bool = false,
+}
+
+// Finds the awning whose cloth is over a cell, or else the one whose outline is.
+pub fn find_awning(awnings: [Awning], cell: Cell) -> Size? {
+  under_cloth = awnings.find_last_where(awning => awning.heard() is some(note) and cell.is_on(note))
+  if under_cloth is not none { return under_cloth }
+  awnings.find_last_where(awning => cell.is_on(awning.written))
+}
+
+// `drawn` has the part's notes as they're shown, in the order that they're laid out.
+pub fn Gesture.new(
+  song: Song,
+  part: Part,
+  drawn: [Awning],
+  cell: Cell,
+  is_at_edge: Bool,
+) -> Gesture {
+  found = find_awning(drawn, cell)
+    else find_awning(drawn, Cell { ..cell, pitch: part.snap(song, cell) })
+    else return Gesture { part, grip: :empty_cell, from: cell, to: cell }
+
+  awning = drawn[found]
+  held = Held { index: found % part.notes(song).size, laid_out: awning.written }
+  is_at_end = is_at_edge and cell.step == awning.written.end - 1
+  Gesture { part, grip: if is_at_end { :end(held) } else { :body(held) }, from: cell, to: cell }
+}
+
+pub fn Gesture.drag_to(edit self, cell: Cell) {
+  @to = cell
+  if cell != @from { @has_moved = true }
+}
+
+pub fn Gesture.apply(self, song: Song) -> Song {
+  var changed = song
+  if @grip is :body(held) | :end(held) { @part.erase(edit changed, held.index) }
+  if @note(song) is some(note) { @part.write(edit changed, note) }
+  changed
+}
+
+// Returns the note that goes into the loop. There's none after a click on a note, which erases it.
+fn Gesture.note(self, song: Song) -> Note? {
+  match @grip {
+    :empty_cell => @drawn_note(song)
+    _ if not @has_moved => none
+    :body(held) => @moved_note(song, held)
+    :end(held) => @stretched_note(song, held)
+  }
+}
+
+fn Gesture.drawn_note(self, song: Song) -> Note {
+  loop_steps = @part.loop_steps(song)
+  first = @from.step % loop_steps
+  last = (first + @to.step - @from.step).clamp(0, loop_steps - 1)
+  Note { start: min(first, last), end: max(first, last) + 1, pitch: @pitch(song) }
+}
+
+fn Gesture.moved_note(self, song: Song, held: Held) -> Note {
+  note = @part.notes(song)[held.index]
+  loop_steps = @part.loop_steps(song)
+  start = min(@moved_start(held).step % loop_steps, loop_steps - note.length())
+
+  // A sideways move keeps the pitch as it was written, even if that's out of the key or the chord.
+  pitch = if @to.pitch == @from.pitch { note.pitch } else { @pitch(song) }
+  Note { start, end: start + note.length(), pitch }
+}
+
+fn Gesture.stretched_note(self, song: Song, held: Held) -> Note {
+  note = @part.notes(song)[held.index]
+  end = note.end + @to.step - @from.step
+  Note { ..note, end: end.clamp(note.start + 1, @part.loop_steps(song)) }
+}
+
+fn Gesture.moved_start(self, held: Held) -> Cell {
+  Cell {
+    step: (held.laid_out.start + @to.step - @from.step).clamp(0, step_count - 1),
+    pitch: (held.laid_out.pitch + @to.pitch - @from.pitch).clamp(lowest, highest),
+  }
+}
+
+// Returns the pitch of the note in hand.
+pub fn Gesture.pitch(self, song: Song) -> pitches.Pitch {
+  match @grip {
+    :empty_cell => @part.snap(song, Cell { ..@from, step: min(@from.step, @to.step) })
+    :body(held) if @to.pitch != @from.pitch => @part.snap(song, @moved_start(held))
+    :body(held) | :end(held) => held.laid_out.pitch
+  }
+}

@@ -1,0 +1,71 @@
+import ../music/examples
+import ../music/notation { line, pitch }
+import ../music/stalls { Stall }
+
+// Its first two bars are C major and G major.
+const song = Song {
+  ..examples.morning_market,
+  lead: line("C5 - - - E5 -"),
+  stalls: [Stall { name: "Tea", cloth: 0, instrument: :keys, bars: 1, notes: line("C5 -") }],
+}
+
+fn at(step: Int, name: Str) -> Cell { Cell { step, pitch: pitch(name) } }
+
+fn drag(before: Song, part: Part, path: [Cell], is_at_edge: Bool = false) -> Song {
+  drawn = match part {
+    :lead => before.lead.map(written => Awning { written, fold: :keep })
+    :stall(index) => arranging.awnings(before, before.stalls[index])
+  }
+
+  var gesture = Gesture(before, part, drawn, path[0], is_at_edge)
+  for cell in path { gesture.drag_to(cell) }
+
+  gesture.apply(before)
+}
+
+test "a drag in either direction draws a note, which snaps to the key" {
+  expect drag(song, :lead, [at(7, "F♯4"), at(6, "C4")]).lead == line("C5 - - - E5 - G4 -")
+  expect drag(Song { ..song, snap_to: none }, :lead, [at(6, "F♯4")]).lead
+    == line("C5 - - - E5 - F♯4")
+}
+
+test "a new lead note trims those that it lands on" {
+  expect drag(song, :lead, [at(2, "G4"), at(4, "G4")]).lead == line("C5 - G4 - - E5")
+}
+
+test "a click erases a note, but a drag that comes back changes nothing" {
+  expect drag(song, :lead, [at(4, "E5")]).lead == line("C5 - - -")
+  expect drag(song, :lead, [at(4, "E5"), at(0, "C5"), at(4, "E5")]) == song
+}
+
+test "a note is moved by its body, and stretched by its end" {
+  expect drag(song, :lead, [at(5, "E5"), at(6, "G5")]).lead == line("C5 - - - . G5 -")
+  expect drag(song, :lead, [at(5, "E5"), at(6, "G5")], is_at_edge: true).lead
+    == line("C5 - - - E5 - -")
+  expect drag(song, :lead, [at(5, "E5"), at(0, "E5")], is_at_edge: true).lead == line("C5 - - - E5")
+}
+
+test "a note that's drawn in any repeat goes into the loop, and stops at its end" {
+  expect drag(song, :stall(0), [at(14, "C4"), at(30, "C4")]).stalls[0].notes
+    == line("C5 - . . . . B3 -")
+}
+
+test "an awning can be picked up where it's written, where it has folded to, or in a repeat" {
+  expect drag(song, :stall(0), [each(at(0, "C5"), at(0, "C4"), at(9, "B4"))]).stalls[0].notes == []
+}
+
+test "any gestures leave a song that can be played, and touch only their own part" (
+  strokes: List<(Bool, Cell, Cell, Bool)>,
+) {
+  var current = copy song
+  for (is_lead, from, to, is_at_edge) in strokes {
+    part: Part = if is_lead { :lead } else { :stall(0) }
+
+    // The first press usually draws a note, and the second then takes hold of it.
+    next = drag(drag(current, part, [from]), part, [from, to], is_at_edge: is_at_edge)
+    expect if is_lead { next.stalls == current.stalls } else { next.lead == current.lead }
+    current = next
+  }
+
+  expect arranging.score(current, :making_way).lead.notes == current.lead
+}

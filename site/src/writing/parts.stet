@@ -1,0 +1,67 @@
+// Writes notes into a song, and erases them.
+import ../music/chords
+import ../music/keys
+import ../music/notes { Note, Step, step_count }
+import ../music/pitches { Pitch }
+import ../music/songs { Song }
+
+pub type Part = lead | stall(index: Size)
+
+pub data Cell { step: Step, pitch: Pitch }
+
+pub fn Cell.is_on(self, note: Note) -> Bool { note.pitch == @pitch and note.sounds_at(@step) }
+
+pub fn Part.loop_steps(self, song: Song) -> Int {
+  if self is :stall(index) { song.stalls[index].loop_steps() } else { step_count }
+}
+
+pub fn Part.notes(self, song: Song) -> List<Note> {
+  if self is :stall(index) { song.stalls[index].notes } else { song.lead }
+}
+
+// Returns the pitch that a note takes when it's put in this cell.
+pub fn Part.snap(self, song: Song, cell: Cell) -> Pitch {
+  chord = chords.at(song.progression, cell.step)
+  if self is :stall(index) and song.stalls[index].follows_chords {
+    return chord.nearest(cell.pitch)
+  }
+
+  key = song.snap_to else return cell.pitch
+  pitches.nearest(cell.pitch, pitch => keys.has(key, pitch) or chord.has(pitch))
+    else panic("every key has notes")
+}
+
+pub fn Part.erase(self, edit song: Song, note_index: Size) {
+  var notes = @notes(song)
+  _ = notes.remove(note_index)
+  @set_notes(edit song, notes)
+}
+
+// The lead plays one note at a time, and a stall plays each pitch once at a time, so the notes that
+// are in this one's place are trimmed or replaced.
+pub fn Part.write(self, edit song: Song, note: Note) {
+  var notes = @notes(song).filter_map(other => {
+    if self == :lead or other.pitch == note.pitch { make_room(other, note) } else { some(other) }
+  })
+
+  notes.push(note)
+  notes.sort_by(each_note => (each_note.start, each_note.pitch))
+  @set_notes(edit song, notes)
+}
+
+fn make_room(note: Note, newcomer: Note) -> Note? {
+  if not note.overlaps(newcomer) { return note }
+  if note.start < newcomer.start { return Note { ..note, end: newcomer.start } }
+  if note.end > newcomer.end { return Note { ..note, start: newcomer.end } }
+  none
+}
+
+fn Part.set_notes(self, edit song: Song, take notes: List<Note>) {
+  match self {
+    :stall(index) => song.stalls[index].notes = notes
+    :lead => {
+      song.lead = notes
+      song.has_lead = true
+    }
+  }
+}
