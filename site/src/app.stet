@@ -3,6 +3,7 @@ import ./sound/speaker { Speaker }
 import ./sound/synth { Synth }
 import ./views/controls { SignalBox, SongTools }
 import ./views/market { Market }
+import ./views/pens { PenRack }
 import ./views/tally { TallyBoard }
 
 with Speaker = Synth {}
@@ -17,6 +18,7 @@ view Page() {
       <SongTools/>
     </header>
     <SignalBox/>
+    <PenRack/>
     <Market/>
     <TallyBoard/>
     <ToastList/>

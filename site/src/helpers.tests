@@ -101,3 +101,14 @@ pub FakeSpeaker is Speaker {
 pub fn listen(time: Duration) {
   for _ in 0..time.ms() / 50 { wait(50ms) }
 }
+
+// Finds a place in the market, which is 64 steps wide, and 49 rows high with a row's margin.
+pub fn spot(tab: BrowserTab, steps: F64, pitch: Str) -> (F64, F64) {
+  market = tab.bounding_box(css("#market"))
+  (market.width * steps / 64.0, market.height * (85.5 - F64(notation.pitch(pitch))) / 51.0)
+}
+
+pub fn point_at(tab: BrowserTab, steps: F64, pitch: Str) {
+  (x, y) = spot(tab, steps, pitch)
+  tab.point_at(css("#market"), x, y)
+}

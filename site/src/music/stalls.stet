@@ -25,6 +25,10 @@ pub data Stall {
 
 pub Stall is Json
 
+pub fn Stall.title(self) -> Text {
+  if @name.is_blank() { "Stall {@cloth + 1}" } else { @name }
+}
+
 pub fn Stall.loop_steps(self) -> Int { @bars * steps_per_bar }
 
 // Returns the stall's original notes for the whole song, one repeat after another.

@@ -65,7 +65,7 @@ fn backing_track(song: Song, stall: Stall, version: Version) -> Track {
     :making_way => folded_notes(song, stall)
   }
 
-  Track { name: stall.name, instrument: stall.instrument, notes, is_muted: stall.is_muted }
+  Track { name: stall.title(), instrument: stall.instrument, notes, is_muted: stall.is_muted }
 }
 
 pub fn score(song: Song, version: Version) -> Score {

@@ -1,7 +1,10 @@
 // Plays the score. Each step is sent to the speaker just before it's due, and from the score as it
 // is then, so a change is heard at once, even in the middle of a long note.
 import widgets/toasts
-import ../music/notes { Step, step_count, steps_per_beat }
+import ../music/instruments { Instrument }
+import ../music/notes { Note, Step, step_count, steps_per_beat }
+import ../music/pitches { Pitch }
+import ../rules/passing
 import ../sound/speaker { Speaker }
 import ../sound/tones { Tone }
 import ./studio
@@ -9,6 +12,8 @@ import ./studio
 // The speaker is told of a step between this many seconds ahead, which leaves time for a fade.
 const least_notice = 0.04
 const most_notice = 0.16
+
+const audition_seconds = 0.25
 
 pub var is_playing = false
 
@@ -21,6 +26,20 @@ var steps_sent = 0
 var next_step_time = 0.0
 
 live step_seconds = 60.0 / F64(studio.song.tempo * steps_per_beat)
+
+// While the music is stopped, every fold shows at once.
+pub fn is_folded(note: Note) -> Bool {
+  studio.version == :making_way and (not @is_playing or passing.is_near(note, @step))
+}
+
+// Sounds a note as it's written, unless that would get in the way of the music.
+pub fn audition(instrument: Instrument, pitch: Pitch) {
+  if @is_playing or not Speaker.wake() { return }
+  tone = Tone { channel: tones.lead_channel, instrument, note: Note { start: 0, end: 1, pitch } }
+  now = Speaker.now()
+  Speaker.start(tone, now)
+  Speaker.silence(tone, now + audition_seconds)
+}
 
 pub fn play_or_stop() {
   if @is_playing { stop() } else { play() }

@@ -4,6 +4,7 @@ import extra/undo { History }
 import ../music/examples
 import ../music/songs { Song }
 import ../rules/arranging { Version }
+import ../writing/gestures { Gesture }
 
 // A control that makes a burst of changes, which are undone together.
 pub type Dial = clearance | tempo
@@ -14,7 +15,10 @@ var last_dial: Dial? = none
 
 pub var version = Version.making_way
 
-pub live song = @saved.value
+// A gesture is seen and heard while it's under way, and saved when it's finished.
+pub var gesture: Gesture? = none
+
+pub live song = if @gesture is some(gesture) { gesture.preview(@saved.value) } else { @saved.value }
 pub live railway = @song.railway()
 pub live score = arranging.score(@song, @version)
 pub live can_undo = @history.can_undo()
@@ -35,6 +39,15 @@ pub fn change(make_change: fn(edit Song), dial: Dial? = none) {
   @last_dial = dial
 }
 
+pub fn preview(under_way: Gesture) { @gesture = under_way }
+
+pub fn cancel_gesture() { @gesture = none }
+
+pub fn finish_gesture() {
+  finished = @gesture.take() else return
+  change(it => it = finished.apply(it))
+}
+
 pub fn undo() {
   var earlier = copy @saved.value
   if @history.undo(edit earlier) { save(earlier) }
@@ -46,12 +59,14 @@ pub fn redo() {
 }
 
 fn save(changed: Song) {
+  @gesture = none
   @saved.set(changed)
   @last_dial = none
 }
 
 // Another tab has changed the song, and Undo mustn't erase its work.
 fn forget_history() {
+  @gesture = none
   @history.clear()
   @last_dial = none
 }

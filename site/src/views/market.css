@@ -7,7 +7,6 @@
 
 .street { display: grid; grid-template-columns: 28px 1fr; min-width: 1080px; }
 
-#market { position: relative; }
 svg { display: block; width: 100%; }
 
 .pitch-labels { position: relative; font-size: 11px; color: var(--muted-foreground); }
@@ -16,3 +15,9 @@ svg { display: block; width: 100%; }
 .black-key { fill: rgb(0 0 0 / 0.16); }
 .beat { stroke: rgb(255 255 255 / 0.035); }
 .bar-line { stroke: rgb(255 255 255 / 0.13); }
+
+.stall { transition: opacity 0.2s; }
+.faint { opacity: 0.22; }
+
+.cursor { fill: none; stroke: white; stroke-width: 1.2; }
+.nib { fill: rgb(255 255 255 / 0.35); }

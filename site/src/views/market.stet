@@ -1,13 +1,16 @@
 // The market is a piano roll, with the stalls' notes as awnings and the lead as a railway.
-import ../music/notes { bar_count, step_count, steps_per_bar, steps_per_beat }
+import ../music/notes { step_count, steps_per_bar, steps_per_beat }
 import ../music/pitches { highest, lowest, octave }
+import ../music/stalls { Stall }
+import ../state/pen
 import ../state/player
 import ../state/studio
+import ../writing/parts { Cell }
 import ./awnings { Canopy }
-import ./passing
 import ./plan
 import ./railway { Ballast, LeadNotes, Rails }
 import ./route { Route }
+import ./surface { Surface }
 import ./train { Train }
 
 pub view Market() {
@@ -16,16 +19,17 @@ pub view Market() {
   <div class="scroller">
     <div class="street">
       <PitchLabels/>
-      <div id="market">
+      <Surface>
         <svg viewBox="0 0 {plan.width} {plan.height}" aria-hidden="true">
           <Ground/>
           <Ballast railway={studio.railway}/>
           if @rails is some(rails) { <Rails route={rails}/> }
           <LeadNotes railway={studio.railway}/>
-          <Stalls/>
+          for i, stall in studio.song.stalls key i { <StallAwnings index={i} stall={stall}/> }
+          if pen.cursor is some(cell) { <Cursor cell={cell}/> }
         </svg>
         if player.is_playing { <Train route={@rails}/> }
-      </div>
+      </Surface>
     </div>
   </div>
 }
@@ -55,17 +59,37 @@ view Ground() {
   }
 }
 
-view Stalls() {
-  for i, stall in studio.song.stalls key i {
-    <g class="stall cloth-{stall.cloth}">
-      for j, awning in studio.awnings[i] key j {
-        is_needed = not player.is_playing or passing.is_near(awning.written, player.step)
+view StallAwnings(index: Size, stall: Stall) {
+  live is_chosen = pen.choice == :stall(stall.cloth)
+
+  if @is_chosen or not stall.is_muted {
+    <g class="stall cloth-{stall.cloth}" class.faint={pen.choice is :stall(_) and not @is_chosen}>
+      for i, awning in studio.awnings[index] key i {
+        // The key stops the awnings from sliding into each other's places when one is added.
         <Canopy
+          key={awning.written.start}
           awning={awning}
-          is_folded={studio.version == :making_way and is_needed}
+          is_folded={player.is_folded(awning.written)}
           is_crowding={studio.version == :as_written and awning.fold != :keep}
         />
       }
     </g>
   }
+}
+
+// It outlines a cell, and shades the one that a new note would snap to.
+view Cursor(cell: Cell) {
+  <g transform="translate({plan.left(cell.step)} 0)">
+    if pen.ready is some(gesture) and gesture.grip == :empty_cell and studio.gesture is none {
+      y = plan.top(gesture.pitch(studio.song))
+      <rect class="nib" y={y} width={plan.step_width} height={plan.row_height} rx="2"/>
+    }
+    <rect
+      class="cursor"
+      y={plan.top(cell.pitch)}
+      width={plan.step_width}
+      height={plan.row_height}
+      rx="2"
+    />
+  </g>
 }

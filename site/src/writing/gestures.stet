@@ -49,6 +49,11 @@ pub fn Gesture.drag_to(edit self, cell: Cell) {
   if cell != @from { @has_moved = true }
 }
 
+// A note that's pressed may yet be dragged, so it isn't erased until the release.
+pub fn Gesture.preview(self, song: Song) -> Song {
+  if @note(song) is none { song } else { @apply(song) }
+}
+
 pub fn Gesture.apply(self, song: Song) -> Song {
   var changed = song
   if @grip is :body(held) | :end(held) { @part.erase(edit changed, held.index) }

@@ -1,5 +1,6 @@
 // Writes notes into a song, and erases them.
 import ../music/chords
+import ../music/instruments { Instrument }
 import ../music/keys
 import ../music/notes { Note, Step, step_count }
 import ../music/pitches { Pitch }
@@ -13,6 +14,10 @@ pub fn Cell.is_on(self, note: Note) -> Bool { note.pitch == @pitch and note.soun
 
 pub fn Part.loop_steps(self, song: Song) -> Int {
   if self is :stall(index) { song.stalls[index].loop_steps() } else { step_count }
+}
+
+pub fn Part.instrument(self, song: Song) -> Instrument {
+  if self is :stall(index) { song.stalls[index].instrument } else { song.lead_instrument }
 }
 
 pub fn Part.notes(self, song: Song) -> List<Note> {

@@ -1,0 +1,79 @@
+// The part that's being written, and where the pointer or the keyboard's cursor is in the market.
+import ../music/notes { step_count }
+import ../music/pitches { highest, lowest }
+import ../music/stalls { Cloth }
+import ../rules/arranging { Awning }
+import ../writing/gestures { Gesture }
+import ../writing/parts { Cell, Part }
+import ./player
+import ./studio
+
+// A stall is known by its cloth, since its place changes when another stall closes.
+pub type Choice = look | lead | stall(Cloth)
+
+// A finger has to be able to scroll the market, so it doesn't write until a part is chosen.
+var chosen: Choice = if Window.matches_media("(pointer: coarse)") { :look } else { :lead }
+pub var cursor: Cell? = none
+var is_at_edge = false
+
+pub live part: Part? = match @chosen {
+  :look => none
+  :lead => some(Part.lead)
+  :stall(cloth) =>
+    studio.song.stalls.find_where(stall => stall.cloth == cloth).map(i => Part.stall(i))
+}
+
+pub live choice: Choice = if @part is none { :look } else { @chosen }
+
+// The gesture that a press would begin.
+pub live ready: Gesture? = if @part is some(part) and @cursor is some(cell) {
+  Gesture(studio.song, part, drawn(part), cell, @is_at_edge)
+} else {
+  none
+}
+
+// Returns a part's notes as they look just now.
+pub fn drawn(of: Part) -> List<Awning> {
+  :stall(index) = of else return studio.railway.lead.map(written => Awning { written, fold: :keep })
+  studio.awnings[index].map(awning => {
+    if player.is_folded(awning.written) { awning } else { Awning { ..awning, fold: :keep } }
+  })
+}
+
+pub fn choose(next: Choice) {
+  studio.cancel_gesture()
+  @chosen = next
+}
+
+pub fn point_at(cell: Cell, at_edge: Bool = false) {
+  @cursor = cell
+  @is_at_edge = at_edge
+  var gesture = copy studio.gesture else return
+  before = gesture.pitch(studio.song)
+  gesture.drag_to(cell)
+  if gesture.pitch(studio.song) != before { audition(gesture) }
+  studio.preview(gesture)
+}
+
+pub fn move_by(steps: Int, semitones: Int) {
+  cell = @cursor else return point_at(Cell { step: 0, pitch: 72 })
+  step = (cell.step + steps).clamp(0, step_count - 1)
+  point_at(Cell { step, pitch: (cell.pitch + semitones).clamp(lowest, highest) })
+}
+
+pub fn press(at_edge: Bool) {
+  if studio.gesture is not none { return }
+  @is_at_edge = at_edge
+  gesture = @ready else return
+  audition(gesture)
+  studio.preview(gesture)
+}
+
+pub fn leave() {
+  studio.cancel_gesture()
+  @cursor = none
+}
+
+fn audition(gesture: Gesture) {
+  player.audition(gesture.part.instrument(studio.song), gesture.pitch(studio.song))
+}

@@ -1,0 +1,71 @@
+// Turns the pointer's and the keyboard's events over the market into gestures.
+import ../state/pen
+import ../state/studio
+import ./plan
+
+pub view Surface(children: view()) {
+  // Only the pointer that began a gesture can go on with it.
+  var pointer: Int? = none
+
+  live grip = match (if studio.gesture is none { pen.ready } else { studio.gesture })?.grip {
+    some(:empty_cell) => "draw"
+    some(:body(_)) => "move"
+    some(:end(_)) => "stretch"
+    none => "look"
+  }
+
+  fn move(event: PointerEvent) {
+    if studio.gesture is not none and @pointer != event.id { return }
+    (across, down) = (event.x / event.width, event.y / event.height)
+    pen.point_at(plan.cell_at(across, down), at_edge: plan.is_at_edge(across))
+  }
+
+  fn press(event: PointerEvent) {
+    if event.button != 0 or @pointer is not none and studio.gesture is not none { return }
+    studio.cancel_gesture()
+    @pointer = event.id
+    move(event)
+    pen.press(plan.is_at_edge(event.x / event.width))
+  }
+
+  fn release(event: PointerEvent, is_canceled: Bool) {
+    if @pointer != event.id { return }
+    @pointer = none
+    if is_canceled { studio.cancel_gesture() } else { studio.finish_gesture() }
+  }
+
+  <div
+    id="market"
+    role="application"
+    aria-label="The market"
+    aria-describedby="market-keys"
+    tabindex="0"
+    data-grip={@grip}
+    class.writing={pen.part is not none}
+    on.pointerdown={press(event)}
+    on.pointermove={move(event)}
+    on.pointerup={release(event, false)}
+    on.pointercancel={release(event, true)}
+    on.pointerleave={if studio.gesture is none and not event.touch { pen.leave() }}
+    on.blur={pen.leave()}
+    on.keydown={press_key(event)}
+  >
+    children()
+  </div>
+}
+
+fn press_key(event: KeyEvent) {
+  if event.ctrl or event.alt or event.meta { return }
+  match event.key {
+    "ArrowLeft" => pen.move_by(-1, 0)
+    "ArrowRight" => pen.move_by(1, 0)
+    "ArrowUp" => pen.move_by(0, 1)
+    "ArrowDown" => pen.move_by(0, -1)
+    "Enter" if event.repeat => {}
+    "Enter" => if studio.gesture is none { pen.press(event.shift) } else { studio.finish_gesture() }
+    "Escape" => studio.cancel_gesture()
+    else => return
+  }
+
+  event.prevent_default()
+}

@@ -1,0 +1,97 @@
+import json
+import test_tabs { BrowserTab, css }
+import ../helpers {
+  FakeSpeaker, drawn_awnings, drawn_lead, figures, open_song, point_at, small_song, spot,
+}
+import ../sound/speaker { Speaker }
+import ../music/songs
+
+with test_tabs, Speaker = FakeSpeaker {}
+
+fn drag(tab: BrowserTab, from: (F64, Str), to: (F64, Str)) {
+  point_at(tab, from.0, from.1)
+  tab.pointer_down()
+  point_at(tab, to.0, to.1)
+  tab.pointer_up()
+}
+
+test "a drawn lead note is heard, the stalls make way for it, and one Undo takes it back" {
+  tab = open_song(small_song)
+  drag(tab, (8.5, "G3"), (9.5, "G3"))
+  expect drawn_lead(tab) == ["D5@2+2", "C5@4+3", "G3@8+2"] and figures(tab) == "0 2 1 1 2 5"
+  expect Speaker.start.calls.map(call => call.args.tone.note.pitch) == [55]
+  tab.click("Undo")
+  expect drawn_lead(tab) == ["D5@2+2", "C5@4+3"] and tab.is_disabled("Undo")
+}
+
+test "a note is moved by its middle, stretched by its end and erased by a click" {
+  tab = open_song(small_song)
+  drag(tab, (3.3, "D5"), (1.3, "G5"))
+  drag(tab, (6.8, "C5"), (9.5, "C5"))
+  expect drawn_lead(tab) == ["G5@0+2", "C5@4+6"]
+  drag(tab, (0.5, "G5"), (0.5, "G5"))
+  expect drawn_lead(tab) == ["C5@4+6"]
+}
+
+test "a stall is written in only once it's chosen" {
+  tab = open_song(small_song)
+  tab.click("Just look")
+  drag(tab, (9.5, "A3"), (9.5, "A3"))
+  expect tab.is_disabled("Undo")
+  tab.click("Write Silk")
+  drag(tab, (9.5, "A3"), (9.5, "A3"))
+  drag(tab, (5.3, "E5"), (5.3, "E5"))
+  expect drawn_awnings(tab, 1) == ["E5@6", "A3@9"]
+}
+
+test "Escape abandons a drag" {
+  tab = open_song(small_song)
+  point_at(tab, 2.5, "D5")
+  tab.pointer_down()
+  expect drawn_lead(tab) == ["D5@2+2", "C5@4+3"]
+  point_at(tab, 20.5, "D5")
+  expect drawn_lead(tab) == ["C5@4+3", "D5@20+2"]
+  tab.press("escape")
+  tab.pointer_up()
+  expect drawn_lead(tab) == ["D5@2+2", "C5@4+3"] and tab.is_disabled("Undo")
+}
+
+test "a second finger is ignored, and a canceled touch writes nothing" {
+  tab = open_song(small_song)
+  (x, y) = spot(tab, 10.5, "C5")
+  tab.finger_down(css("#market"), x, y)
+  tab.finger_down(css("#market"), x + 100.0, y, finger: 2)
+  tab.finger_up(finger: 2)
+  expect drawn_lead(tab) == ["D5@2+2", "C5@4+3", "C5@10+1"]
+  tab.cancel_touch()
+  expect drawn_lead(tab) == ["D5@2+2", "C5@4+3"]
+}
+
+fn press_keys(tab: BrowserTab, keys: Str) {
+  for key in keys.words() { tab.press_in(css("#market"), key) }
+}
+
+test "the keyboard can draw, stretch, move and erase" {
+  tab = open_song(small_song)
+  press_keys(tab, "up up enter right enter")
+  expect drawn_lead(tab)[0] == "C♯5@0+2"
+  press_keys(tab, "shift+enter left enter enter down enter")
+  expect drawn_lead(tab)[0] == "C5@0+1"
+  press_keys(tab, "enter enter")
+  expect drawn_lead(tab) == ["D5@2+2", "C5@4+3"]
+}
+
+test "a gesture ends when another tab changes the song under it" {
+  tab = open_song(small_song)
+  press_keys(tab, "up right right right right enter")
+  tab.store(:local, "song", json.encode(songs.Song { ..small_song, lead: [] }))
+  press_keys(tab, "right")
+  expect drawn_lead(tab) == []
+}
+
+test "writing in a lead that's switched off puts it back" {
+  tab = open_song(small_song)
+  tab.click("Lead on the line")
+  press_keys(tab, "up enter enter")
+  expect tab.is_checked("Lead on the line") and drawn_lead(tab) == ["C5@0+1", "D5@2+2", "C5@4+3"]
+}
