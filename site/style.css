@@ -12,6 +12,7 @@
   --card: #1d1936;
   --popover: #262045;
   --muted: #2a2449;
+  --secondary: #352d5c;
   --accent: #352d5c;
   --muted-foreground: #b5add0;
   --border: #352e58;

@@ -1,6 +1,8 @@
 import widgets/toasts { ToastList }
+import widgets/tooltips { Tooltips }
 import ./sound/speaker { Speaker }
 import ./sound/synth { Synth }
+import ./views/booths { Booths }
 import ./views/controls { SignalBox, SongTools }
 import ./views/market { Market }
 import ./views/pens { PenRack }
@@ -21,6 +23,8 @@ view Page() {
     <PenRack/>
     <Market/>
     <TallyBoard/>
+    <Booths/>
     <ToastList/>
+    <Tooltips/>
   </main>
 }

@@ -44,3 +44,13 @@ pub Song is Json
 pub fn Song.railway(self) -> Railway {
   Railway { lead: if @has_lead { @lead } else { [] }, clearance: @clearance }
 }
+
+// Adds an empty stall in a color that isn't in use, if there's room.
+pub fn Song.open_stall(edit self) {
+  if @stalls.size == max_stalls { return }
+  for cloth in 0..max_stalls {
+    if @stalls.all(stall => stall.cloth != cloth) {
+      return @stalls.push(Stall { name: "", cloth, instrument: :keys, bars: 1, notes: [] })
+    }
+  }
+}

@@ -46,3 +46,17 @@ pub fn Stall.lay_out(self, progression: Progression) -> List<Note> {
 
   laid_out
 }
+
+// A longer loop is filled with copies of the old one, so it sounds the same. A shorter one is cut.
+pub fn Stall.with_bars(self, bars: Bars) -> Stall {
+  steps = bars * steps_per_bar
+  var notes = List<Note>()
+  for repeat in 0..bars.ceil_div(@bars) {
+    offset = repeat * @loop_steps()
+    for note in @notes.filter(it => it.start < steps) {
+      notes.push(Note { ..note, start: note.start + offset, end: min(note.end + offset, steps) })
+    }
+  }
+
+  Stall { ..self, bars, notes }
+}

@@ -24,3 +24,10 @@ test "any other loop repeats exactly" {
 
   expect stall.lay_out(changes) == line("{four_bars} | {four_bars}")
 }
+
+test "a loop sounds the same when it's lengthened, and is cut when it's shortened" {
+  notes = line("C4 . . . . . E4 - | - G4")
+  stall = Stall { name: "Tea", cloth: 0, instrument: :keys, bars: 2, notes }
+  expect stall.with_bars(each(2, 4, 8)).lay_out(changes) == stall.lay_out(changes)
+  expect stall.with_bars(1).notes == line("C4 . . . . . E4 -")
+}

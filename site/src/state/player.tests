@@ -101,6 +101,7 @@ test "after a stall, the music goes on from where it was" {
 test "the train keeps time with the sound, and the awnings spread out behind it" {
   set_time_limit(120s)
   tab = open_song(small_song)
+  tab.set_frame_rate(20)
   tab.click("Play")
   listen(1s)
   expect 72.0 <= number(tab, css(".playhead"), "x") <= 80.0 and tab.count(css(".engine")) > 0

@@ -7,7 +7,7 @@ import ../rules/arranging { Version }
 import ../writing/gestures { Gesture }
 
 // A control that makes a burst of changes, which are undone together.
-pub type Dial = clearance | tempo
+pub type Dial = clearance | tempo | name(stall: Size)
 
 live saved = storage.slot("song", examples.morning_market, on.outside_change: forget_history())
 var history = History<Song>.new(max_steps: 200)

@@ -7,6 +7,7 @@ import ../state/player
 import ../state/studio
 import ../writing/parts { Cell }
 import ./awnings { Canopy }
+import ./chord_signs { ChordSigns }
 import ./plan
 import ./railway { Ballast, LeadNotes, Rails }
 import ./route { Route }
@@ -18,6 +19,7 @@ pub view Market() {
 
   <div class="scroller">
     <div class="street">
+      <ChordSigns/>
       <PitchLabels/>
       <Surface>
         <svg viewBox="0 0 {plan.width} {plan.height}" aria-hidden="true">

@@ -1,0 +1,92 @@
+import test_tabs { BrowserTab, css }
+import ../helpers { FakeSpeaker, drawn_awnings, drawn_lead, figures, listen, open_song, small_song }
+import ../music/songs { Song }
+import ../sound/speaker { Speaker }
+
+with test_tabs, Speaker = FakeSpeaker {}
+
+fn tick(tab: BrowserTab, stall: Str, label: Str) {
+  tab.click(css("[aria-label={stall}] label", text: label))
+}
+
+test "as each permit is withdrawn, a note takes the next gentlest way" {
+  tab = open_song(small_song)
+  tick(tab, "Tea", "Shorten a note")
+  expect drawn_awnings(tab, 0)[0] == "C4@0"
+  tick(tab, "Tea", "Move it an octave")
+  expect drawn_awnings(tab, 0)[0] == "G4@0"
+  tick(tab, "Tea", "Pick another chord note")
+  expect drawn_awnings(tab, 0)[0] == "C5@0↑"
+}
+
+test "a new chord moves the stalls that follow it, and no others" {
+  tab = open_song(Song { ..small_song, has_lead: false })
+  tick(tab, "Silk", "Follow the chords")
+  tab.type("Root of bar 1", "A")
+  expect drawn_awnings(tab, 0)[0] == "C♯5@0" and drawn_awnings(tab, 1)[0] == "C5@5"
+  tab.type("Chord of bar 1", "sus4")
+  expect drawn_awnings(tab, 0)[0] == "D5@0"
+}
+
+test "a muted stall isn't drawn, counted or heard, and the others play their chosen sounds" {
+  tab = open_song(small_song)
+  tab.click("Mute Tea")
+  tab.type("Sound of the lead", "Reed")
+  tab.type("Sound of Silk", "Marimba")
+  expect tab.count(css(".awning")) == 8 and figures(tab) == "0 3 0 0 2 3"
+  tab.click("Play")
+  listen(1300ms)
+  expect Speaker.start.calls.map(call => call.args.tone.instrument) == [:reed, :reed, :marimba]
+  tab.click("As written")
+  expect figures(tab) == "5 8 0 0 0 0"
+}
+
+test "a shorter loop repeats more often" {
+  tab = open_song(small_song)
+  tab.type("Loop of Silk", "2 bars")
+  expect tab.count(css("#market .cloth-1 .awning")) == 8
+}
+
+test "erasing the lead restores every note" {
+  tab = open_song(small_song)
+  tab.click("Erase the lead")
+  expect figures(tab) == "0 11 0 0 0 0" and tab.is_disabled("Erase the lead")
+}
+
+test "new notes snap to the chosen key" {
+  tab = open_song(Song { ..small_song, lead: [] })
+  tab.type("Snap new notes to", "C major / A minor")
+  for key in ["up", "up", "enter", "enter"] { tab.press_in(css("#market"), key) }
+
+  expect drawn_lead(tab) == ["D5@0+1"]
+}
+
+test "a new stall takes a free color and is ready to write in, and there's room for six" {
+  tab = open_song(small_song)
+  tab.click("Remove Silk")
+  for _ in 0..4 { tab.click("Open a stall") }
+
+  expect tab.texts(css(".pen"))[1..7] == ["Tea", "Fish", "Stall 2", "Stall 4", "Stall 5", "Stall 6"]
+  expect tab.texts(css(".pen[aria-pressed=true]")) == ["Stall 6"]
+  expect not tab.is_visible("Open a stall")
+}
+
+test "the pen stays with its stall as others go, and is put down if that one goes" {
+  tab = open_song(small_song)
+  tab.click("Write Silk")
+  tab.click("Remove Tea")
+  expect tab.texts(css(".pen[aria-pressed=true]")) == ["Silk"]
+  tab.click("Remove Silk")
+  expect tab.texts(css(".pen[aria-pressed=true]")) == ["Just look"]
+  tab.click("Remove Fish")
+  expect figures(tab) == "0 0 0 0 0 0"
+}
+
+test "typing a name is one step to undo" {
+  tab = open_song(small_song)
+  for name in ["", "N", "Noodles"] { tab.type("Name of stall 2", name) }
+
+  expect tab.is_visible("Write Noodles")
+  tab.click("Undo")
+  expect tab.value("Name of stall 2") == "Silk"
+}
