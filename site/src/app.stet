@@ -3,6 +3,7 @@ import widgets/tooltips { Tooltips }
 import ./sound/speaker { Speaker }
 import ./sound/synth { Synth }
 import ./views/booths { Booths }
+import ./views/caption { Caption }
 import ./views/controls { SignalBox, SongTools }
 import ./views/market { Market }
 import ./views/pens { PenRack }
@@ -22,6 +23,7 @@ view Page() {
     <SignalBox/>
     <PenRack/>
     <Market/>
+    <Caption/>
     <TallyBoard/>
     <Booths/>
     <ToastList/>

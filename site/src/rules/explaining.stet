@@ -1,0 +1,59 @@
+// Says in words what a backing note does, and why nothing gentler would serve.
+import ../music/notes { Note, steps_per_bar }
+import ../music/pitches { Pitch }
+import ./arranging { Awning }
+import ./folding { Permits, Railway }
+
+pub fn explain(awning: Awning, permits: Permits, railway: Railway) -> Text {
+  note = awning.written
+  subject = "{pitches.name(note.pitch)} in bar {note.start / steps_per_bar + 1}"
+  lead = railway.lead.first_where(
+    it => Railway { lead: [it], clearance: railway.clearance }.is_crowded_by(note)
+  ) else return "{subject} is clear of the lead, and plays as written."
+
+  var sentences: List<Text> = [
+    "{subject} is {gap(note, lead)} the lead’s {pitches.name(lead.pitch)}.",
+    "To make way, it {outcome(awning)}.",
+  ]
+  sentences.extend(obstacles(permits)[..options_passed_over(awning)])
+  sentences.join(" ")
+}
+
+fn gap(note: Note, lead: Note) -> Text {
+  semitones = pitches.distance(note.pitch, lead.pitch)
+  if semitones == 0 { "right on" } else { "{semitones.with_noun("semitone", "semitones")} from" }
+}
+
+fn outcome(awning: Awning) -> Text {
+  note = awning.written
+  match awning.fold {
+    :keep => "stays as it is"
+    :shorten(end) => "is shortened from {note.length()} eighths to {end - note.start}"
+    :octave(to) => "moves {direction(note, to)} an octave to {pitches.name(to)}"
+    :chord_note(to) => "moves {direction(note, to)} to the chord’s {pitches.name(to)}"
+    :drop => "is dropped"
+  }
+}
+
+fn direction(note: Note, to: Pitch) -> Text {
+  if to < note.pitch { "down" } else { "up" }
+}
+
+// Says why each option would have been passed over, from the gentlest on.
+fn obstacles(permits: Permits) -> List<Text> {
+  [
+    if permits.shorten { "Shortening costs over half of it." } else { "It may not be shortened." },
+    if permits.octave { "No octave is free." } else { "It may not change octave." },
+    if permits.chord_note { "No chord note nearby is free." } else { "It may not change note." },
+  ]
+}
+
+fn options_passed_over(awning: Awning) -> Size {
+  match awning.fold {
+    :keep => 0
+    :shorten(end) if 2 * (end - awning.written.start) >= awning.written.length() => 0
+    :octave(_) => 1
+    :chord_note(_) => 2
+    :shorten(_) | :drop => 3
+  }
+}

@@ -1,0 +1,7 @@
+.caption { min-height: 1lh; color: var(--muted-foreground); text-align: center; }
+.caption:has(b) { color: var(--foreground); }
+b { color: var(--cloth, var(--gold)); }
+
+/* There's room for the longest story, so the page doesn't jump as the pointer moves. */
+@media (width < 1260px) { .caption { min-height: 2lh; } }
+@media (width < 700px) { .caption { min-height: 4lh; } }

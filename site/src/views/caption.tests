@@ -1,0 +1,34 @@
+import test_tabs { BrowserTab, css }
+import ../helpers { open_song, point_at, small_song }
+
+with test_tabs
+
+fn story(tab: BrowserTab, steps: F64, pitch: Str) -> Text {
+  point_at(tab, steps, pitch)
+  tab.texts(css(".caption"))[0]
+}
+
+test "pointing at an awning says what it does, and why it does nothing gentler" {
+  tab = open_song(small_song)
+  expect story(tab, 0.5, "C5")
+    == "Tea: C5 in bar 1 is 2 semitones from the lead’s D5."
+      + " To make way, it is shortened from 4 eighths to 2."
+  expect story(tab, 4.5, "C4")
+    == "Tea: C5 in bar 1 is right on the lead’s C5."
+      + " To make way, it moves down an octave to C4. Shortening costs over half of it."
+  expect story(tab, 5.5, "E5")
+    == "Silk: C5 in bar 1 is right on the lead’s C5."
+      + " To make way, it moves up to the chord’s E5."
+      + " Shortening costs over half of it. It may not change octave."
+  expect story(tab, 5.5, "B4")
+    == "Fish: B4 in bar 1 is 1 semitone from the lead’s C5."
+      + " To make way, it is dropped."
+      + " Shortening costs over half of it. It may not change octave. It may not change note."
+  expect story(tab, 8.5, "F3") == "Fish: F3 in bar 2 is clear of the lead, and plays as written."
+}
+
+test "pointing anywhere else names the place" {
+  tab = open_song(small_song)
+  expect story(tab, 2.5, "D5") == "Lead: D5 in bar 1, eighth 3"
+  expect story(tab, 63.5, "C6") == "C6 in bar 8, eighth 8"
+}
