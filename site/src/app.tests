@@ -93,3 +93,13 @@ test "the real synthesizer plays the first example without a fault" {
   tab.click("Stop")
   expect tab.browser_messages() == []
 }
+
+test "each example opens, and Undo brings back the song that it replaced" {
+  (title, tempo) = each(("Night Train", "84"), ("Rush Hour", "138"), ("An empty street", "104"))
+  tab = open_song(small_song)
+  tab.click("Start from…")
+  tab.click(title)
+  expect tab.value("Tempo") == tempo
+  tab.click("Undo")
+  expect figures(tab) == "0 4 1 1 2 3"
+}

@@ -6,6 +6,7 @@ import ../music/pitches { octave }
 import ../music/stalls { Stall, max_stalls }
 import ../state/pen
 import ../state/studio
+import ../writing/improvising
 
 pub view Booths() {
   <div class="booths" tabindex="-1">
@@ -46,6 +47,7 @@ view LeadBooth() {
       </select>
     </label>
     <div class="actions">
+      <button on.click={improvise()}><Icon name={icons.dices}/>"Make up a tune"</button>
       <button
         disabled={studio.song.lead.is_empty()}
         on.click={studio.change(song => song.lead = [])}
@@ -54,6 +56,14 @@ view LeadBooth() {
       </button>
     </div>
   </article>
+}
+
+fn improvise() {
+  tune = improvising.tune(studio.song, u64(Random.below(1_000_000_000)))
+  studio.change(song => {
+    song.lead = copy tune
+    song.has_lead = true
+  })
 }
 
 fn read_key(text: Str) -> Key? { Key.of(try text.to_int()) }

@@ -90,3 +90,9 @@ test "typing a name is one step to undo" {
   tab.click("Undo")
   expect tab.value("Name of stall 2") == "Silk"
 }
+
+test "a made-up tune goes on the line, and the stalls make way for it" {
+  tab = open_song(Song { ..small_song, has_lead: false })
+  tab.click("Make up a tune")
+  expect drawn_lead(tab).size > 20 and figures(tab).starts_with("0 ")
+}
