@@ -4,10 +4,11 @@ import ./sound/speaker { Speaker }
 import ./sound/synth { Synth }
 import ./views/booths { Booths }
 import ./views/caption { Caption }
-import ./views/controls { SignalBox, SongTools }
+import ./views/controls { SignalBox }
 import ./views/market { Market }
 import ./views/pens { PenRack }
 import ./views/tally { TallyBoard }
+import ./views/tools { SongTools }
 
 with Speaker = Synth {}
 

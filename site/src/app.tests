@@ -103,3 +103,13 @@ test "each example opens, and Undo brings back the song that it replaced" {
   tab.click("Undo")
   expect figures(tab) == "0 4 1 1 2 3"
 }
+
+test "the MIDI file has the version that's being heard" {
+  tab = open_song(small_song)
+  tab.click("Download MIDI")
+  tab.click("As written")
+  tab.click("Download MIDI")
+  tea_strikes_c4: List<u8> = [0x91, 60]
+  expect tab.downloads().map(file => (file.name, file.body.contains(tea_strikes_c4)))
+    == [("melody-making-way.mid", true), ("melody-as-written.mid", false)]
+}

@@ -1,5 +1,3 @@
-.tools { --gap: 4px; }
-
 .signal-box { display: flex; flex-wrap: wrap; gap: 12px 28px; align-items: center; }
 
 .play { width: 112px; height: 46px; border-radius: 999px; font-size: 1.05rem; font-weight: 700; }

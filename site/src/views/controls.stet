@@ -1,36 +1,10 @@
 // The controls above the market.
 import icons { Icon }
-import widgets/menus { Menu, MenuItem }
-import widgets/toasts
-import ../music/examples { Example }
 import ../rules/arranging { Version }
 import ../rules/folding { max_clearance }
 import ../music/songs { max_tempo, min_tempo }
 import ../state/player
 import ../state/studio
-
-pub view SongTools() {
-  <div class="row tools">
-    <Menu>
-      view label() { <Icon name={icons.store}/>"Start from…" }
-      for example in Example.all {
-        <MenuItem on.click={start_from(example)}>{example.title}</MenuItem>
-      }
-    </Menu>
-    <button class="ghost" disabled={not studio.can_undo} on.click={studio.undo()}>
-      <Icon name={icons.undo_2}/>"Undo"
-    </button>
-    <button class="ghost" disabled={not studio.can_redo} on.click={studio.redo()}>
-      <Icon name={icons.redo_2}/>"Redo"
-    </button>
-  </div>
-}
-
-fn start_from(example: Example) {
-  if example.song() == studio.song { return }
-  studio.change(song => song = example.song())
-  toasts.show("Opened “{example.title}”. Undo brings back what you had.")
-}
 
 pub view SignalBox() {
   <div class="signal-box">
