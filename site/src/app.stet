@@ -2,9 +2,11 @@ import widgets/toasts { ToastList }
 import widgets/tooltips { Tooltips }
 import ./sound/speaker { Speaker }
 import ./sound/synth { Synth }
+import ./state/commands
 import ./views/booths { Booths }
 import ./views/caption { Caption }
 import ./views/controls { SignalBox }
+import ./views/guide { Guide }
 import ./views/market { Market }
 import ./views/pens { PenRack }
 import ./views/tally { TallyBoard }
@@ -13,7 +15,7 @@ import ./views/tools { SongTools }
 with Speaker = Synth {}
 
 view Page() {
-  <main class="dark">
+  <main class="dark" on.keydown={commands.press(event)}>
     <header class="masthead">
       <hgroup>
         <h1>"Make Way for the " <em>"Melody"</em></h1>
@@ -27,6 +29,7 @@ view Page() {
     <Caption/>
     <TallyBoard/>
     <Booths/>
+    <Guide/>
     <ToastList/>
     <Tooltips/>
   </main>

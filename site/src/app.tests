@@ -113,3 +113,17 @@ test "the MIDI file has the version that's being heard" {
   expect tab.downloads().map(file => (file.name, file.body.contains(tea_strikes_c4)))
     == [("melody-making-way.mid", true), ("melody-as-written.mid", false)]
 }
+
+test "the keys do what the guide says, except while a name is being typed" {
+  tab = open_song(small_song)
+  tab.press("c")
+  tab.press_in("Name of stall 1", "c")
+  expect figures(tab) == "7 11 0 0 0 0"
+  tab.click("Lead on the line")
+  tab.press("ctrl+z")
+  expect tab.is_checked("Lead on the line")
+  tab.press("ctrl+shift+z")
+  expect not tab.is_checked("Lead on the line")
+  tab.press("p")
+  expect tab.is_visible("Stop")
+}

@@ -1,5 +1,6 @@
 // Turns the pointer's and the keyboard's events over the market into gestures.
 import ../state/pen
+import ../state/player
 import ../state/studio
 import ./plan
 
@@ -61,7 +62,8 @@ fn press_key(event: KeyEvent) {
     "ArrowRight" => pen.move_by(1, 0)
     "ArrowUp" => pen.move_by(0, 1)
     "ArrowDown" => pen.move_by(0, -1)
-    "Enter" if event.repeat => {}
+    "Enter" | " " if event.repeat => {}
+    " " => player.play_or_stop()
     "Enter" => if studio.gesture is none { pen.press(event.shift) } else { studio.finish_gesture() }
     "Escape" => studio.cancel_gesture()
     else => return

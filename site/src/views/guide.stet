@@ -1,0 +1,41 @@
+import widgets/shortcuts
+import ../state/commands
+
+pub view Guide() {
+  <footer class="guide">
+    <section>
+      <h2>"The rules of the market"</h2>
+      <p>
+        "The shading around the track is the clearance, and no backing note may sound in it. "
+        "A note that would gets the first of these that its stall permits and that clears the way:"
+      </p>
+      <ol>
+        <li><b>"Shorten it"</b> ", if at least half of it is left."</li>
+        <li><b>"Move it an octave"</b> " down, or else up."</li>
+        <li><b>"Pick the nearest chord note"</b> " within an octave."</li>
+        <li><b>"Shorten it to a stub"</b> ", or else " <b>"drop it"</b> "."</li>
+      </ol>
+    </section>
+    <section>
+      <h2>"Writing your own"</h2>
+      <p>
+        "Choose a part beside “Write”, and draw in the market. "
+        "A stall is a loop, so a note that you draw in one repeat shows up in them all. "
+        "If it follows the chords, each note takes the nearest note of its bar’s chord."
+      </p>
+      <p>
+        "A dotted outline is where a folded note was written. "
+        "Take the lead off the line, and every note goes back there. "
+        "Your song is saved in this browser."
+      </p>
+    </section>
+    <section>
+      <h2>"Keys"</h2>
+      <shortcuts.Sheet commands={commands.all}/>
+      <p id="market-keys">
+        "In the market, the arrows move the cursor. Enter starts a drag, and Enter again ends it. "
+        "Shift+Enter on a note’s last eighth stretches it, and Escape lets go."
+      </p>
+    </section>
+  </footer>
+}
