@@ -13,6 +13,8 @@
   --popover: #262045;
   --muted: #2a2449;
   --secondary: #352d5c;
+  --selected: #352d5c;
+  --destructive: #ff9089;
   --accent: #352d5c;
   --muted-foreground: #b5add0;
   --border: #352e58;

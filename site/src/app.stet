@@ -11,6 +11,7 @@ import ./views/market { Market }
 import ./views/pens { PenRack }
 import ./views/tally { TallyBoard }
 import ./views/tools { SongTools }
+import ./views/train { Siding }
 
 with Speaker = Synth {}
 
@@ -21,6 +22,7 @@ view Page() {
         <h1>"Make Way for the " <em>"Melody"</em></h1>
         <p>"Backing loops fold out of the tune’s path like market awnings before a train."</p>
       </hgroup>
+      <Siding/>
       <SongTools/>
     </header>
     <SignalBox/>

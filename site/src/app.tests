@@ -127,3 +127,8 @@ test "the keys do what the guide says, except while a name is being typed" {
   tab.press("p")
   expect tab.is_visible("Stop")
 }
+
+test "random use never breaks the page" {
+  set_time_limit(120s)
+  open_song(small_song).run_random_steps(120)
+}

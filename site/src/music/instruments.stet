@@ -4,7 +4,7 @@ pub table Instrument | label: Str {
   flute              | "Flute"
   reed               | "Reed"
   strings            | "Strings"
-  keys               | "Electric piano"
+  keys               | "Keys"
   guitar             | "Guitar"
   marimba            | "Marimba"
   bass               | "Bass"

@@ -1,5 +1,5 @@
 import tasks
-import test_tabs { css }
+import test_tabs { css, open_blank_tab }
 import ../helpers { FakeSpeaker, drawn_awnings, listen, number, open_song, small_song }
 import ../music/notation { line }
 import ../music/pitches
@@ -110,4 +110,20 @@ test "the train keeps time with the sound, and the awnings spread out behind it"
   expect drawn_awnings(tab, 0) == ["C5@0", "C5@4", "C5@7"]
   tab.click("Stop")
   expect drawn_awnings(tab, 0) == ["C5@0×0.5", "C4@4", "C5@7"]
+}
+
+test "on a phone, the page fits, a finger only looks, and the view follows the train" {
+  set_time_limit(120s)
+  tab = open_blank_tab()
+  tab.add_touch_screen()
+  tab.resize(390, 800)
+  tab.visit("/")
+  tab.type("Tempo", "180")
+  tab.set_frame_rate(4)
+  expect not tab.overflows_horizontally(css("html"))
+  expect tab.texts(css(".pen[aria-pressed=true]")) == ["Just look"]
+  tab.click("Play")
+  listen(2500ms)
+  expect tab.bounding_box(css("#market")).x < 0.0
+    and 100.0 < tab.bounding_box(css(".playhead")).x < 200.0
 }

@@ -9,8 +9,8 @@
 .folded .cross { opacity: 1; stroke-width: 2; }
 .folded .rope { opacity: 0.35; }
 
-.crowding .pale { fill: var(--alarm); }
-.crowding .outline { opacity: 1; stroke: var(--alarm); stroke-width: 3; stroke-dasharray: none; }
+.crowding { --cloth: var(--alarm); }
+.crowding .outline { opacity: 1; stroke-width: 3; stroke-dasharray: none; }
 
 @media (prefers-reduced-motion: reduce) {
   .cloth, .outline, .rope, .cross { transition: none; }

@@ -66,7 +66,7 @@ test "a new stall takes a free color and is ready to write in, and there's room 
   tab.click("Remove Silk")
   for _ in 0..4 { tab.click("Open a stall") }
 
-  expect tab.texts(css(".pen"))[1..7] == ["Tea", "Fish", "Stall 2", "Stall 4", "Stall 5", "Stall 6"]
+  expect tab.texts(css(".pen"))[2..] == ["Tea", "Fish", "Stall 2", "Stall 4", "Stall 5", "Stall 6"]
   expect tab.texts(css(".pen[aria-pressed=true]")) == ["Stall 6"]
   expect not tab.is_visible("Open a stall")
 }

@@ -1,4 +1,4 @@
-.caption { min-height: 1lh; color: var(--muted-foreground); text-align: center; }
+.caption { min-height: 1lh; margin: 0 0 -8px; color: var(--muted-foreground); text-align: center; }
 .caption:has(b) { color: var(--foreground); }
 b { color: var(--cloth, var(--gold)); }
 

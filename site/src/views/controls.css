@@ -35,3 +35,9 @@
 .comparison [aria-pressed="true"]::before { opacity: 1; box-shadow: 0 0 10px var(--lamp); }
 .version-as_written { --lamp: var(--alarm); }
 .version-making_way { --lamp: var(--all-clear); }
+
+@media (width < 700px) {
+  .signal-box { column-gap: 12px; }
+  .play { flex: 1 1 96px; padding: 0; }
+  .comparison button { padding: 0 11px; }
+}

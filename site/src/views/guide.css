@@ -10,4 +10,4 @@
 
 section { display: grid; gap: 8px; align-content: start; }
 h2, b { color: var(--foreground); }
-ol { margin: 0; }
+p, ol, h2 { margin: 0; }

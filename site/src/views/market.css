@@ -1,11 +1,11 @@
-.scroller {
+#scroller {
   overflow-x: auto;
   border: 1px solid var(--border);
   border-radius: 12px;
   background: linear-gradient(#1b1735, #221a38 60%, #2a1c36);
 }
 
-.street { display: grid; grid-template-columns: 28px 1fr; min-width: 1080px; }
+.street { display: grid; grid-template-columns: 28px 1fr; }
 
 svg { display: block; width: 100%; }
 

@@ -14,11 +14,24 @@ import ./route { Route }
 import ./surface { Surface }
 import ./train { Train }
 
+// On a narrower screen than this, the market scrolls sideways.
+const least_width = 1080
+
 pub view Market() {
   live rails = Route.through(studio.railway.lead)
 
-  <div class="scroller">
-    <div class="street">
+  // The view doesn't move under someone who's writing.
+  task follow_the_train {
+    run while player.is_playing and pen.part is none
+    restart on player.position
+
+    (window_width, _) = Window.size()
+    train = (player.position * F64(least_width) / F64(step_count)).to_int_clamped(0, least_width)
+    if window_width < least_width { Window.scroll("scroller", train - window_width / 3, 0) }
+  }
+
+  <div id="scroller">
+    <div class="street" style.min-width="{least_width}px">
       <ChordSigns/>
       <PitchLabels/>
       <Surface>

@@ -1,8 +1,9 @@
 .rack, .pens { display: flex; flex-wrap: wrap; gap: 6px; align-items: center; }
 .rack { justify-content: space-between; }
-.pens > span { margin-right: 4px; }
+.pens > span { margin: 0 4px 0 10px; }
 
 .pen {
+  flex: none;
   display: flex;
   gap: 7px;
   align-items: center;
@@ -23,3 +24,7 @@ i {
 }
 
 i.gold { border-radius: 5px; background: var(--gold); }
+
+@media (width < 700px) {
+  .pens { flex-wrap: nowrap; overflow-x: auto; }
+}

@@ -6,6 +6,7 @@ import ../state/studio
 pub view PenRack() {
   <div class="rack">
     <div class="pens" role="group" aria-label="Part to write">
+      <PenButton choice={:look}><Icon name={icons.eye}/>"Just look"</PenButton>
       <span class="muted">"Write"</span>
       <PenButton choice={:lead} aria-label="Write the lead"><i class="gold"></i>"Lead"</PenButton>
       for i, stall in studio.song.stalls key i {
@@ -13,11 +14,14 @@ pub view PenRack() {
           <i class="cloth-{stall.cloth}"></i>{stall.title()}
         </PenButton>
       }
-      <PenButton choice={:look}><Icon name={icons.eye}/>"Just look"</PenButton>
     </div>
-    if pen.part is not none {
-      <p class="muted">"Drag to draw, move or stretch a note. Click one to erase it."</p>
-    }
+    <p class="muted">
+      if pen.part is none {
+        "Choose a part to write in it."
+      } else {
+        "Drag to draw, move or stretch a note. Click one to erase it."
+      }
+    </p>
   </div>
 }
 

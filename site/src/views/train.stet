@@ -10,12 +10,6 @@ pub view Train(route: Route?) {
   live x = player.position * F64(plan.step_width)
 
   <svg class="train" viewBox="0 0 {plan.width} {plan.height}" aria-hidden="true">
-    <defs>
-      <linearGradient id="beam">
-        <stop offset="0" stop-color="#fff2c4" stop-opacity="0.6"/>
-        <stop offset="1" stop-color="#fff2c4" stop-opacity="0"/>
-      </linearGradient>
-    </defs>
     <rect class="playhead" x={@x} width="1" height={plan.height}/>
     if route is some(rails) {
       <Vehicles route={rails} front={@x}/>
@@ -26,6 +20,32 @@ pub view Train(route: Route?) {
       }
     }
   </svg>
+}
+
+// Until the music starts, the train waits in a siding beside the title.
+pub view Siding() {
+  <svg class="siding" viewBox="0 -26 280 52" aria-hidden="true">
+    <Beam/>
+    <path class="sleepers" d="M0 0 H280"/>
+    <path class="rails" d="M0 -4 H280 M0 4 H280"/>
+    <g class="waiting" class.departed={player.is_playing}>
+      for i in 0..vehicle_count {
+        <g transform="translate({180.0 - F64(i) * vehicle_length} 0)">
+          if i == 0 { <Engine/> } else { <Carriage/> }
+        </g>
+      }
+    </g>
+  </svg>
+}
+
+// The siding is always on the page, so it defines this for every engine.
+view Beam() {
+  <defs>
+    <linearGradient id="beam">
+      <stop offset="0" stop-color="#fff2c4" stop-opacity="0.6"/>
+      <stop offset="1" stop-color="#fff2c4" stop-opacity="0"/>
+    </linearGradient>
+  </defs>
 }
 
 view Vehicles(route: Route, front: F64) {

@@ -55,7 +55,7 @@ pub fn Gesture.preview(self, song: Song) -> Song {
 }
 
 pub fn Gesture.apply(self, song: Song) -> Song {
-  var changed = song
+  var changed = copy song
   if @grip is :body(held) | :end(held) { @part.erase(edit changed, held.index) }
   if @note(song) is some(note) { @part.write(edit changed, note) }
   changed
