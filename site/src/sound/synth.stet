@@ -7,7 +7,7 @@ import ./tones { Tone, lead_channel }
 
 const fade_seconds = 0.03
 const vibrato_hertz = 5.2
-const lead_boost = 1.15
+const lead_boost = 1.5
 
 // The lead is in the middle, and the stalls stand on alternate sides of it.
 const pans = [0.0, -0.25, 0.3, -0.35, 0.05, -0.15, 0.2]
