@@ -3,7 +3,7 @@
 @palette { color: #ffc94d; gray: neutral }
 
 /* It's always night in the market. */
-:root, .dark {
+:root:has(.dark), .dark {
   --gold: #ffc94d;
   --alarm: #ff6259;
   --all-clear: #62e0a0;
@@ -14,12 +14,10 @@
   --muted: #2a2449;
   --secondary: #352d5c;
   --selected: #352d5c;
-  --destructive: #ff9089;
   --accent: #352d5c;
   --muted-foreground: #b5add0;
   --border: #352e58;
   --input: #857cb0;
-  --sidebar: #1d1936;
   --ring: #ffc94d;
   --primary: #ffc94d;
   --primary-text: #ffc94d;
