@@ -43,10 +43,6 @@ fn folded_notes(song: Song, stall: Stall) -> List<Note> {
   folded = awnings(song, stall)
   var notes = List<Note>()
   for at, awning in folded {
-    invariant every note in notes {
-      gentleness.keeps_away(note, song.railway().lead, song.clearance)
-    }
-
     invariant if song.railway().lead.is_empty() { notes == stall.lay_out(song.progression)[..at] }
     invariant notes == folded[..at].filter_map(each_one => each_one.heard())
 

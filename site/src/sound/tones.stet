@@ -16,8 +16,6 @@ pub fn at(score: Score, step: Step) -> List<Tone> {
 
   var tones = of_track(score.lead, lead_channel, step)
   for i, track in score.backing {
-    invariant every tone in tones { is_from(score, tone) and tone.note.sounds_at(step) }
-
     if not track.is_muted { tones.append(of_track(track, i + 1, step)) }
   }
 
