@@ -104,7 +104,10 @@ fn Gesture.moved_start(self, held: Held) -> Cell {
 // Returns the pitch of the note in hand.
 pub fn Gesture.pitch(self, song: Song) -> pitches.Pitch {
   match @grip {
-    :empty_cell => @part.snap(song, Cell { ..@from, step: min(@from.step, @to.step) })
+    :empty_cell => {
+      repeat_start = @from.step - @from.step % @part.loop_steps(song)
+      @part.snap(song, Cell { ..@from, step: @to.step.clamp(repeat_start, @from.step) })
+    }
     :body(held) if @to.pitch != @from.pitch => @part.snap(song, @moved_start(held))
     :body(held) | :end(held) => held.laid_out.pitch
   }

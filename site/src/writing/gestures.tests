@@ -50,6 +50,10 @@ test "a note that's drawn in any repeat goes into the loop, and stops at its end
     == line("C5 - . . . . B3 -")
 }
 
+test "a note that's drawn back past the start of its repeat keeps its own bar's chord" {
+  expect drag(song, :stall(0), [at(9, "D4"), at(3, "D4")]).stalls[0].notes == line("D4+C5 -")
+}
+
 test "an awning can be picked up where it's written, where it has folded to, or in a repeat" {
   expect drag(song, :stall(0), [each(at(0, "C5"), at(0, "C4"), at(9, "B4"))]).stalls[0].notes == []
 }
