@@ -42,7 +42,9 @@ test "taking the lead off restores every stall, and putting it back folds them a
   expect drawn_lead(tab) == [] and figures(tab) == "0 11 0 0 0 0"
   expect drawn_awnings(tab, 0) == ["C5@0", "C5@4", "C5@7"]
   expect drawn_awnings(tab, 1) == ["C5@5", "C5@6"]
+  expect tab.count(css(".track")) == 0
   tab.click("Lead on the line")
+  expect (tab.attribute(css(".track .rails"), "d") else "").contains(" 60 115.0 ")
   expect figures(tab) == "0 4 1 1 2 3"
 }
 
@@ -112,6 +114,8 @@ test "the MIDI file has the version that's being heard" {
   tea_strikes_c4: List<u8> = [0x91, 60]
   expect tab.downloads().map(file => (file.name, file.body.contains(tea_strikes_c4)))
     == [("melody-making-way.mid", true), ("melody-as-written.mid", false)]
+  half_second_beat: List<u8> = [0xff, 0x51, 3, 0x07, 0xa1, 0x20]
+  expect tab.downloads()[0].body.contains(half_second_beat)
 }
 
 test "the keys do what the guide says, except while a name is being typed" {

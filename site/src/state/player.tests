@@ -41,6 +41,15 @@ test "the folded notes are what's heard, each time round" {
   }
 }
 
+test "a note that lasts the whole song is struck again each time round" {
+  set_time_limit(120s)
+  tab = open_song(Song { ..small_song, tempo: 180, lead: line("C5" + " -".repeat(63)), stalls: [] })
+  tab.set_frame_rate(2)
+  tab.click("Play")
+  listen(11s)
+  expect Speaker.start.calls.size == 2
+}
+
 test "as written, the crowding is heard" {
   tab = open_song(small_song)
   tab.click("As written")
@@ -107,6 +116,7 @@ test "the train keeps time with the sound, and the awnings spread out behind it"
   expect 72.0 <= number(tab, css(".playhead"), "x") <= 80.0 and tab.count(css(".engine")) > 0
   expect drawn_awnings(tab, 0) == ["C5@0×0.5", "C4@4", "C5@7"]
   listen(2500ms)
+  expect tab.texts(css(".lit .lantern")) == ["2"]
   expect drawn_awnings(tab, 0) == ["C5@0", "C5@4", "C5@7"]
   tab.click("Stop")
   expect drawn_awnings(tab, 0) == ["C5@0×0.5", "C4@4", "C5@7"]

@@ -96,3 +96,10 @@ test "a made-up tune goes on the line, and the stalls make way for it" {
   tab.click("Make up a tune")
   expect drawn_lead(tab).size > 20 and figures(tab).starts_with("0 ")
 }
+
+test "a double click removes only one stall" {
+  tab = open_song(small_song)
+  tab.double_click("Remove Tea")
+  expect drawn_awnings(tab, 1) == ["E5@5", "E5@6"]
+    and tab.texts(css(".pen"))[2..] == ["Silk", "Fish"]
+}
