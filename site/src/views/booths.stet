@@ -150,18 +150,15 @@ view Signboard(index: Size, stall: Stall) {
       class="ghost icon"
       aria-label="Remove {stall.title()}"
       data-tip="Remove"
-      on.click={remove(index, event)}
+      on.click={remove(index)}
     >
       <Icon name={icons.trash_2}/>
     </button>
   </div>
 }
 
-fn remove(index: Size, event: PointerEvent) {
-  // The second half of a double click would land on the next stall's button.
-  if event.click_count <= 1 {
-    studio.change(song => { _ = song.stalls.remove(index) })
-  }
+fn remove(index: Size) {
+  studio.change(song => { _ = song.stalls.remove(index) })
 }
 
 view InstrumentField(owner: Str, instrument: Instrument, on.pick: Instrument) {
