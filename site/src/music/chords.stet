@@ -32,7 +32,16 @@ pub Chord is Json
 pub fn Chord.has(self, pitch: Pitch) -> Bool { has_interval(@quality, (pitch - @root) % octave) }
 
 pub fn Chord.nearest(self, pitch: Pitch) -> Pitch {
+  claim is_nearest(self, pitch, result)
+
   pitches.nearest(pitch, other => @has(other)) else panic("every chord has a root")
+}
+
+// It's in the chord, no other note of the chord is closer, and it's the higher of two as close.
+pub spec fn is_nearest(chord: Chord, to: Pitch, found: Pitch) -> Bool {
+  chord.has(found) and every other: Pitch {
+    if chord.has(other) { ((found - to).abs(), -found) <= ((other - to).abs(), -other) }
+  }
 }
 
 pub fn Chord.name(self) -> Text { "{pitches.class_name(@root)}{@quality.label}" }
@@ -40,4 +49,10 @@ pub fn Chord.name(self) -> Text { "{pitches.class_name(@root)}{@quality.label}" 
 // There's one chord for each bar.
 pub type Progression = List<Chord> where it.size == bar_count
 
-pub fn at(progression: Progression, step: Step) -> Chord { progression[step / steps_per_bar] }
+pub fn at(progression: Progression, step: Step) -> Chord {
+  claim every bar, chord in progression {
+    if bar * steps_per_bar <= step < (bar + 1) * steps_per_bar { result == chord }
+  }
+
+  progression[step / steps_per_bar]
+}

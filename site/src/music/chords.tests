@@ -16,6 +16,17 @@ test "each kind of chord has the notes that a musician would expect" {
   expect spell("Bdim") == "D4 F4 B4"
 }
 
+test "a chord has the same shape on every root, and in every octave" {
+  quality = Quality.all[each(0..Quality.all.size)]
+  on_c = Chord { root: 0, quality }
+  for root in 0..octave {
+    chord = Chord { root, quality }
+    for pitch in pitches.lowest..=pitches.highest {
+      expect chord.has(pitch) == on_c.has(60 + (pitch - root) % 12)
+    }
+  }
+}
+
 test "no chord note is closer than the nearest" (chord: Chord, pitch: Pitch, other: Pitch) {
   found = chord.nearest(pitch)
   expect chord.has(found)

@@ -33,6 +33,14 @@ pub fn Stall.loop_steps(self) -> Int { @bars * steps_per_bar }
 
 // Returns the stall's original notes for the whole song, one repeat after another.
 pub fn Stall.lay_out(self, progression: Progression) -> List<Note> {
+  // Each repeat has every note of the loop in its place, and there are no other notes.
+  claim result.size == (bar_count / @bars) * @notes.size
+  claim every repeat in 0..bar_count / @bars {
+    every i, written in @notes {
+      is_repeat(result[repeat * @notes.size + i], written, repeat, self, progression)
+    }
+  }
+
   var laid_out = List<Note>()
   for repeat in 0..bar_count / @bars {
     offset = repeat * @loop_steps()
@@ -45,6 +53,23 @@ pub fn Stall.lay_out(self, progression: Progression) -> List<Note> {
   }
 
   laid_out
+}
+
+// A repeat of a note is whole loops later. It has the same pitch, unless its stall follows the
+// chords, and then it's fitted to the chord of the bar that it starts in.
+spec fn is_repeat(
+  note: Note,
+  written: Note,
+  repeat: Int,
+  stall: Stall,
+  progression: Progression,
+) -> Bool {
+  offset = repeat * stall.bars * steps_per_bar
+  is_in_place = note.start == written.start + offset and note.end == written.end + offset
+  if not stall.follows_chords { return is_in_place and note.pitch == written.pitch }
+
+  chord = progression[note.start / steps_per_bar]
+  is_in_place and chords.is_nearest(chord, written.pitch, note.pitch)
 }
 
 // A longer loop is filled with copies of the old one, so it sounds the same. A shorter one is cut.
