@@ -33,7 +33,12 @@ pub fn Chord.has(self, pitch: Pitch) -> Bool { has_interval(@quality, (pitch - @
 
 pub fn Chord.nearest(self, pitch: Pitch) -> Pitch {
   claim is_nearest(self, pitch, result)
+  claim never panics
 
+  // The search can't come up empty, since the chord's root is in the lowest octave.
+  spec low_root: Pitch = pitches.lowest + @root
+  prove @has(low_root)
+  prove any other: Pitch { other == low_root and @has(other) }
   pitches.nearest(pitch, other => @has(other)) else panic("every chord has a root")
 }
 

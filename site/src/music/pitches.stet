@@ -18,7 +18,13 @@ pub fn distance(a: Pitch, b: Pitch) -> Int { (a - b).abs() }
 
 // Finds the closest pitch that's wanted, or the higher of two that are equally close.
 pub fn nearest(pitch: Pitch, is_wanted: fn(Pitch) -> Bool) -> Pitch? {
+  claim if result is none {
+    every other: Pitch { not is_wanted(other) }
+  }
+
   for semitones in 0..=highest - lowest {
+    invariant every other: Pitch { (other - pitch).abs() >= semitones or not is_wanted(other) }
+
     if Pitch.of(pitch + semitones) is some(above) and is_wanted(above) { return above }
     if Pitch.of(pitch - semitones) is some(below) and is_wanted(below) { return below }
   }

@@ -42,6 +42,10 @@ pub data Song {
 pub Song is Json
 
 pub fn Song.railway(self) -> Railway {
+  // Gentleness is judged against this, so more lead or more room would pass off needless folds.
+  claim result.clearance == @clearance
+  claim if @has_lead { result.lead == @lead } else { result.lead.is_empty() }
+
   Railway { lead: if @has_lead { @lead } else { [] }, clearance: @clearance }
 }
 

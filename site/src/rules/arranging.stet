@@ -65,6 +65,10 @@ fn backing_track(song: Song, stall: Stall, version: Version) -> Track {
 }
 
 pub fn score(song: Song, version: Version) -> Score {
+  // Every song has a score, so the claims below leave none out.
+  claim never panics
+  claim terminates
+
   // No backing note sounds within the clearance of the lead.
   claim if version == :making_way {
     every track in result.backing {
@@ -83,15 +87,31 @@ pub fn score(song: Song, version: Version) -> Score {
   // What's heard is just what each note's gentlest fold leaves of it.
   claim if version == :making_way {
     every i, stall in song.stalls {
-      result.backing[i].notes == awnings(song, stall).filter_map(awning => awning.heard())
+      result.backing[i].notes
+        == awnings(song, stall).filter_map(awning => awning.fold.apply(awning.written))
     }
   }
 
   // The lead never gives way.
   claim if song.has_lead { result.lead.notes == song.lead } else { result.lead.notes.is_empty() }
 
+  // Each part has its own sound, and only a stall that was muted is silent.
+  claim result.lead.instrument == song.lead_instrument and not result.lead.is_muted
+  claim every i, stall in song.stalls {
+    result.backing[i].instrument == stall.instrument
+      and result.backing[i].is_muted == stall.is_muted
+  }
+
   Score {
     lead: Track { name: "Lead", instrument: song.lead_instrument, notes: song.railway().lead },
     backing: song.stalls.map(stall => backing_track(song, stall, version)),
   }
+}
+
+// No harm comes to a note that isn't in the lead's way.
+pub proof fn a_clear_note_is_heard_as_written(song: Song, index: Size, note: Note) {
+  require index < song.stalls.size and song.stalls[index].lay_out(song.progression).has(note)
+  require gentleness.keeps_away(note, song.lead, song.clearance)
+
+  claim score(song, :making_way).backing[index].notes.has(note)
 }

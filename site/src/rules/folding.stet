@@ -74,6 +74,14 @@ pub fn choose(note: Note, chord: Chord, permits: Permits, railway: Railway) -> F
 
 // Returns what's left of the note to hear.
 pub fn Fold.apply(self, note: Note) -> Note? {
+  // Only a drop loses the note. Any other fold changes the one thing that it names, and no more.
+  claim (result is none) == (self == :drop)
+  claim if result is some(heard) {
+    heard.start == note.start
+      and heard.end == (if self is :shorten(end) { end } else { note.end })
+      and heard.pitch == (if self is :octave(to) | :chord_note(to) { to } else { note.pitch })
+  }
+
   match self {
     :keep => note
     :shorten(end) => Note { ..note, end }
