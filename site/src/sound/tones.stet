@@ -10,12 +10,17 @@ pub const lead_channel = 0
 pub data Tone { channel: Int, instrument: Instrument, note: Note }
 
 pub fn at(score: Score, step: Step) -> List<Tone> {
-  claim every tone in result {
-    is_from(score, tone) and tone.note.start <= step < tone.note.end
+  // It gives just the tones that are due, with none left out and none doubled.
+  claim every tone: Tone {
+    result.has(tone) == (is_from(score, tone) and tone.note.start <= step < tone.note.end)
   }
+
+  claim are_distinct(result)
 
   var tones = of_track(score.lead, lead_channel, step)
   for i, track in score.backing {
+    invariant are_distinct(tones) and every tone in tones { tone.channel <= i }
+
     if not track.is_muted { tones.append(of_track(track, i + 1, step)) }
   }
 
@@ -24,9 +29,12 @@ pub fn at(score: Score, step: Step) -> List<Tone> {
 
 // Two notes may fold onto each other, and then they sound as one and not twice as loud.
 fn of_track(track: Track, channel: Int, step: Step) -> List<Tone> {
-  claim every tone in result {
-    tone.channel == channel and track.notes.has(tone.note) and tone.note.sounds_at(step)
+  claim every tone: Tone {
+    result.has(tone)
+      == (tone.channel == channel and plays(track, tone) and tone.note.sounds_at(step))
   }
+
+  claim are_distinct(result)
 
   var tones = List<Tone>()
   for note in track.notes {
@@ -39,9 +47,19 @@ fn of_track(track: Track, channel: Int, step: Step) -> List<Tone> {
 
 spec fn is_from(score: Score, tone: Tone) -> Bool {
   if tone.channel == lead_channel {
-    score.lead.notes.has(tone.note)
+    plays(score.lead, tone)
   } else {
-    any track in score.backing { track.notes.has(tone.note) }
+    score.backing.get(tone.channel - 1) is some(track) and not track.is_muted and plays(track, tone)
+  }
+}
+
+spec fn plays(track: Track, tone: Tone) -> Bool {
+  tone.instrument == track.instrument and track.notes.has(tone.note)
+}
+
+spec fn are_distinct(tones: [Tone]) -> Bool {
+  every later in 0..tones.size {
+    every earlier in 0..later { tones[earlier] != tones[later] }
   }
 }
 
