@@ -1,6 +1,7 @@
 // A small song whose folds were worked out by hand, and ways to read the market's drawing back.
 import json
 import test_tabs { BrowserTab, css, open_blank_tab, wait }
+import ./music/examples { Example }
 import ./music/notation { line, progression }
 import ./music/pitches
 import ./music/songs { Song }
@@ -35,6 +36,24 @@ pub const small_song = Song {
       notes: line(". . . . B4 B4 B4+A4 . | F3 F3"),
       follows_chords: false,
       permits: Permits { octave: false, chord_note: false },
+    },
+  ],
+}
+
+const rush_hour = Example.rush.song()
+
+// It has all six stalls, no two bars alike, and notes at both ends of the range and of the song.
+pub const full_song = Song {
+  ..rush_hour,
+  tempo: 150,
+  stalls: rush_hour.stalls + [
+    Stall {
+      name: "Bells",
+      cloth: 5,
+      instrument: :reed,
+      bars: 2,
+      notes: line("C6 - - . A4 - - - | - - C2 . . . C6 -"),
+      follows_chords: false,
     },
   ],
 }

@@ -1,10 +1,11 @@
 import tasks
 import test_tabs { css, open_blank_tab }
-import ../helpers { FakeSpeaker, drawn_awnings, listen, number, open_song, small_song }
+import ../helpers { FakeSpeaker, drawn_awnings, full_song, listen, number, open_song, small_song }
 import ../music/notation { line }
 import ../music/pitches
 import ../music/songs { Song }
 import ../music/stalls { Stall }
+import ../rules/arranging
 
 with test_tabs, Speaker = FakeSpeaker {}
 
@@ -41,6 +42,42 @@ test "the folded notes are what's heard, each time round" {
   }
 }
 
+// Names a tone, and the step of the full song on which the speaker starts or silences it.
+fn cue(tone: Tone, time: F64) -> Text {
+  steps = (time - Speaker.start.calls[0].args.time) / 0.2
+  expect (steps - steps.round()).abs() < 0.005
+  describe(steps.round().to_int() else panic("it's too late"), tone)
+}
+
+fn describe(step: Int, tone: Tone) -> Text {
+  "{step.zero_pad(3)} {tone.channel} {tone.instrument.name} {pitches.name(tone.note.pitch)}"
+}
+
+test "every note of six stalls and eight bars starts and ends on time, twice round" {
+  set_time_limit(120s)
+  tab = open_song(full_song)
+  tab.set_frame_rate(1)
+  tab.click("Play")
+
+  // By now the speaker has been told of the last step, but not of the one after it.
+  listen(25400ms)
+  score = arranging.score(full_song, :making_way)
+  var starts = List<Text>(), ends = List<Text>()
+  for channel, track in [score.lead] + score.backing {
+    for note in Set.of(track.notes) {
+      tone = Tone { channel, instrument: track.instrument, note }
+      starts.extend([describe(note.start, tone), describe(64 + note.start, tone)])
+      ends.extend([describe(note.end, tone), describe(64 + note.end, tone)])
+    }
+  }
+
+  expect Speaker.start.calls.map(call => cue(call.args.tone, call.args.time)).sorted()
+    == starts.sorted()
+  listen(200ms)
+  expect Speaker.silence.calls.map(call => cue(call.args.tone, call.args.time)).sorted()
+    == ends.sorted()
+}
+
 test "a note that lasts the whole song is struck again each time round" {
   set_time_limit(120s)
   tab = open_song(Song { ..small_song, tempo: 180, lead: line("C5" + " -".repeat(63)), stalls: [] })
@@ -65,6 +102,16 @@ test "a note that's already sounding makes way when the clearance grows" {
   tab.type("Clearance", "2")
   listen(1s)
   expect heard_at(0.6) == "0:D5 1:C5" and heard_at(0.76) == "0:D5"
+}
+
+test "the stalls are heard as written as soon as the lead is taken off or erased" {
+  tab = open_song(small_song)
+  tab.click("Play")
+  listen(550ms)
+  tab.click(each("Lead on the line", "Erase the lead"))
+  listen(1500ms)
+  expect [0.6, 0.76, 1.1, 1.6].map(seconds => heard_at(seconds))
+    == ["0:D5", "1:C5", "1:C5 3:B4", "2:C5 3:A4 3:B4"]
 }
 
 test "the tempo sets the length of a step" {
