@@ -3,6 +3,7 @@ import widgets/tooltips { Tooltips }
 import ./sound/speaker { Speaker }
 import ./sound/synth { Synth }
 import ./state/commands
+import ./state/player
 import ./views/booths { Booths }
 import ./views/caption { Caption }
 import ./views/controls { SignalBox }
@@ -14,6 +15,10 @@ import ./views/tools { SongTools }
 import ./views/train { Siding }
 
 with Speaker = Synth {}
+
+// No handler sounds a tone behind the player's back, or ends one without its knowing when.
+claim never uses Speaker.start except [player.sound_only, player.audition]
+claim never uses Speaker.silence except [player.silence]
 
 view Page() {
   <main class="dark" on.keydown={commands.press(event)}>

@@ -25,6 +25,9 @@ var sounding: List<Tone> = []
 var steps_sent = 0
 var next_step_time = 0.0
 
+// All the tones that have been silenced have faded by this time.
+var quiet_time = 0.0
+
 live step_seconds = 60.0 / F64(studio.song.tempo * steps_per_beat)
 
 // While the music is stopped, every fold shows at once.
@@ -38,7 +41,7 @@ pub fn audition(instrument: Instrument, pitch: Pitch) {
   tone = Tone { channel: tones.lead_channel, instrument, note: Note { start: 0, end: 1, pitch } }
   now = Speaker.now()
   Speaker.start(tone, now)
-  Speaker.silence(tone, now + audition_seconds)
+  silence(tone, now + audition_seconds)
 }
 
 pub fn play_or_stop() {
@@ -50,8 +53,9 @@ fn play() {
     return toasts.show("This browser can’t make sound.", kind: :error)
   }
 
+  // A tone that's still dying away hasn't made way for the top of the song, so wait for it.
+  @next_step_time = @quiet_time
   @steps_sent = 0
-  @next_step_time = 0.0
   @position = 0.0
   @is_playing = true
 }
@@ -95,7 +99,7 @@ fn send_next_step() {
 
 fn sound_only(wanted: List<Tone>, time: F64) {
   for tone in @sounding {
-    if not wanted.has(tone) { Speaker.silence(tone, time) }
+    if not wanted.has(tone) { silence(tone, time) }
   }
 
   for tone in wanted {
@@ -103,4 +107,9 @@ fn sound_only(wanted: List<Tone>, time: F64) {
   }
 
   @sounding = wanted
+}
+
+fn silence(tone: Tone, time: F64) {
+  Speaker.silence(tone, time)
+  @quiet_time = max(@quiet_time, time)
 }

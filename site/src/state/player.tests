@@ -133,6 +133,56 @@ test "Stop leaves nothing sounding, and Play starts from the top" {
   expect heard_at(1.05) == "0:C5 1:C4" and heard_at(1.2) == "" and heard_at(2.2) == "1:C5"
 }
 
+// Lists each pair of a lead tone and another tone that overlap in time, within this many semitones.
+fn clashes(clearance: Int) -> List<Text> {
+  var endings = Speaker.silence.calls.map(call => (call.args.tone, call.args.time))
+  var spans = List<(Tone, F64, F64)>()
+  for call in Speaker.start.calls {
+    found = endings.find_where(ending => ending.0 == call.args.tone) else panic("it never ended")
+    spans.push((call.args.tone, call.args.time, endings.remove(found).1))
+  }
+
+  var pairs = List<Text>()
+  for i, (lead, from, until) in spans {
+    for j, (other, start, end) in spans {
+      is_close = (lead.note.pitch - other.note.pitch).abs() <= clearance
+      if i != j and lead.instrument == :flute and is_close and max(from, start) < min(until, end) {
+        pairs.push("{pitches.name(other.note.pitch)} on {pitches.name(lead.note.pitch)}")
+      }
+    }
+  }
+
+  pairs
+}
+
+// The stall's note is clear of the lead, but wouldn't be if it lasted into the top of the song.
+const call_and_answer = Song {
+  ..small_song,
+  lead: line("C5"),
+  stalls: [Stall { ..small_song.stalls[0], notes: line(". C5") }],
+}
+
+test "a quick Stop and Play doesn't start the lead over the last of a backing note" {
+  tab = open_song(call_and_answer)
+  tab.press("p")
+  listen(400ms)
+  tab.press("p")
+  tab.press("p")
+  listen(300ms)
+  tab.press("p")
+  expect Speaker.start.calls.size == 4 and clashes(2) == []
+}
+
+test "Play doesn't start the lead over a note that was sounded as it was written" {
+  tab = open_song(call_and_answer)
+  tab.click("Write Tea")
+  for key in ["up", "enter", "enter", "space"] { tab.press_in(css("#market"), key) }
+
+  listen(1s)
+  tab.click("Stop")
+  expect Speaker.start.calls.size == 4 and clashes(2) == []
+}
+
 test "two notes that fold onto each other sound as one" {
   stall = Stall { ..small_song.stalls[0], notes: line("C4+C5") }
   open_song(Song { ..small_song, lead: line("C5"), stalls: [stall] }).click("Play")
