@@ -1,5 +1,6 @@
+import random
 import tasks
-import test_tabs { css, open_blank_tab }
+import test_tabs { BrowserTab, css, open_blank_tab }
 import ../helpers { FakeSpeaker, drawn_awnings, full_song, listen, number, open_song, small_song }
 import ../music/notation { line }
 import ../music/pitches
@@ -134,6 +135,7 @@ test "Stop leaves nothing sounding, and Play starts from the top" {
 }
 
 // Lists each pair of a lead tone and another tone that overlap in time, within this many semitones.
+// The lead is known by its flute, since a note that's sounded as it's written borrows its channel.
 fn clashes(clearance: Int) -> List<Text> {
   var endings = Speaker.silence.calls.map(call => (call.args.tone, call.args.time))
   var spans = List<(Tone, F64, F64)>()
@@ -181,6 +183,40 @@ test "Play doesn't start the lead over a note that was sounded as it was written
   listen(1s)
   tab.click("Stop")
   expect Speaker.start.calls.size == 4 and clashes(2) == []
+}
+
+type Meddling = widen | narrow | switch_lead | new_tune | mute | switch_permit | undo | restart
+
+fn meddle(tab: BrowserTab, meddling: Meddling) {
+  match meddling {
+    :widen => tab.type("Clearance", "9")
+    :narrow => tab.type("Clearance", "3")
+    :switch_lead => tab.click("Lead on the line")
+    :new_tune => tab.click("Make up a tune")
+    :mute => tab.click("Mute Umbrellas")
+    :switch_permit => tab.click(css("[aria-label=Umbrellas] label", text: "Move it an octave"))
+    :undo => tab.press("ctrl+z")
+    :restart => for key in ["p", "p"] { tab.press_in(css("#market"), key) }
+  }
+}
+
+test "whatever is changed while the music plays, the lead has its clearance" {
+  set_time_limit(120s)
+  tab = open_song(Song { ..full_song, clearance: 3 })
+  tab.set_frame_rate(1)
+  tab.click("Play")
+  var dice = random.new(1), meddlings = List<Meddling>()
+  for _ in 0..5 { meddlings.extend(Meddling.all) }
+
+  dice.shuffle(edit meddlings)
+  for meddling in meddlings {
+    listen(50ms * (1 + dice.below(6)))
+    meddle(tab, meddling)
+  }
+
+  tab.click("Stop")
+  expect Speaker.start.calls.count(call => call.args.tone.channel == tones.lead_channel) >= 10
+  expect clashes(3) == []
 }
 
 test "two notes that fold onto each other sound as one" {
