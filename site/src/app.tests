@@ -1,5 +1,8 @@
 import test_tabs { css, open_tab, wait }
-import ./helpers { drawn_awnings, drawn_lead, figures, number, open_song, small_song }
+import ./helpers { drawn_awnings, drawn_lead, figures, full_song, number, open_song, small_song }
+import ./music/songs { Song }
+import ./rules/arranging
+import ./sound/midi
 
 with test_tabs
 
@@ -116,6 +119,14 @@ test "the MIDI file has the version that's being heard" {
     == [("melody-making-way.mid", true), ("melody-as-written.mid", false)]
   half_second_beat: List<u8> = [0xff, 0x51, 3, 0x07, 0xa1, 0x20]
   expect tab.downloads()[0].body.contains(half_second_beat)
+}
+
+test "the MIDI file has all of the song as it is now" {
+  tab = open_song(full_song)
+  tab.type("Clearance", "1")
+  tab.click("Download MIDI")
+  score = arranging.score(Song { ..full_song, clearance: 1 }, :making_way)
+  expect tab.downloads().map(file => file.body) == [midi.encode(score, 150)]
 }
 
 test "the keys do what the guide says, except while a name is being typed" {

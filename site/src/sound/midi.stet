@@ -69,18 +69,59 @@ fn note_track(track: Track, channel: u8) -> List<u8> {
 
 // A key can't be held twice, so a note that has folded onto another one strikes the key again.
 fn events_at(notes: [Note], step: Int) -> List<(u8, u8)> {
+  // Every note is struck and let go, and no other key is touched.
+  claim every key: u8 {
+    result.has((note_on, key)) == is_strike_due(notes, key, step)
+  }
+
+  claim every key: u8 {
+    result.has((note_off, key)) == is_release_due(notes, key, step)
+  }
+
+  // The releases come first, or one could end a note that has only just been struck.
+  claim every i in 1..result.size { result[i - 1].0 == note_off or result[i].0 == note_on }
+
   nearby = notes.filter(note => note.start <= step <= note.end)
   var releases = List<(u8, u8)>(), strikes = List<(u8, u8)>()
   for pitch in lowest..=highest {
+    invariant every event in strikes { event.0 == note_on and is_strike_due(notes, event.1, step) }
+    invariant every event in releases {
+      event.0 == note_off and is_release_due(notes, event.1, step)
+    }
+
+    invariant every key: u8 {
+      if key < pitch and is_strike_due(notes, key, step) { strikes.has((note_on, key)) }
+    }
+
+    invariant every key: u8 {
+      if key < pitch and is_release_due(notes, key, step) { releases.has((note_off, key)) }
+    }
+
     on_key = nearby.filter(note => note.pitch == pitch)
     was_held = on_key.any(note => note.sounds_at(step - 1))
     is_held = on_key.any(note => note.sounds_at(step))
     is_struck = on_key.any(note => note.start == step)
+    prove was_held == holds(notes, pitch, step - 1)
+    prove is_held == holds(notes, pitch, step)
+    prove is_struck == is_strike_due(notes, pitch, step)
     if was_held and (is_struck or not is_held) { releases.push((note_off, u8(pitch))) }
     if is_struck { strikes.push((note_on, u8(pitch))) }
   }
 
   releases + strikes
+}
+
+spec fn is_strike_due(notes: [Note], key: Int, step: Int) -> Bool {
+  any note in notes { note.pitch == key and note.start == step }
+}
+
+// A key is let go when its last note ends, and otherwise only to be struck again.
+spec fn is_release_due(notes: [Note], key: Int, step: Int) -> Bool {
+  holds(notes, key, step - 1) and (not holds(notes, key, step) or is_strike_due(notes, key, step))
+}
+
+spec fn holds(notes: [Note], key: Int, step: Int) -> Bool {
+  any note in notes { note.pitch == key and note.start <= step < note.end }
 }
 
 // A delay has seven bits to a byte, and a whole song fits in two bytes.
