@@ -1,4 +1,5 @@
-import test_tabs { css, open_tab, wait }
+import json
+import test_tabs { BrowserTab, css, open_blank_tab, open_tab, wait }
 import ./helpers { drawn_awnings, drawn_lead, figures, full_song, number, open_song, small_song }
 import ./music/songs { Song }
 import ./rules/arranging
@@ -86,6 +87,47 @@ test "a saved song that can't be read gives way to the first example" {
   tab.store(:local, "song", `{"tempo": 0}`)
   tab.reload()
   expect tab.is_visible("3 semitones")
+}
+
+// Opens a song as the first version of the page saved it. Its first stall's cloth is 3.
+fn open_old_song(second_cloth: Int) -> BrowserTab {
+  chords = List.filled(8, Text(`{"root":0,"quality":"major"}`)).join(",")
+  saved = """
+    \{"tempo":90,"progression":[{chords}],"snap_to":7,"lead":[\{"start":2,"end":4,"pitch":74}],
+    "lead_instrument":"reed","has_lead":false,"clearance":4,"stalls":[
+    \{"name":"Tea","cloth":3,"instrument":"keys","bars":8,"notes":[\{"start":1,"end":2,"pitch":60}]},
+    \{"name":"Silk","cloth":{second_cloth},"instrument":"keys","bars":8,"notes":[]}]}
+    """
+  tab = open_blank_tab()
+  tab.store(:local, "song", saved)
+  tab.visit("/")
+  tab
+}
+
+test "a song that the first version saved opens as it was" {
+  tab = open_old_song(1)
+  expect ["Tempo", "Clearance"].map(slider => tab.value(slider)) == ["90", "4"]
+  expect drawn_awnings(tab, 3) == ["C4@1"] and drawn_lead(tab) == []
+  tab.click("Lead on the line")
+  tab.reload()
+  expect drawn_awnings(tab, 3) == ["C4@1"] and drawn_lead(tab) == ["D5@2+2"]
+}
+
+test "old stalls that shared a cloth each get their own, so the pen writes in the chosen one" {
+  tab = open_old_song(3)
+  tab.click("Write Silk")
+  for key in ["up", "enter", "enter"] { tab.press_in(css("#market"), key) }
+
+  expect tab.texts(css(".pen[aria-pressed=true]")) == ["Silk"]
+  expect drawn_awnings(tab, 0) == ["C4@1"] and drawn_awnings(tab, 1) == ["C5@0"]
+}
+
+test "a song that's saved now is refused if two of its stalls share a cloth" {
+  tab = open_song(small_song)
+  expect tab.is_visible("Write Fish")
+  tab.store(:local, "song", json.encode(small_song).replace(`"cloth":2`, `"cloth":0`))
+  tab.reload()
+  expect tab.is_visible("Write Mangoes") and not tab.is_visible("Write Fish")
 }
 
 test "the real synthesizer plays the first example without a fault" {

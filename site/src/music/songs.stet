@@ -24,7 +24,18 @@ fn is_melody(notes: [Note]) -> Bool {
   true
 }
 
-pub type Stalls = List<Stall> where it.size <= max_stalls
+// Each stall has its own cloth, since that's how the pen tells them apart.
+pub type Stalls = List<Stall> where it.size <= max_stalls and have_own_cloths(it)
+
+fn have_own_cloths(stalls: [Stall]) -> Bool {
+  for later in 0..stalls.size {
+    for earlier in 0..later {
+      if stalls[earlier].cloth == stalls[later].cloth { return false }
+    }
+  }
+
+  true
+}
 
 pub data Song {
   tempo: Tempo,
@@ -39,7 +50,52 @@ pub data Song {
   stalls: Stalls,
 }
 
-pub Song is Json
+pub Song is Json {
+  is_saved = true
+  version = 2
+
+  fn upgrade(take old: SongV1) -> Song {
+    SongV1 { tempo, progression, snap_to, lead, lead_instrument, has_lead, clearance, stalls } =
+      take old
+    Song {
+      tempo,
+      progression,
+      snap_to,
+      lead,
+      lead_instrument,
+      has_lead,
+      clearance,
+      stalls: dye_apart(stalls),
+    }
+  }
+}
+
+// A song as it was first saved, when nothing stopped two stalls from sharing a cloth.
+data SongV1 {
+  tempo: Tempo,
+  progression: Progression,
+  snap_to: Key? = none,
+  lead: Melody,
+  lead_instrument: Instrument,
+  has_lead: Bool = true,
+  clearance: Clearance,
+  stalls: StallsV1,
+}
+
+pub SongV1 is Json
+
+type StallsV1 = List<Stall> where it.size <= max_stalls
+
+fn dye_apart(stalls: StallsV1) -> Stalls {
+  // Nobody's work is lost. Only cloths change, and only if two were the same.
+  claim result.size == stalls.size
+  claim every i, stall in stalls { Stall { ..result[i], cloth: stall.cloth } == stall }
+  claim if have_own_cloths(stalls) { result == stalls }
+  claim never panics
+
+  if have_own_cloths(stalls) { return stalls }
+  List.filled_by(stalls.size, i => Stall { ..stalls[i], cloth: i })
+}
 
 pub fn Song.railway(self) -> Railway {
   // Gentleness is judged against this, so more lead or more room would pass off needless folds.
@@ -51,6 +107,8 @@ pub fn Song.railway(self) -> Railway {
 
 // Adds an empty stall in a color that isn't in use, if there's room.
 pub fn Song.open_stall(edit self) {
+  claim never panics
+
   if @stalls.size == max_stalls { return }
   for cloth in 0..max_stalls {
     if @stalls.all(stall => stall.cloth != cloth) {

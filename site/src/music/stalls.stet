@@ -9,7 +9,7 @@ pub const max_stalls = 6
 
 pub type Bars = Int where it is 1 | 2 | 4 | 8
 
-// Each stall in a song has its own color of cloth.
+// The color of a stall's awnings.
 pub type Cloth = Int where 0 <= it < max_stalls
 
 pub data Stall {
