@@ -55,10 +55,23 @@ pub fn Gesture.preview(self, song: Song) -> Song {
 }
 
 pub fn Gesture.apply(self, song: Song) -> Song {
+  claim changes_only(@part, song, result)
+
   var changed = copy song
   if @grip is :body(held) | :end(held) { @part.erase(edit changed, held.index) }
   if @note(song) is some(note) { @part.write(edit changed, note) }
   changed
+}
+
+// Writing the lead leaves every stall's loop as it was, to be restored when the lead goes. Writing
+// in a stall changes nothing but that stall.
+spec fn changes_only(part: Part, before: Song, after: Song) -> Bool {
+  match part {
+    :lead => before == Song { ..after, lead: before.lead, has_lead: before.has_lead }
+    :stall(index) => before == Song { ..after, stalls: before.stalls }
+      and after.stalls.size == before.stalls.size
+      and every i, stall in before.stalls { i == index or after.stalls[i] == stall }
+  }
 }
 
 // Returns the note that goes into the loop. There's none after a click on a note, which erases it.
