@@ -1,0 +1,98 @@
+// Opens the built site in a headless Chromium, which is driven through its DevTools pipe.
+import { spawn } from "node:child_process"
+import { EventEmitter, once } from "node:events"
+import { existsSync, mkdtempSync, readFileSync, rmSync } from "node:fs"
+import { createServer } from "node:http"
+import { tmpdir } from "node:os"
+import { delimiter, extname, join } from "node:path"
+
+const contentTypes = { ".html": "text/html", ".js": "text/javascript", ".css": "text/css" }
+
+async function serve(site) {
+  const server = createServer((request, response) => {
+    const { pathname } = new URL(request.url, "http://127.0.0.1")
+    const file = join(site, pathname === "/" ? "index.html" : pathname)
+    if (!existsSync(file)) return response.writeHead(404).end()
+
+    response.writeHead(200, { "content-type": contentTypes[extname(file)] ?? "text/plain" })
+    response.end(readFileSync(file))
+  })
+
+  await once(server.listen(0, "127.0.0.1").unref(), "listening")
+  return server
+}
+
+function launch(profile) {
+  const onPath = ["chromium", "chromium-browser", "google-chrome", "chrome-headless-shell"]
+    .flatMap(name => process.env.PATH.split(delimiter).map(folder => join(folder, name)))
+  const program = process.env.CHROME_PATH ?? onPath.find(existsSync)
+  if (!program) throw new Error("Chromium isn't on PATH, and CHROME_PATH isn't set.")
+
+  const flags = ["--headless", "--remote-debugging-pipe", "--disable-background-networking"]
+
+  // Root can't have Chromium's own sandbox. The only page that's opened is ours.
+  if (process.getuid?.() === 0) flags.push("--no-sandbox")
+  return spawn(program, [...flags, `--user-data-dir=${profile}`], {
+    stdio: ["ignore", "ignore", "ignore", "pipe", "pipe"],
+    timeout: 5 * 60_000,
+  })
+}
+
+// A reply is emitted under its request's id, and an event under its name.
+function connect(chromium) {
+  const messages = new EventEmitter()
+  let unread = "", lastId = 0
+  chromium.stdio[4].setEncoding("utf8").on("data", chunk => {
+    const texts = (unread + chunk).split("\0")
+    unread = texts.pop()
+    for (const message of texts.map(text => JSON.parse(text))) {
+      messages.emit(`${message.id ?? message.method}`, message)
+    }
+  })
+
+  async function send(method, params, sessionId) {
+    const id = ++lastId
+    chromium.stdio[3].write(JSON.stringify({ id, method, params, sessionId }) + "\0")
+    const [{ result, error }] = await once(messages, `${id}`)
+    const fault = error ?? result.exceptionDetails
+    if (fault) throw new Error(JSON.stringify(fault))
+    return result
+  }
+
+  return { messages, send }
+}
+
+async function openTab({ messages, send }, url) {
+  const { targetId } = await send("Target.createTarget", { url: "about:blank" })
+  const { sessionId } = await send("Target.attachToTarget", { targetId, flatten: true })
+  await send("Page.enable", {}, sessionId)
+
+  const load = () =>
+    Promise.all([once(messages, "Page.loadEventFired"), send("Page.navigate", { url }, sessionId)])
+
+  // Calls a function in the page, where it can't see anything that's declared around it.
+  async function run(work, ...values) {
+    const expression = `(${work})(...${JSON.stringify(values)})`
+    const params = { expression, awaitPromise: true, returnByValue: true }
+    return (await send("Runtime.evaluate", params, sessionId)).result.value
+  }
+
+  await load()
+  return { load, run }
+}
+
+export async function openSite(site) {
+  const profile = mkdtempSync(join(tmpdir(), "melody-"))
+  const server = await serve(site)
+  const chromium = launch(profile)
+  const browser = connect(chromium)
+
+  async function close() {
+    browser.send("Browser.close")
+    await once(chromium, "exit")
+    server.close()
+    rmSync(profile, { recursive: true, force: true, maxRetries: 10 })
+  }
+
+  return { ...await openTab(browser, `http://127.0.0.1:${server.address().port}/`), close }
+}
