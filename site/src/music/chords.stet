@@ -37,7 +37,6 @@ pub fn Chord.nearest(self, pitch: Pitch) -> Pitch {
 
   // The search can't come up empty, since the chord's root is in the lowest octave.
   spec low_root: Pitch = pitches.lowest + @root
-  prove @has(low_root)
   prove any other: Pitch { other == low_root and @has(other) }
   pitches.nearest(pitch, other => @has(other)) else panic("every chord has a root")
 }
