@@ -6,9 +6,10 @@ again behind it. The page synthesizes its own sound.
 
 It's written in Stet, whose pages are experimental. It has been tried only in Chromium.
 
-    stet run --watch    # serves the page, and prints its address
-    stet prove          # proves the rules
-    stet test           # runs the tests, some of which need Chromium
+    stet run --watch      # serves the page, and prints its address
+    stet prove            # proves the rules
+    stet test             # runs the tests, some of which need Chromium
+    stet test --scripts   # also measures the real synthesizer's sound
 
 ## Using it
 
@@ -38,30 +39,51 @@ near the train, but the figures under the market still count the whole song.
    - dropped, which is always permitted.
 3. **Removing the lead restores every stall's original notes exactly,** whether it's switched off or
    erased. For a stall that follows the chords, those are its loop's notes as fitted to each chord.
+   A note takes the nearest note of the chord that it starts under, or the higher of two.
 
 The brief doesn't say what's gentlest, so that order is this page's own. Each note is judged by
 itself. If two notes of a stall come out the same, they sound as one. The rules are about notes and
-not their overtones, and there's no reverb, since a tail would linger in the lead's way.
+not their overtones, and there's no reverb, since a tail would linger in the lead's way. For the same
+reason, Play waits up to a quarter of a second for any tone that's still dying away.
 
 ## What's proved, and what's only tested
 
-These are **proved** for every song, in any call that returns:
+A song is folded into a score, which goes to the synthesizer or into a MIDI file. These are
+**proved** for every song:
 
-- The three rules hold of the score that's played and exported. What "gentlest" and "permitted" mean
-  is in `rules/gentleness.stet`, apart from the code that chooses.
-- Making way never changes the lead, lengthens a note, or moves one to anything but its own octave
-  or a chord note.
-- Among the tones that are picked to sound at any step of Making way, the backing keeps the
-  clearance from the lead.
+- It has a score. Working that out always ends, and never panics.
+- The three rules hold of that score. What "gentlest" and "permitted" mean is in
+  `rules/gentleness.stet`, apart from the code that chooses.
+- A stall's original notes are every note of its loop, in every repeat, and no others. Each has its
+  written pitch, or if the stall follows the chords, the nearest note of its chord.
+- Making way never changes the lead or a note that's clear of it, lengthens a note, or moves one to
+  anything but its own octave or a chord note.
+- The tones that are picked to sound at a step are just the notes that are due then, of the lead and
+  of each stall that isn't muted. Each is picked once, with its part's instrument. In Making way, the
+  backing's keep the clearance from the lead's.
+- The keys that are picked for a MIDI track at a step are just those of its notes. Each is struck as
+  a note starts, and let go when its last note ends or it has to be struck again.
+- Drawing, moving, stretching or erasing a note of the lead changes no stall, and doing so in a stall
+  changes nothing outside it.
 
-These are **only tested**:
+The proofs stop there. These are **only tested**:
 
-- Which notes a chord has, and how a loop is repeated and fitted to the chords. The proofs take both
-  as they are.
-- That every note of the score reaches the speaker on time, and that a change during playback takes
-  hold within a step or so. Those tests use a fake speaker. The real synthesizer is tested only to
-  run without a fault.
-- The drawing, the figures, the explanations, editing, undo, saving and the MIDI file.
+- Which notes each chord has, which the proofs take as given.
+- That the player gives the speaker each step's tones on time. With a fake speaker, every note of a
+  six-stall song is checked twice round, and the clearance is checked while the song is being changed.
+- That the synthesizer plays what it's given. `test/listen.mjs` renders the built page's sound in
+  Chromium, and measures it. Each instrument has to be within 15 cents at a low, a middle and a high
+  pitch, and silent within 5 ms of a note's end. It also listens to the signal, taking off the lead,
+  and Stop. Nothing judges the timbres or the mix.
+- That the MIDI file's bytes hold the keys that were picked. A separate reader reads generated scores
+  back, note for note.
+- The drawing, the figures, the explanations, the controls, where a gesture puts its note, undo and
+  saving.
+
+These are **checked at run time**, when a song is read or changed: each stall has its own cloth, its
+notes fit in its loop, and the lead plays one note at a time. A saved song that breaks one gives way
+to the first example. The exception is a song that was saved before cloths were checked, whose stalls
+are dyed afresh if two share one.
 
 ## The code
 
