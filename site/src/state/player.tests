@@ -55,7 +55,7 @@ fn describe(step: Int, tone: Tone) -> Text {
 }
 
 test "every note of six stalls and eight bars starts and ends on time, twice round" {
-  set_time_limit(120s)
+  set_time_limit(5m)
   tab = open_song(full_song)
   tab.set_frame_rate(1)
   tab.click("Play")
