@@ -49,7 +49,7 @@ reason, Play waits up to a quarter of a second for any tone that's still dying a
 ## What's proved, and what's only tested
 
 A song is folded into a score, which goes to the synthesizer or into a MIDI file. These are
-**proved** for every song:
+**proved** for every song, and from the tones on, for any call that returns:
 
 - It has a score. Working that out always ends, and never panics.
 - The three rules hold of that score. What "gentlest" and "permitted" mean is in
