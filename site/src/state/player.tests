@@ -226,6 +226,24 @@ test "two notes that fold onto each other sound as one" {
   expect heard_at(0.1) == "0:C5 1:C4"
 }
 
+test "a note that folds onto a longer one sounds as one with it" {
+  stall = Stall { ..small_song.stalls[0], notes: line("C4 - - -") + line("C5 -") }
+  open_song(Song { ..small_song, lead: line("C5"), stalls: [stall] }).click("Play")
+  listen(1200ms)
+  expect [0.1, 0.9, 1.1].map(seconds => heard_at(seconds)) == ["0:C5 1:C4", "1:C4", ""]
+}
+
+test "flipping the signal doesn't strike a note again that both versions are holding" {
+  stall = Stall { ..small_song.stalls[0], notes: line("C5 - - - - - - -") }
+  tab = open_song(Song { ..small_song, lead: line(". . . . . . C5"), stalls: [stall] })
+  for label in ["Play", "As written", "Making way"] {
+    tab.click(label)
+    listen(300ms)
+  }
+
+  expect heard_at(0.8) == "1:C5" and Speaker.start.calls.size == 1
+}
+
 test "a browser with no sound says so" {
   tab = open_song(small_song)
   Speaker.wake.answer_next(false)
