@@ -17,6 +17,14 @@ pub fn at(score: Score, step: Step) -> List<Tone> {
 
   claim are_distinct(result)
 
+  // No part is twice as loud on a pitch because two of its notes have landed there.
+  claim every later in 0..result.size {
+    every earlier in 0..later {
+      result[earlier].channel != result[later].channel
+        or result[earlier].note.pitch != result[later].note.pitch
+    }
+  }
+
   var tones = of_track(score.lead, lead_channel, step)
   for i, track in score.backing {
     invariant are_distinct(tones) and every tone in tones { tone.channel <= i }

@@ -3,10 +3,11 @@ import tasks
 import test_tabs { BrowserTab, css, open_blank_tab }
 import ../helpers { FakeSpeaker, drawn_awnings, full_song, listen, number, open_song, small_song }
 import ../music/notation { line }
+import ../music/notes { Note }
 import ../music/pitches
 import ../music/songs { Song }
 import ../music/stalls { Stall }
-import ../rules/arranging
+import ../rules/arranging { Version }
 
 with test_tabs, Speaker = FakeSpeaker {}
 
@@ -242,6 +243,66 @@ test "flipping the signal doesn't strike a note again that both versions are hol
   }
 
   expect heard_at(0.8) == "1:C5" and Speaker.start.calls.size == 1
+}
+
+// Its stalls' notes are thrown into two bars and two octaves, so many land on each other.
+fn jumbled_song(seed: u64) -> Song {
+  var dice = random.new(seed), stalls = List<Stall>()
+  for stall in small_song.stalls {
+    var notes = List<Note>()
+    for _ in 0..10 {
+      start = dice.below(12)
+      notes.push(Note { start, end: start + 1 + dice.below(5), pitch: 60 + dice.below(16) })
+    }
+
+    stalls.push(Stall { ..stall, notes, follows_chords: true })
+  }
+
+  Song { ..small_song, tempo: 150, lead: line(". . D5 - C5 - - . | G4 - . F4 - . C5"), stalls }
+}
+
+// Names each pitch that a part has a note begin on, once for each step at which it does.
+fn strikes(song: Song, version: Version) -> Set<Text> {
+  score = arranging.score(song, version)
+  var found = Set<Text>()
+  for channel, track in [score.lead] + score.backing {
+    for note in track.notes {
+      found.add(describe(note.start, Tone { channel, instrument: track.instrument, note }))
+    }
+  }
+
+  found
+}
+
+test "however notes pile up, a pitch is struck once wherever any of them begins" {
+  set_time_limit(120s)
+  song = jumbled_song(each(1, 2, 3))
+  tab = open_song(song)
+  tab.set_frame_rate(1)
+  tab.click("Play")
+  listen(3400ms)
+  expect Speaker.start.calls.map(call => cue(call.args.tone, call.args.time)).sorted()
+    == strikes(song, :making_way).keys().sorted()
+  expect Speaker.silence.calls.size == Speaker.start.calls.size
+}
+
+test "however the signal is flipped, a held pitch is struck again only where a note begins" {
+  set_time_limit(120s)
+  song = jumbled_song(each(1, 2, 3))
+  tab = open_song(song)
+  tab.set_frame_rate(1)
+  tab.click("Play")
+  for _ in 0..13 {
+    listen(250ms)
+    tab.press("c")
+  }
+
+  endings = Speaker.silence.calls.map(call => cue(call.args.tone, call.args.time))
+  starts = Speaker.start.calls.map(call => cue(call.args.tone, call.args.time))
+  struck_again = starts.filter(start => endings.has(start))
+  (as_written, making_way) = (strikes(song, :as_written), strikes(song, :making_way))
+  expect not struck_again.is_empty()
+  expect struck_again.filter(it => not as_written.has(it) and not making_way.has(it)) == []
 }
 
 test "a browser with no sound says so" {
