@@ -42,9 +42,10 @@ near the train, but the figures under the market still count the whole song.
    A note takes the nearest note of the chord that it starts under, or the higher of two.
 
 The brief doesn't say what's gentlest, so that order is this page's own. Each note is judged by
-itself. If two notes of a stall come out the same, they sound as one. The rules are about notes and
-not their overtones, and there's no reverb, since a tail would linger in the lead's way. For the same
-reason, Play waits up to a quarter of a second for any tone that's still dying away.
+itself. If two notes of a stall overlap on one pitch, they sound as one, which is struck again where
+the later begins. The rules are about notes and not their overtones, and there's no reverb, since a
+tail would linger in the lead's way. For the same reason, Play waits up to a quarter of a second for
+any tone that's still dying away.
 
 ## What's proved, and what's only tested
 
@@ -58,9 +59,9 @@ A song is folded into a score, which goes to the synthesizer or into a MIDI file
   written pitch, or if the stall follows the chords, the nearest note of its chord.
 - Making way never changes the lead or a note that's clear of it, lengthens a note, or moves one to
   anything but its own octave or a chord note.
-- The tones that are picked to sound at a step are just the notes that are due then, of the lead and
-  of each stall that isn't muted. Each is picked once, with its part's instrument. In Making way, the
-  backing's keep the clearance from the lead's.
+- The tones that are picked to sound at a step are just the pitches of the notes that are due then,
+  of the lead and of each stall that isn't muted. Each has its part's instrument, and no part has a
+  pitch twice. In Making way, the backing's keep the clearance from the lead's.
 - The keys that are picked for a MIDI track at a step are just those of its notes. Each is struck as
   a note starts, and let go when its last note ends or it has to be struck again.
 - Drawing, moving, stretching or erasing a note of the lead changes no stall, and doing so in a stall
@@ -69,8 +70,9 @@ A song is folded into a score, which goes to the synthesizer or into a MIDI file
 The proofs stop there. These are **only tested**:
 
 - Which notes each chord has, which the proofs take as given.
-- That the player gives the speaker each step's tones on time. With a fake speaker, every note of a
-  six-stall song is checked twice round, and the clearance is checked while the song is being changed.
+- That the player gives the speaker each step's tones on time, and strikes a held pitch again just
+  where a note begins. With a fake speaker, every note of a six-stall song is checked twice round,
+  and the clearance is checked while the song is being changed.
 - That the synthesizer plays what it's given. `test/listen.mjs` renders the built page's sound in
   Chromium, and measures it. Each instrument has to be within 15 cents at a low, a middle and a high
   pitch, and silent within 5 ms of a note's end. It also listens to the signal, taking off the lead,

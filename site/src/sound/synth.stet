@@ -61,7 +61,7 @@ fn Mixer.new() -> Mixer {
 
 fn Mixer.voice(self, tone: Tone, time: F64) -> Voice {
   patch = patches.of(tone.instrument)
-  hertz = patches.frequency(tone.note.pitch)
+  hertz = patches.frequency(tone.pitch)
   boost = if tone.channel == lead_channel { lead_boost } else { 1.0 }
 
   filter = @filter(patch, hertz, time)

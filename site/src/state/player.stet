@@ -38,7 +38,7 @@ pub fn is_folded(note: Note) -> Bool {
 // Sounds a note as it's written, unless that would get in the way of the music.
 pub fn audition(instrument: Instrument, pitch: Pitch) {
   if @is_playing or not Speaker.wake() { return }
-  tone = Tone { channel: tones.lead_channel, instrument, note: Note { start: 0, end: 1, pitch } }
+  tone = Tone { channel: tones.lead_channel, instrument, pitch }
   now = Speaker.now()
   Speaker.start(tone, now)
   silence(tone, now + audition_seconds)
@@ -89,10 +89,13 @@ task follow_the_music {
 
 fn send_next_step() {
   next = @steps_sent % step_count
+  due = tones.at(studio.score, next)
 
-  // Even a note that lasts the whole song is struck again each time round.
-  if next == 0 { sound_only([], @next_step_time) }
-  sound_only(tones.at(studio.score, next), @next_step_time)
+  // A tone has to be let go before it's struck again.
+  held_over =
+    due.filter(tone => @sounding.has(tone) and not tones.is_struck(studio.score, tone, next))
+  sound_only(held_over, @next_step_time)
+  sound_only(due, @next_step_time)
   @steps_sent += 1
   @next_step_time += @step_seconds
 }

@@ -25,7 +25,7 @@ fn heard_at(seconds: F64) -> Text {
     }
   }
 
-  held.map(tone => "{tone.channel}:{pitches.name(tone.note.pitch)}").sorted().join(" ")
+  held.map(tone => "{tone.channel}:{pitches.name(tone.pitch)}").sorted().join(" ")
 }
 
 // A step of the small song takes a quarter of a second.
@@ -52,7 +52,7 @@ fn cue(tone: Tone, time: F64) -> Text {
 }
 
 fn describe(step: Int, tone: Tone) -> Text {
-  "{step.zero_pad(3)} {tone.channel} {tone.instrument.name} {pitches.name(tone.note.pitch)}"
+  "{step.zero_pad(3)} {tone.channel} {tone.instrument.name} {pitches.name(tone.pitch)}"
 }
 
 test "every note of six stalls and eight bars starts and ends on time, twice round" {
@@ -67,7 +67,7 @@ test "every note of six stalls and eight bars starts and ends on time, twice rou
   var starts = List<Text>(), ends = List<Text>()
   for channel, track in [score.lead] + score.backing {
     for note in Set.of(track.notes) {
-      tone = Tone { channel, instrument: track.instrument, note }
+      tone = Tone { channel, instrument: track.instrument, pitch: note.pitch }
       starts.extend([describe(note.start, tone), describe(64 + note.start, tone)])
       ends.extend([describe(note.end, tone), describe(64 + note.end, tone)])
     }
@@ -148,9 +148,9 @@ fn clashes(clearance: Int) -> List<Text> {
   var pairs = List<Text>()
   for i, (lead, from, until) in spans {
     for j, (other, start, end) in spans {
-      is_close = (lead.note.pitch - other.note.pitch).abs() <= clearance
+      is_close = (lead.pitch - other.pitch).abs() <= clearance
       if i != j and lead.instrument == :flute and is_close and max(from, start) < min(until, end) {
-        pairs.push("{pitches.name(other.note.pitch)} on {pitches.name(lead.note.pitch)}")
+        pairs.push("{pitches.name(other.pitch)} on {pitches.name(lead.pitch)}")
       }
     }
   }
@@ -267,7 +267,11 @@ fn strikes(song: Song, version: Version) -> Set<Text> {
   var found = Set<Text>()
   for channel, track in [score.lead] + score.backing {
     for note in track.notes {
-      found.add(describe(note.start, Tone { channel, instrument: track.instrument, note }))
+      found.add(describe(note.start, Tone {
+        channel,
+        instrument: track.instrument,
+        pitch: note.pitch,
+      }))
     }
   }
 

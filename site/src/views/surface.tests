@@ -19,7 +19,7 @@ test "a drawn lead note is heard, the stalls make way for it, and one Undo takes
   tab = open_song(small_song)
   drag(tab, (8.5, "G3"), (9.5, "G3"))
   expect drawn_lead(tab) == ["D5@2+2", "C5@4+3", "G3@8+2"] and figures(tab) == "0 2 1 1 2 5"
-  expect Speaker.start.calls.map(call => call.args.tone.note.pitch) == [55]
+  expect Speaker.start.calls.map(call => call.args.tone.pitch) == [55]
   tab.click("Undo")
   expect drawn_lead(tab) == ["D5@2+2", "C5@4+3"] and tab.is_disabled("Undo")
 }
