@@ -186,6 +186,17 @@ test "Play doesn't start the lead over a note that was sounded as it was written
   expect Speaker.start.calls.size == 4 and clashes(2) == []
 }
 
+test "a note that's written just after Stop isn't sounded over the last of the lead" {
+  tab = open_song(Song { ..call_and_answer, lead: line("C5 - - -") })
+  tab.click("Write Tea")
+  for key in ["up", "space"] { tab.press_in(css("#market"), key) }
+
+  listen(900ms)
+  for key in ["space", "enter"] { tab.press_in(css("#market"), key) }
+
+  expect Speaker.start.calls.last()?.args.tone.pitch == 72 and clashes(2) == []
+}
+
 type Meddling = widen | narrow | switch_lead | new_tune | mute | switch_permit | undo | restart
 
 fn meddle(tab: BrowserTab, meddling: Meddling) {
