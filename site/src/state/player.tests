@@ -197,6 +197,26 @@ test "a note that's written just after Stop isn't sounded over the last of the l
   expect Speaker.start.calls.last()?.args.tone.pitch == 72 and clashes(2) == []
 }
 
+test "however playing, stopping and writing follow each other, the lead has its clearance" {
+  set_time_limit(120s)
+  tab = open_song(Song { ..call_and_answer, tempo: 180, lead: line("C5 ".repeat(64)) })
+  tab.set_frame_rate(1)
+  tab.click("Write Tea")
+  tab.press_in(css("#market"), "up")
+  var dice = random.new(each(1, 2))
+  for _ in 0..40 {
+    listen(50ms * dice.below(4))
+    keys = if dice.below(2) == 0 { "space" } else { "enter escape" }
+    for key in keys.words() { tab.press(key) }
+  }
+
+  if tab.is_visible("Stop") { tab.click("Stop") }
+  on_c5 = Speaker.start.calls.map(call => call.args.tone).filter(tone => tone.pitch == 72)
+  expect on_c5.count(tone => tone.instrument == :flute) >= 5
+  expect on_c5.count(tone => tone.instrument == :keys) >= 5
+  expect clashes(2) == []
+}
+
 type Meddling = widen | narrow | switch_lead | new_tune | mute | switch_permit | undo | restart
 
 fn meddle(tab: BrowserTab, meddling: Meddling) {
