@@ -44,8 +44,8 @@ near the train, but the figures under the market still count the whole song.
 The brief doesn't say what's gentlest, so that order is this page's own. Each note is judged by
 itself. If two notes of a stall overlap on one pitch, they sound as one, which is struck again where
 the later begins. The rules are about notes and not their overtones, and there's no reverb, since a
-tail would linger in the lead's way. For the same reason, Play waits up to a quarter of a second for
-any tone that's still dying away.
+tail would linger in the lead's way. For the same reason, Play waits a moment for any tone that's
+still dying away, and a note that's written just after Stop waits for the music.
 
 ## What's proved, and what's only tested
 

@@ -28,6 +28,9 @@ var next_step_time = 0.0
 // All the tones that have been silenced have faded by this time.
 var quiet_time = 0.0
 
+// The music that was last stopped has faded by this time.
+var music_end_time = 0.0
+
 live step_seconds = 60.0 / F64(studio.song.tempo * steps_per_beat)
 
 // While the music is stopped, every fold shows at once.
@@ -39,9 +42,9 @@ pub fn is_folded(note: Note) -> Bool {
 pub fn audition(instrument: Instrument, pitch: Pitch) {
   if @is_playing or not Speaker.wake() { return }
   tone = Tone { channel: tones.lead_channel, instrument, pitch }
-  now = Speaker.now()
-  Speaker.start(tone, now)
-  silence(tone, now + audition_seconds)
+  time = max(Speaker.now(), @music_end_time)
+  Speaker.start(tone, time)
+  silence(tone, time + audition_seconds)
 }
 
 pub fn play_or_stop() {
@@ -63,6 +66,7 @@ fn play() {
 fn stop() {
   @is_playing = false
   sound_only([], Speaker.now() + least_notice)
+  @music_end_time = @quiet_time
 }
 
 task send_steps {
