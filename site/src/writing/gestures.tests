@@ -54,6 +54,19 @@ test "a note that's drawn back past the start of its repeat keeps its own bar's 
   expect drag(song, :stall(0), [at(9, "D4"), at(3, "D4")]).stalls[0].notes == line("D4+C5 -")
 }
 
+test "a note that's drawn in an empty cell doesn't cut one that hangs at another pitch" {
+  // It starts under C major, so this B4 hangs at C5 for both of its bars.
+  long_note = line("B4" + " -".repeat(15))
+  before = Song {
+    ..song,
+    lead: [],
+    stalls: [Stall { ..song.stalls[0], bars: 8, notes: long_note }],
+  }
+
+  expect drag(before, :stall(0), [at(9, "B4")]).stalls[0].notes
+    == long_note + line(". ".repeat(9) + "B4")
+}
+
 test "an awning can be picked up where it's written, where it has folded to, or in a repeat" {
   expect drag(song, :stall(0), [each(at(0, "C5"), at(0, "C4"), at(9, "B4"))]).stalls[0].notes == []
 }
