@@ -4,6 +4,7 @@ import ../rules/folding { Permits }
 import ./chords { Progression }
 import ./instruments { Instrument }
 import ./notes { Note, bar_count, steps_per_bar }
+import ./pitches { Pitch }
 
 pub const max_stalls = 6
 
@@ -70,6 +71,11 @@ spec fn is_repeat(
 
   chord = progression[note.start / steps_per_bar]
   is_in_place and chords.is_nearest(chord, written.pitch, note.pitch)
+}
+
+// Returns the pitch that a note of the loop has in each repeat.
+pub fn Stall.pitches_of(self, note: Note, progression: Progression) -> List<Pitch> {
+  Stall { ..self, notes: [note] }.lay_out(progression).map(repeat => repeat.pitch)
 }
 
 // A longer loop is filled with copies of the old one, so it sounds the same. A shorter one is cut.

@@ -46,12 +46,21 @@ pub fn Part.erase(self, edit song: Song, note_index: Size) {
 // are in this one's place are trimmed or replaced.
 pub fn Part.write(self, edit song: Song, note: Note) {
   var notes = @notes(song).filter_map(other => {
-    if self == :lead or other.pitch == note.pitch { make_room(other, note) } else { some(other) }
+    if @are_rivals(song, other, note) { make_room(other, note) } else { some(other) }
   })
 
   notes.push(note)
   notes.sort_by(each_note => (each_note.start, each_note.pitch))
   @set_notes(edit song, notes)
+}
+
+// Whether two notes can't both be played at once. Two that are written at one pitch may be fitted
+// to different chords, and then each has its own place.
+fn Part.are_rivals(self, song: Song, a: Note, b: Note) -> Bool {
+  :stall(index) = self else return true
+  stall = song.stalls[index]
+  a.pitch == b.pitch
+    and stall.pitches_of(a, song.progression) == stall.pitches_of(b, song.progression)
 }
 
 fn make_room(note: Note, newcomer: Note) -> Note? {
