@@ -67,6 +67,12 @@ test "a note that's drawn in an empty cell doesn't cut one that hangs at another
     == long_note + line(". ".repeat(9) + "B4")
 }
 
+test "a long note that's stopped by the end of its loop takes the chord where it lands" {
+  stall = Stall { ..song.stalls[0], bars: 2, notes: line("C5" + " -".repeat(11)) }
+  moved = drag(Song { ..song, lead: [], stalls: [stall] }, :stall(0), [at(0, "C5"), at(8, "F5")])
+  expect moved.stalls[0].notes == line(". . . . E5" + " -".repeat(11))
+}
+
 test "an awning can be picked up where it's written, where it has folded to, or in a repeat" {
   expect drag(song, :stall(0), [each(at(0, "C5"), at(0, "C4"), at(9, "B4"))]).stalls[0].notes == []
 }
