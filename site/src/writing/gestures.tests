@@ -1,6 +1,7 @@
+import ../music/chords { Progression }
 import ../music/examples
 import ../music/notation { line, pitch }
-import ../music/stalls { Stall }
+import ../music/stalls { Bars, Stall }
 
 // Its first two bars are C major and G major.
 const song = Song {
@@ -71,6 +72,26 @@ test "a long note that's stopped by the end of its loop takes the chord where it
   stall = Stall { ..song.stalls[0], bars: 2, notes: line("C5" + " -".repeat(11)) }
   moved = drag(Song { ..song, lead: [], stalls: [stall] }, :stall(0), [at(0, "C5"), at(8, "F5")])
   expect moved.stalls[0].notes == line(". . . . E5" + " -".repeat(11))
+}
+
+test "a note that's drawn or moved takes the nearest note of the chord that it ends up under" (
+  progression: Progression,
+  bars: Bars,
+  from: Cell,
+  to: Cell,
+  dropped_at: Cell,
+) {
+  stall = Stall { ..song.stalls[0], bars, notes: [] }
+  drawn = drag(Song { ..song, progression, lead: [], stalls: [stall] }, :stall(0), [from, to])
+  note = drawn.stalls[0].lay_out(progression)[from.step / stall.loop_steps()]
+  expect note.pitch == chords.at(progression, note.start).nearest(from.pitch)
+
+  // A sideways move keeps the pitch as it was written.
+  if dropped_at.pitch == note.pitch { return }
+  moved = drag(drawn, :stall(0), [Cell { step: note.start, pitch: note.pitch }, dropped_at])
+  landed = moved.stalls[0].lay_out(progression)[dropped_at.step / stall.loop_steps()]
+  expect landed.pitch == chords.at(progression, landed.start).nearest(dropped_at.pitch)
+  expect landed.length() == note.length()
 }
 
 test "an awning can be picked up where it's written, where it has folded to, or in a repeat" {
