@@ -93,8 +93,7 @@ fn Gesture.drawn_note(self, song: Song) -> Note {
 
 fn Gesture.moved_note(self, song: Song, held: Held) -> Note {
   note = @part.notes(song)[held.index]
-  loop_steps = @part.loop_steps(song)
-  start = min(@moved_start(held).step % loop_steps, loop_steps - note.length())
+  start = @moved_start(song, held).step % @part.loop_steps(song)
 
   // A sideways move keeps the pitch as it was written, even if that's out of the key or the chord.
   pitch = if @to.pitch == @from.pitch { note.pitch } else { @pitch(song) }
@@ -107,9 +106,13 @@ fn Gesture.stretched_note(self, song: Song, held: Held) -> Note {
   Note { ..note, end: end.clamp(note.start + 1, @part.loop_steps(song)) }
 }
 
-fn Gesture.moved_start(self, held: Held) -> Cell {
+// Returns the cell in which a moved note begins. It stops short of the end of its repeat.
+fn Gesture.moved_start(self, song: Song, held: Held) -> Cell {
+  loop_steps = @part.loop_steps(song)
+  step = (held.laid_out.start + @to.step - @from.step).clamp(0, step_count - 1)
+  repeat_end = step - step % loop_steps + loop_steps
   Cell {
-    step: (held.laid_out.start + @to.step - @from.step).clamp(0, step_count - 1),
+    step: min(step, repeat_end - held.laid_out.length()),
     pitch: (held.laid_out.pitch + @to.pitch - @from.pitch).clamp(lowest, highest),
   }
 }
@@ -121,7 +124,7 @@ pub fn Gesture.pitch(self, song: Song) -> pitches.Pitch {
       repeat_start = @from.step - @from.step % @part.loop_steps(song)
       @part.snap(song, Cell { ..@from, step: @to.step.clamp(repeat_start, @from.step) })
     }
-    :body(held) if @to.pitch != @from.pitch => @part.snap(song, @moved_start(held))
+    :body(held) if @to.pitch != @from.pitch => @part.snap(song, @moved_start(song, held))
     :body(held) | :end(held) => held.laid_out.pitch
   }
 }
