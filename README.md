@@ -65,7 +65,8 @@ A song is folded into a score, which goes to the synthesizer or into a MIDI file
 - The keys that are picked for a MIDI track at a step are just those of its notes. Each is struck as
   a note starts, and let go when its last note ends or it has to be struck again.
 - Drawing, moving, stretching or erasing a note of the lead changes no stall, and doing so in a stall
-  changes nothing outside it.
+  changes nothing outside it. Within the part, the note that's put down goes in, and every other
+  that doesn't sound at the same time is kept.
 
 The proofs stop there. These are **only tested**:
 
@@ -79,8 +80,8 @@ The proofs stop there. These are **only tested**:
   and Stop. Nothing judges the timbres or the mix.
 - That the MIDI file's bytes hold the keys that were picked. A separate reader reads generated scores
   back, note for note.
-- The drawing, the figures, the explanations, the controls, where a gesture puts its note, undo and
-  saving.
+- The drawing, the figures, the explanations, the controls, where a gesture puts its note and how it
+  trims those that it meets, undo and saving.
 
 These are **checked at run time**, when a song is read or changed: each stall has its own cloth, its
 notes fit in its loop, and the lead plays one note at a time. A saved song that breaks one gives way

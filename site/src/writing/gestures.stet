@@ -57,6 +57,15 @@ pub fn Gesture.preview(self, song: Song) -> Song {
 pub fn Gesture.apply(self, song: Song) -> Song {
   claim changes_only(@part, song, result)
 
+  // A note that's neither in hand nor sounding with the one that's put down is never lost.
+  claim every i, other in @part.notes(song) {
+    is_in_hand = @grip is :body(held) | :end(held) and held.index == i
+    is_met = @note(song) is some(note) and note.start < other.end and other.start < note.end
+    is_in_hand or is_met or @part.notes(result).has(other)
+  }
+
+  claim if @note(song) is some(note) { @part.notes(result).has(note) }
+
   var changed = copy song
   if @grip is :body(held) | :end(held) { @part.erase(edit changed, held.index) }
   if @note(song) is some(note) { @part.write(edit changed, note) }

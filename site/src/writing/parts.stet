@@ -45,6 +45,13 @@ pub fn Part.erase(self, edit song: Song, note_index: Size) {
 // The lead plays one note at a time, and a stall plays each pitch once at a time, so the notes that
 // are in this one's place are trimmed or replaced.
 pub fn Part.write(self, edit song: Song, note: Note) {
+  // The note goes in, and any that's at another time, or in a stall at another pitch, is kept.
+  claim @notes(song).has(note)
+  claim every other in old @notes(song) {
+    is_apart = other.end <= note.start or note.end <= other.start
+    if is_apart or self != :lead and other.pitch != note.pitch { @notes(song).has(other) }
+  }
+
   var notes = @notes(song).filter_map(other => {
     if @are_rivals(song, other, note) { make_room(other, note) } else { some(other) }
   })
