@@ -81,6 +81,28 @@ test "the keyboard can draw, stretch, move and erase" {
   expect drawn_lead(tab) == ["D5@2+2", "C5@4+3"]
 }
 
+test "in a small window, the keyboard's cursor stays in sight, even with the mouse at rest there" {
+  set_time_limit(120s)
+  tab = open_song(small_song)
+  tab.resize(360, 240)
+  tab.focus(css("#market"))
+  point_at(tab, 0.5, "C4")
+  legs = [
+    ("right", 24, "C4 in bar 4"),
+    ("up", 24, "C6 in bar 4"),
+    ("left", 24, "C6 in bar 1"),
+    ("down", 48, "C2 in bar 1"),
+  ]
+  for (key, count, place) in legs {
+    for _ in 0..count { tab.press(key) }
+
+    expect tab.texts(css(".caption")) == ["{place}, eighth 1"]
+    (cursor, frame) = (tab.bounding_box(css(".cursor")), tab.bounding_box(css("#scroller")))
+    expect frame.x <= cursor.x and cursor.x + cursor.width <= frame.x + frame.width
+    expect 0.0 <= cursor.y and cursor.y + cursor.height <= 240.0
+  }
+}
+
 test "a gesture ends when another tab changes the song under it" {
   tab = open_song(small_song)
   press_keys(tab, "up right right right right enter")
