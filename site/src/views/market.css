@@ -19,5 +19,5 @@ svg { display: block; width: 100%; }
 .stall { transition: opacity 0.2s; }
 .faint { opacity: 0.22; }
 
-.cursor { fill: none; stroke: white; stroke-width: 1.2; }
+.cursor { fill: none; stroke: white; stroke-width: 1.2; scroll-margin: 40px; }
 .nib { fill: rgb(255 255 255 / 0.35); }

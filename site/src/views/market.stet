@@ -100,6 +100,7 @@ view Cursor(cell: Cell) {
       <rect class="nib" y={y} width={plan.step_width} height={plan.row_height} rx="2"/>
     }
     <rect
+      id="cursor"
       class="cursor"
       y={plan.top(cell.pitch)}
       width={plan.step_width}

@@ -8,6 +8,9 @@ pub view Surface(children: view()) {
   // Only the pointer that began a gesture can go on with it.
   var pointer: Int? = none
 
+  // The keyboard's cursor isn't lost when the market scrolls from under a resting mouse.
+  var is_pointing = false
+
   live grip = match (if studio.gesture is none { pen.ready } else { studio.gesture })?.grip {
     some(:empty_cell) => "draw"
     some(:body(_)) => "move"
@@ -17,6 +20,7 @@ pub view Surface(children: view()) {
 
   fn move(event: PointerEvent) {
     if studio.gesture is not none and @pointer != event.id { return }
+    @is_pointing = true
     (across, down) = (event.x / event.width, event.y / event.height)
     pen.point_at(plan.cell_at(across, down), at_edge: plan.is_at_edge(across))
   }
@@ -35,6 +39,34 @@ pub view Surface(children: view()) {
     if is_canceled { studio.cancel_gesture() } else { studio.finish_gesture() }
   }
 
+  fn press_key(event: KeyEvent) {
+    if event.ctrl or event.alt or event.meta { return }
+    match event.key {
+      "ArrowLeft" => move_cursor(-1, 0)
+      "ArrowRight" => move_cursor(1, 0)
+      "ArrowUp" => move_cursor(0, 1)
+      "ArrowDown" => move_cursor(0, -1)
+      "Enter" | " " if event.repeat => {}
+      " " => player.play_or_stop()
+      "Enter" => if studio.gesture is none {
+        pen.press(event.shift)
+      } else {
+        studio.finish_gesture()
+      }
+      "Escape" => studio.cancel_gesture()
+      else => return
+    }
+
+    event.prevent_default()
+  }
+
+  // The arrows don't scroll here, so in a small window the view has to follow the cursor.
+  fn move_cursor(steps: Int, semitones: Int) {
+    @is_pointing = false
+    pen.move_by(steps, semitones)
+    Window.scroll_into_view("cursor")
+  }
+
   <div
     id="market"
     role="application"
@@ -47,27 +79,10 @@ pub view Surface(children: view()) {
     on.pointermove={move(event)}
     on.pointerup={release(event, false)}
     on.pointercancel={release(event, true)}
-    on.pointerleave={if studio.gesture is none and not event.touch { pen.leave() }}
+    on.pointerleave={if @is_pointing and studio.gesture is none and not event.touch { pen.leave() }}
     on.blur={pen.leave()}
     on.keydown={press_key(event)}
   >
     children()
   </div>
-}
-
-fn press_key(event: KeyEvent) {
-  if event.ctrl or event.alt or event.meta { return }
-  match event.key {
-    "ArrowLeft" => pen.move_by(-1, 0)
-    "ArrowRight" => pen.move_by(1, 0)
-    "ArrowUp" => pen.move_by(0, 1)
-    "ArrowDown" => pen.move_by(0, -1)
-    "Enter" | " " if event.repeat => {}
-    " " => player.play_or_stop()
-    "Enter" => if studio.gesture is none { pen.press(event.shift) } else { studio.finish_gesture() }
-    "Escape" => studio.cancel_gesture()
-    else => return
-  }
-
-  event.prevent_default()
 }
