@@ -35,6 +35,9 @@ function launch(profile) {
   return spawn(program, [...flags, `--user-data-dir=${profile}`], {
     stdio: ["ignore", "ignore", "ignore", "pipe", "pipe"],
     timeout: 5 * 60_000,
+
+    // Its processes get a group of their own, so that they can be killed together.
+    detached: true,
   })
 }
 
@@ -67,8 +70,15 @@ async function openTab({ messages, send }, url) {
   const { sessionId } = await send("Target.attachToTarget", { targetId, flatten: true })
   await send("Page.enable", {}, sessionId)
 
-  const load = () =>
+  const visit = url =>
     Promise.all([once(messages, "Page.loadEventFired"), send("Page.navigate", { url }, sessionId)])
+
+  async function load() {
+    await visit(url)
+    await run(async () => {
+      while (!document.querySelector("#market")) await new Promise(requestAnimationFrame)
+    })
+  }
 
   // Calls a function in the page, where it can't see anything that's declared around it.
   async function run(work, ...values) {
@@ -84,8 +94,21 @@ async function openTab({ messages, send }, url) {
 export async function openSite(site) {
   const profile = mkdtempSync(join(tmpdir(), "melody-"))
   const server = await serve(site)
-  const chromium = launch(profile)
-  const browser = connect(chromium)
+  const tab = { crash, close }
+  let chromium, browser
+
+  async function start() {
+    chromium = launch(profile)
+    browser = connect(chromium)
+    return Object.assign(tab, await openTab(browser, `http://127.0.0.1:${server.address().port}/`))
+  }
+
+  // Kills all of this browser's processes with no warning, and opens the site again.
+  async function crash() {
+    process.kill(-chromium.pid, "SIGKILL")
+    await once(chromium, "exit")
+    await start()
+  }
 
   async function close() {
     browser.send("Browser.close")
@@ -94,5 +117,5 @@ export async function openSite(site) {
     rmSync(profile, { recursive: true, force: true, maxRetries: 10 })
   }
 
-  return { ...await openTab(browser, `http://127.0.0.1:${server.address().port}/`), close }
+  return start()
 }

@@ -33,10 +33,6 @@ async function capture(sampleRate, seconds, presses) {
 export async function record(tab, song, seconds, presses) {
   await tab.run(text => localStorage.setItem("song", text), JSON.stringify(song))
   await tab.load()
-  await tab.run(async () => {
-    while (!document.querySelector("#market")) await new Promise(requestAnimationFrame)
-  })
-
   return new Sound(await tab.run(capture, sampleRate, seconds, presses))
 }
 
