@@ -9,7 +9,7 @@ It's written in Stet, whose pages are experimental. It has been tried only in Ch
     stet run --watch      # serves the page, and prints its address
     stet prove            # proves the rules
     stet test             # runs the tests, some of which need Chromium
-    stet test --scripts   # also measures the real synthesizer's sound
+    stet test --scripts   # also measures the real synthesizer's sound, and crashes the browser
 
 ## Using it
 
@@ -20,7 +20,8 @@ It's written in Stet, whose pages are experimental. It has been tried only in Ch
 - A song is eight bars of eighth notes from C2 to C6, with a chord over each bar and up to six
   stalls. A stall's booth sets its sound, the length of its loop and the changes that it permits.
 - **Start from…** has three examples and an empty street, and **Make up a tune** lays a new lead.
-  **MIDI** downloads the version that you're hearing. The song is saved in the browser.
+  **MIDI** downloads the version that you're hearing. The song is saved in the browser, where it
+  outlasts a crash.
 
 While the music is stopped, every fold shows at once. While it plays, an awning is drawn folded only
 near the train, but the figures under the market still count the whole song.

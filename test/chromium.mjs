@@ -87,8 +87,15 @@ async function openTab({ messages, send }, url) {
     return (await send("Runtime.evaluate", params, sessionId)).result.value
   }
 
+  async function forget() {
+    await visit("about:blank")
+    const { origin } = new URL(url)
+    await send("Storage.clearDataForOrigin", { origin, storageTypes: "all" }, sessionId)
+    await load()
+  }
+
   await load()
-  return { load, run }
+  return { forget, load, run }
 }
 
 export async function openSite(site) {

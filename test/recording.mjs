@@ -31,6 +31,8 @@ async function capture(sampleRate, seconds, presses) {
 
 // Each press has a control's `label`, and the time that it's pressed `at`.
 export async function record(tab, song, seconds, presses) {
+  // The page reads this key only if it has saved nothing of its own.
+  await tab.forget()
   await tab.run(text => localStorage.setItem("song", text), JSON.stringify(song))
   await tab.load()
   return new Sound(await tab.run(capture, sampleRate, seconds, presses))

@@ -113,6 +113,16 @@ test "a song that the first version saved opens as it was" {
   expect drawn_awnings(tab, 3) == ["C4@1"] and drawn_lead(tab) == ["D5@2+2"]
 }
 
+test "a song that the last build saved opens, and is left for a rollback to find" {
+  tab = open_blank_tab()
+  tab.store(:local, "song", json.encode(small_song))
+  tab.visit("/")
+  expect figures(tab) == "0 4 1 1 2 3"
+  tab.type("Clearance", "0")
+  tab.reload()
+  expect figures(tab) == "0 8 0 1 2 0" and tab.stored(:local, "song") == json.encode(small_song)
+}
+
 test "old stalls that shared a cloth each get their own, so the pen writes in the chosen one" {
   tab = open_old_song(3)
   tab.click("Write Silk")

@@ -58,6 +58,7 @@ pub const full_song = Song {
   ],
 }
 
+// A blank tab can't be given :unsent storage, so the song is left where earlier builds saved it.
 pub fn open_song(song: Song) -> BrowserTab {
   tab = open_blank_tab()
   tab.store(:local, "song", json.encode(song))

@@ -9,7 +9,13 @@ import ../writing/gestures { Gesture }
 // A control that makes a burst of changes, which are undone together.
 pub type Dial = clearance | tempo | name(stall: Size)
 
-live saved = storage.slot("song", examples.morning_market, on.outside_change: forget_history())
+// Earlier builds saved the song here, where a crash could take it. It's only ever read.
+live saved_earlier =
+  storage.slot("song", examples.morning_market, on.outside_change: forget_history())
+
+live saved =
+  storage.slot("song", @saved_earlier.value, area: :unsent, on.outside_change: forget_history())
+
 var history = History<Song>.new(max_steps: 200)
 var last_dial: Dial? = none
 

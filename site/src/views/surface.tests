@@ -106,7 +106,7 @@ test "in a small window, the keyboard's cursor stays in sight, even with the mou
 test "a gesture ends when another tab changes the song under it" {
   tab = open_song(small_song)
   press_keys(tab, "up right right right right enter")
-  tab.store(:local, "song", json.encode(songs.Song { ..small_song, lead: [] }))
+  tab.store(each(:local, :unsent), "song", json.encode(songs.Song { ..small_song, lead: [] }))
   press_keys(tab, "right")
   expect drawn_lead(tab) == []
 }
