@@ -1,5 +1,5 @@
 import json
-import test_tabs { BrowserTab, css, open_blank_tab, open_tab, wait }
+import test_tabs { BrowserTab, TabStorageArea, css, open_blank_tab, open_tab, wait }
 import ./helpers { drawn_awnings, drawn_lead, figures, full_song, number, open_song, small_song }
 import ./music/songs { Song }
 import ./rules/arranging
@@ -87,6 +87,22 @@ test "a saved song that can't be read gives way to the first example" {
   tab.store(:local, "song", `{"tempo": 0}`)
   tab.reload()
   expect tab.is_visible("3 semitones")
+}
+
+const unreadable_warning = "The song that’s saved in this browser can’t be read"
+
+test "a person is told that their song can't be read, before a change takes its place" {
+  area: TabStorageArea = each(:local, :unsent)
+  text = each("", "\{", json.encode(small_song).replace(`"stet_version":2`, `"stet_version":3`))
+  tab = open_tab("/")
+  expect not tab.has_text(css("main"), unreadable_warning)
+  tab.store(area, "song", text)
+  tab.reload()
+  expect tab.has_text(css("main"), unreadable_warning) and tab.stored(area, "song") == text
+  tab.type("Clearance", "5")
+  expect not tab.has_text(css("main"), unreadable_warning)
+  tab.reload()
+  expect tab.value("Clearance") == "5" and not tab.has_text(css("main"), unreadable_warning)
 }
 
 // Opens a song as the first version of the page saved it. Its first stall's cloth is 3.
