@@ -85,9 +85,10 @@ The proofs stop there. These are **only tested**:
   trims those that it meets, undo and saving.
 
 These are **checked at run time**, when a song is read or changed: each stall has its own cloth, its
-notes fit in its loop, and the lead plays one note at a time. A saved song that breaks one gives way
-to the first example. The exception is a song that was saved before cloths were checked, whose stalls
-are dyed afresh if two share one.
+notes fit in its loop, and the lead plays one note at a time. A saved song that breaks one can't be
+read. The page then warns of that, and opens the first example, or any song that an earlier build
+left. The exception is a song that was saved before cloths were checked, whose stalls are dyed afresh
+if two share one.
 
 ## The code
 

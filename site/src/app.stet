@@ -4,6 +4,7 @@ import ./sound/speaker { Speaker }
 import ./sound/synth { Synth }
 import ./state/commands
 import ./state/player
+import ./state/studio
 import ./views/booths { Booths }
 import ./views/caption { Caption }
 import ./views/controls { SignalBox }
@@ -30,6 +31,12 @@ view Page() {
       <Siding/>
       <SongTools/>
     </header>
+    if studio.is_unreadable {
+      <p class="alert warning" role="alert">
+        "The song that’s saved in this browser can’t be read, so another is open. "
+        "If you change anything, this one will be saved in its place."
+      </p>
+    }
     <SignalBox/>
     <PenRack/>
     <Market/>

@@ -79,7 +79,7 @@ test "the page goes on working when it can't save" {
   tab = open_song(small_song)
   tab.set_storage_full(true)
   tab.type("Clearance", "12")
-  expect tab.is_visible("12 semitones")
+  expect tab.is_visible("12 semitones") and tab.has_text(css("body"), "couldn't be saved")
 }
 
 test "a saved song that can't be read gives way to the first example" {

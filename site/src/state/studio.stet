@@ -16,6 +16,9 @@ live saved_earlier =
 live saved =
   storage.slot("song", @saved_earlier.value, area: :unsent, on.outside_change: forget_history())
 
+pub live is_unreadable =
+  @saved.is_unreadable or @saved.found is none and @saved_earlier.is_unreadable
+
 var history = History<Song>.new(max_steps: 200)
 var last_dial: Dial? = none
 
