@@ -47,6 +47,14 @@ test "a shorter loop repeats more often" {
   expect tab.count(css("#market .cloth-1 .awning")) == 8
 }
 
+test "a person is told when a shorter loop erases notes, and Undo brings them back" {
+  tab = open_song(small_song)
+  tab.type("Loop of Fish", "1 bar")
+  expect tab.is_visible("The shorter loop cut notes from Fish. Undo brings them back.")
+  tab.click("Undo")
+  expect drawn_awnings(tab, 2)[4..] == ["F3@8", "F3@9"]
+}
+
 test "erasing the lead restores every note" {
   tab = open_song(small_song)
   tab.click("Erase the lead")
