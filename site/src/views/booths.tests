@@ -1,6 +1,9 @@
+import json
 import test_tabs { BrowserTab, css }
 import ../helpers { FakeSpeaker, drawn_awnings, drawn_lead, figures, listen, open_song, small_song }
+import ../music/notation { line }
 import ../music/songs { Song }
+import ../music/stalls { Stall }
 import ../sound/speaker { Speaker }
 
 with test_tabs, Speaker = FakeSpeaker {}
@@ -53,6 +56,18 @@ test "a person is told when a shorter loop erases notes, and Undo brings them ba
   expect tab.is_visible("The shorter loop cut notes from Fish. Undo brings them back.")
   tab.click("Undo")
   expect drawn_awnings(tab, 2)[4..] == ["F3@8", "F3@9"]
+}
+
+test "after a trip to another length of loop, a person has all their notes or has been warned" {
+  set_time_limit(120s)
+  bar = "C4 . . . . . . . "
+  notes = line(each(bar, bar.repeat(4), bar.repeat(3) + "D4", "C4" + " -".repeat(9)))
+  tab = open_song(Song { ..small_song, stalls: [Stall { ..small_song.stalls[2], bars: 4, notes }] })
+  for length in [each("1 bar", "2 bars", "8 bars"), "4 bars"] { tab.type("Loop of Fish", length) }
+
+  saved = json.decode_saved<Song>(tab.stored(:unsent, "song") else "")
+  is_intact = notes.all(note => saved.stalls[0].notes.has(note))
+  expect is_intact != tab.has_text(css("body"), "cut notes from Fish")
 }
 
 test "erasing the lead restores every note" {
