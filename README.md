@@ -19,6 +19,7 @@ It's written in Stet, whose pages are experimental. It has been tried only in Ch
   The keyboard can do the same, as the guide at the foot of the page says.
 - A song is eight bars of eighth notes from C2 to C6, with a chord over each bar and up to six
   stalls. A stall's booth sets its sound, the length of its loop and the changes that it permits.
+  A shorter loop loses its later bars, and the page warns if that costs any notes.
 - **Start from…** has three examples and an empty street, and **Make up a tune** lays a new lead.
   **MIDI** downloads the version that you're hearing. The song is saved in the browser, where it
   outlasts a crash.

@@ -91,3 +91,9 @@ pub fn Stall.with_bars(self, bars: Bars) -> Stall {
 
   Stall { ..self, bars, notes }
 }
+
+// Whether going to this length, and back again, would lose any note or part of one.
+pub fn Stall.loses_notes_at(self, bars: Bars) -> Bool {
+  restored = @with_bars(bars).with_bars(@bars)
+  @notes.any(note => not restored.notes.has(note))
+}

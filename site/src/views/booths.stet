@@ -1,9 +1,10 @@
 // The settings of the lead and of each stall, as a row of booths.
 import icons { Icon }
+import widgets/toasts
 import ../music/instruments { Instrument }
 import ../music/keys { Key }
 import ../music/pitches { octave }
-import ../music/stalls { Stall, max_stalls }
+import ../music/stalls { Bars, Stall, max_stalls }
 import ../state/pen
 import ../state/studio
 import ../writing/improvising
@@ -86,11 +87,7 @@ view StallBooth(index: Size, stall: Stall) {
       />
       <label>
         "Loop"
-        <select
-          aria-label="Loop of {@title}"
-          value={stall.bars}
-          on.change={change(index, it => it = it.with_bars(value))}
-        >
+        <select aria-label="Loop of {@title}" value={stall.bars} on.change={set_bars(index, value)}>
           for bars in [1, 2, 4, 8] {
             <option value="{bars}">{bars.with_noun("bar", "bars")}</option>
           }
@@ -126,6 +123,18 @@ view StallBooth(index: Size, stall: Stall) {
 
 fn change(index: Size, make_change: fn(edit Stall)) {
   studio.change(song => make_change(edit song.stalls[index]))
+}
+
+fn set_bars(index: Size, bars: Bars) {
+  stall = studio.song.stalls[index]
+  if stall.loses_notes_at(bars) {
+    toasts.show(
+      "The shorter loop cut notes from {stall.title()}. Undo brings them back.",
+      kind: :warning,
+    )
+  }
+
+  change(index, it => it = it.with_bars(bars))
 }
 
 view Signboard(index: Size, stall: Stall) {
