@@ -105,6 +105,15 @@ test "the pen stays with its stall as others go, and is put down if that one goe
   expect figures(tab) == "0 0 0 0 0 0"
 }
 
+test "a pen that was put down doesn't pick up a stall of the next song" {
+  tab = open_song(small_song)
+  tab.click("Write Silk")
+  tab.click("Remove Silk")
+  tab.click("Start from…")
+  tab.click("Rush Hour")
+  expect tab.texts(css(".pen[aria-pressed=true]")) == ["Just look"]
+}
+
 test "typing a name is one step to undo" {
   tab = open_song(small_song)
   for name in ["", "N", "Noodles"] { tab.type("Name of stall 2", name) }
