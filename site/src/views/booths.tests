@@ -114,6 +114,18 @@ test "a pen that was put down doesn't pick up a stall of the next song" {
   expect tab.texts(css(".pen[aria-pressed=true]")) == ["Just look"]
 }
 
+test "however its stall goes and its color comes back, the pen stays down" {
+  tab = open_song(small_song)
+  tab.click("Open a stall")
+  expect tab.texts(css(".pen[aria-pressed=true]")) == ["Stall 4"]
+  going = each("Remove Stall 4", "Undo", "Start from…|An empty street")
+  coming = each(if going == "Undo" { "Redo" } else { "Undo" }, "Start from…|Morning Market")
+  for label in "{going}|{coming}".split('|') { tab.click(label) }
+
+  expect tab.count(css(".pen .cloth-3")) == 1
+  expect tab.texts(css(".pen[aria-pressed=true]")) == ["Just look"]
+}
+
 test "typing a name is one step to undo" {
   tab = open_song(small_song)
   for name in ["", "N", "Noodles"] { tab.type("Name of stall 2", name) }
