@@ -25,6 +25,13 @@ pub live part: Part? = match @chosen {
 
 pub live choice: Choice = if @part is none { :look } else { @chosen }
 
+// Once its stall has gone, the pen mustn't be taken up again by another of the same cloth.
+task put_down {
+  run while @part is none
+
+  @chosen = :look
+}
+
 // The gesture that a press would begin.
 pub live ready: Gesture? = if @part is some(part) and @cursor is some(cell) {
   Gesture(studio.song, part, drawn(part), cell, @is_at_edge)
