@@ -11,6 +11,21 @@ It's written in Stet, whose pages are experimental. It has been tried only in Ch
     stet test             # runs the tests, some of which need Chromium
     stet test --scripts   # also measures the real synthesizer's sound, and crashes the browser
 
+## Open questions
+
+The brief doesn't settle these. Each says what the page does now.
+
+- **May a note be shortened from its front?** Only its end is cut. So a long note whose first eighth
+  is crowded is moved or dropped, though it could come in late.
+- **Should a change be heard in the middle of an eighth?** It's heard from the next one that's sent
+  to the speaker, which is up to 0.76 s later at the slowest tempo. Until then the old notes go on.
+- **Do overtones count?** They don't. A note that moves down an octave leaves its second harmonic
+  where it was, which for keys, strings, guitar and bass is about half as strong as the note.
+- **Should more than one song be kept?** There's one, and Undo's 200 steps are forgotten at a reload
+  or when another tab changes it. After that, what **Start from…** or a shorter loop took is gone.
+- **Should a note that's drawn inside a longer one split it?** The longer one loses its tail. That
+  goes for a lead that's switched off too, whose notes can't be seen until the press puts it back.
+
 ## Using it
 
 - Press **Play**, and flip the signal between **As written** and **Making way**. The **Clearance**
@@ -30,8 +45,8 @@ near the train, but the figures under the market still count the whole song.
 ## The rules
 
 1. **No backing note sounds within the clearance of the lead.** A note at exactly that many
-   semitones is in the way, so a clearance of 0 still clears unisons. This holds while the signal
-   says Making way. As written is there to let you hear it broken.
+   semitones is in the way, so a clearance of 0 still clears unisons. This holds in Making way, from
+   the first eighth that's played with those settings. As written lets you hear it broken.
 2. **Each note gets the gentlest permitted change that clears the way.** From the gentlest, it's:
    - left alone;
    - shortened as little as possible, if at least half of it is left;
@@ -44,10 +59,10 @@ near the train, but the figures under the market still count the whole song.
    A note takes the nearest note of the chord that it starts under, or the higher of two.
 
 The brief doesn't say what's gentlest, so that order is this page's own. Each note is judged by
-itself. If two notes of a stall overlap on one pitch, they sound as one, which is struck again where
-the later begins. The rules are about notes and not their overtones, and there's no reverb, since a
-tail would linger in the lead's way. For the same reason, Play waits a moment for any tone that's
-still dying away, and a note that's written just after Stop waits for the music.
+itself, and is never moved outside C2 to C6. If two notes of a stall overlap on one pitch, they sound
+as one, which is struck again where the later begins. There's no reverb, since a tail would linger in
+the lead's way. For the same reason, Play waits a moment for any tone that's still dying away, and a
+note that's written just after Stop waits for the music.
 
 ## What's proved, and what's only tested
 
@@ -83,7 +98,7 @@ The proofs stop there. These are **only tested**:
 - That the MIDI file's bytes hold the keys that were picked. A separate reader reads generated scores
   back, note for note.
 - The drawing, the figures, the explanations, the controls, where a gesture puts its note and how it
-  trims those that it meets, undo and saving.
+  trims those that it meets, undo and saving. `test/crash.mjs` kills Chromium just after a change.
 
 These are **checked at run time**, when a song is read or changed: each stall has its own cloth, its
 notes fit in its loop, and the lead plays one note at a time. A saved song that breaks one can't be

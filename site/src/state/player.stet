@@ -1,5 +1,5 @@
 // Plays the score. Each step is sent to the speaker just before it's due, and from the score as it
-// is then, so a change is heard at once, even in the middle of a long note.
+// is then, so a change is heard from the next step sent, even in the middle of a long note.
 import widgets/toasts
 import ../music/instruments { Instrument }
 import ../music/notes { Note, Step, step_count, steps_per_beat }
