@@ -3,6 +3,7 @@ import json
 import test_tabs { BrowserTab, css, open_blank_tab, wait }
 import ./music/examples { Example }
 import ./music/notation { line, progression }
+import ./music/notes { Note }
 import ./music/pitches
 import ./music/songs { Song }
 import ./music/stalls { Stall }
@@ -56,6 +57,24 @@ pub const full_song = Song {
       follows_chords: false,
     },
   ],
+}
+
+// Its eighths are counted from 1, as a musician would, and it includes both.
+pub fn g4(first: Int, last: Int) -> Note { Note { start: first - 1, end: last, pitch: 67 } }
+
+// Its one stall has one note and all the permits, and doesn't follow the chords, which are C major.
+pub fn one_note_song(note: Note, lead: List<Note>) -> Song {
+  Song {
+    ..small_song,
+    progression: progression("Cmaj ".repeat(8)),
+    lead,
+    clearance: 3,
+    stalls: [Stall { ..small_song.stalls[0], notes: [note], follows_chords: false }],
+  }
+}
+
+pub fn saved_song(tab: BrowserTab) -> Song {
+  json.decode_saved<Song>(tab.stored(:unsent, "song") else panic("nothing has been saved"))
 }
 
 // A blank tab can't be given :unsent storage, so the song is left where earlier builds saved it.

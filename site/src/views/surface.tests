@@ -1,7 +1,8 @@
 import json
 import test_tabs { BrowserTab, css }
 import ../helpers {
-  FakeSpeaker, drawn_awnings, drawn_lead, figures, open_song, point_at, small_song, spot,
+  FakeSpeaker, drawn_awnings, drawn_lead, figures, g4, one_note_song, open_song, point_at,
+  saved_song, small_song, spot,
 }
 import ../sound/speaker { Speaker }
 import ../music/songs
@@ -101,6 +102,19 @@ test "in a small window, the keyboard's cursor stays in sight, even with the mou
     expect frame.x <= cursor.x and cursor.x + cursor.width <= frame.x + frame.width
     expect 0.0 <= cursor.y and cursor.y + cursor.height <= 240.0
   }
+}
+
+test "a shortened awning is stretched by its cloth's end, with the pointer or the keyboard" {
+  tab = open_song(one_note_song(g4(9, 16), [g4(15, 16)]))
+  tab.click("Write Tea")
+  expect drawn_awnings(tab, 0) == ["G4@8×0.75"]
+  if each(true, false) {
+    drag(tab, (13.8, "G4"), (11.5, "G4"))
+  } else {
+    press_keys(tab, "up" + " down".repeat(5) + " right".repeat(13) + " shift+enter left left enter")
+  }
+
+  expect saved_song(tab).stalls[0].notes == [g4(9, 12)]
 }
 
 test "a gesture ends when another tab changes the song under it" {
