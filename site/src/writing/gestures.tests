@@ -1,7 +1,9 @@
 import ../music/chords { Progression }
 import ../music/examples
 import ../music/notation { line, pitch }
+import ../music/notes { bar_count, steps_per_bar }
 import ../music/stalls { Bars, Stall }
+import ../rules/folding { Permits }
 
 // Its first two bars are C major and G major.
 const song = Song {
@@ -96,6 +98,39 @@ test "a note that's drawn or moved takes the nearest note of the chord that it e
 
 test "an awning can be picked up where it's written, where it has folded to, or in a repeat" {
   expect drag(song, :stall(0), [each(at(0, "C5"), at(0, "C4"), at(9, "B4"))]).stalls[0].notes == []
+}
+
+test "however an awning is folded, either of its ends sets where the written note ends" (
+  note: Note,
+  bars: Bars,
+  follows_chords: Bool,
+  permits: Permits,
+  pressed_repeat: u8,
+  crowded_eighth: u8,
+  to: Cell,
+) {
+  loop_steps = bars * steps_per_bar
+  start = note.start % loop_steps
+  written = Note { ..note, start, end: min(start + note.length(), loop_steps) }
+  stall = Stall { ..song.stalls[0], bars, notes: [written], follows_chords, permits }
+  repeat = pressed_repeat % (bar_count / bars)
+  outline = stall.lay_out(song.progression)[repeat]
+  crowded = outline.start + crowded_eighth % outline.length()
+  before = Song {
+    ..song,
+    lead: [Note { ..outline, start: crowded, end: crowded + 1 }],
+    stalls: [stall],
+  }
+
+  cloth = arranging.awnings(before, stall)[repeat].heard() else outline
+
+  // It keeps at least an eighth, and stays in its repeat.
+  end = (to.step + 1 - repeat * loop_steps).clamp(start + 1, loop_steps)
+  for shape in [outline, cloth] {
+    from = Cell { step: shape.end - 1, pitch: shape.pitch }
+    after = drag(before, :stall(0), [from, to], is_at_edge: true)
+    expect after.stalls[0].notes == if to == from { [] } else { [Note { ..written, end }] }
+  }
 }
 
 test "any gestures leave a song that can be played, and touch only their own part" (
