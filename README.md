@@ -31,7 +31,8 @@ The brief doesn't settle these. Each says what the page does now.
 - Press **Play**, and flip the signal between **As written** and **Making way**. The **Clearance**
   slider sets how much room the lead gets. Point at an awning to read what it does, and why.
 - Choose a part beside **Write**. Drag to draw, move or stretch a note, and click one to erase it.
-  The keyboard can do the same, as the guide at the foot of the page says.
+  A shortened awning is stretched by the end of its cloth or of its outline, and the written note
+  ends where you let go. The keyboard can do the same, as the guide at the foot of the page says.
 - A song is eight bars of eighth notes from C2 to C6, with a chord over each bar and up to six
   stalls. A stall's booth sets its sound, the length of its loop and the changes that it permits.
   A shorter loop loses its later bars, and the page warns if that costs any notes.

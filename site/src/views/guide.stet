@@ -34,7 +34,7 @@ pub view Guide() {
       <shortcuts.Sheet commands={commands.all}/>
       <p id="market-keys">
         "In the market, the arrows move the cursor. Enter starts a drag, and Enter again ends it. "
-        "Shift+Enter on a note’s last eighth stretches it, and Escape lets go."
+        "Shift+Enter on the last eighth of a note, or of its cloth, stretches it. Escape lets go."
       </p>
     </section>
   </footer>

@@ -40,7 +40,8 @@ pub fn Gesture.new(
 
   awning = drawn[found]
   held = Held { index: found % part.notes(song).size, laid_out: awning.written }
-  is_at_end = is_at_edge and cell.step == awning.written.end - 1
+  cloth = awning.heard() else awning.written
+  is_at_end = is_at_edge and (cell.step == awning.written.end - 1 or cell.step == cloth.end - 1)
   Gesture { part, grip: if is_at_end { :end(held) } else { :body(held) }, from: cell, to: cell }
 }
 
@@ -109,9 +110,11 @@ fn Gesture.moved_note(self, song: Song, held: Held) -> Note {
   Note { start, end: start + note.length(), pitch }
 }
 
+// The note ends where it's let go, whether it was taken by its outline's end or by its cloth's.
 fn Gesture.stretched_note(self, song: Song, held: Held) -> Note {
   note = @part.notes(song)[held.index]
-  end = note.end + @to.step - @from.step
+  repeat_start = held.laid_out.start - note.start
+  end = @to.step + 1 - repeat_start
   Note { ..note, end: end.clamp(note.start + 1, @part.loop_steps(song)) }
 }
 
