@@ -1,13 +1,18 @@
 import test_tabs { BrowserTab }
-import ../helpers { open_song, small_song }
+import ../helpers { number, open_song, small_song }
 import ../music/songs { Song }
 
 with test_tabs
 
-// Puts the pointer this far along a slider's track, which stops short by half a thumb at each end.
-fn point_along(tab: BrowserTab, slider: Str, part: F64) {
+// Finds the place this far along a slider's track, which stops short by half a thumb at each end.
+fn along(tab: BrowserTab, slider: Str, part: F64) -> (F64, F64) {
   box = tab.bounding_box(slider)
-  tab.point_at(slider, 8.0 + (box.width - 16.0) * part, box.height / 2.0)
+  (8.0 + (box.width - 16.0) * part, box.height / 2.0)
+}
+
+fn point_along(tab: BrowserTab, slider: Str, part: F64) {
+  (x, y) = along(tab, slider, part)
+  tab.point_at(slider, x, y)
 }
 
 fn drag(tab: BrowserTab, slider: Str, path: [F64]) {
@@ -27,4 +32,59 @@ test "each of two drags of a slider is a step to undo" {
   expect tab.value("Clearance") == "5"
   tab.click("Undo")
   expect tab.value("Clearance") == "3" and tab.is_disabled("Undo")
+}
+
+type Handling = drag | drag_off_the_end | swipe | tap | arrows
+
+// Moves a slider toward the far side from where it is, so that its value always changes.
+fn handle(tab: BrowserTab, slider: Str, handling: Handling) {
+  (least, most) = (number(tab, slider, "min"), number(tab, slider, "max"))
+  from = ((tab.value(slider).to_float() else panic("it's a number")) - least) / (most - least)
+  way = if from < 0.5 { 1.0 } else { -1.0 }
+  match handling {
+    :drag => drag(tab, slider, [from, from + 0.2 * way, from + 0.4 * way])
+    :drag_off_the_end => drag(tab, slider, [from, from + 0.2 * way, 0.5 + 0.7 * way])
+    :swipe => {
+      (x, y) = along(tab, slider, from)
+      tab.finger_down(slider, x, y)
+      for part in [0.2, 0.4] {
+        tab.finger_move(slider, along(tab, slider, from + part * way).0, y)
+      }
+
+      tab.finger_up()
+    }
+    :tap => {
+      (x, y) = along(tab, slider, from + 0.4 * way)
+      tab.finger_down(slider, x, y)
+      tab.finger_up()
+    }
+    :arrows => for _ in 0..2 {
+      tab.press_in(slider, if way > 0.0 { "right" } else { "left" })
+    }
+  }
+}
+
+test "however a slider is handled, each press is a step to undo, and so is each run of arrows" {
+  set_time_limit(5m)
+  slider = each("Clearance", "Tempo")
+  tab = open_song(small_song)
+  var stops = List<Text>(), last: Handling? = none
+  for first in Handling.all {
+    for second in Handling.all {
+      for handling in [first, second] {
+        before = tab.value(slider)
+        if handling != :arrows or last != :arrows { stops.push(before) }
+        handle(tab, slider, handling)
+        expect tab.value(slider) != before
+        last = handling
+      }
+    }
+  }
+
+  for stop in stops.reversed() {
+    tab.press("ctrl+z")
+    expect tab.value(slider) == stop
+  }
+
+  expect tab.is_disabled("Undo")
 }
