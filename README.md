@@ -39,6 +39,7 @@ The brief doesn't settle these. Each says what the page does now.
 - **Start from…** has three examples and an empty street, and **Make up a tune** lays a new lead.
   **MIDI** downloads the version that you're hearing. The song is saved in the browser, where it
   outlasts a crash.
+- **Undo** goes back up to 200 steps. Each drag of a slider is one, and so is a run of arrow keys.
 
 While the music is stopped, every fold shows at once. While it plays, an awning is drawn folded only
 near the train, but the figures under the market still count the whole song.

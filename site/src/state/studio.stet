@@ -48,6 +48,9 @@ pub fn change(make_change: fn(edit Song), dial: Dial? = none) {
   @last_dial = dial
 }
 
+// The next change is a step of its own, even if it's made with the same dial.
+pub fn end_burst() { @last_dial = none }
+
 pub fn preview(under_way: Gesture) { @gesture = under_way }
 
 pub fn cancel_gesture() { @gesture = none }

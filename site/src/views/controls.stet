@@ -46,8 +46,7 @@ view VersionButton(version: Version, label: Str) {
 view ClearanceSlider() {
   <label class="slider clearance">
     <span>"Clearance " <b>{studio.song.clearance.with_noun("semitone", "semitones")}</b></span>
-    <input
-      type="range"
+    <Slider
       aria-label="Clearance"
       min="0"
       max={max_clearance}
@@ -60,8 +59,7 @@ view ClearanceSlider() {
 view TempoSlider() {
   <label class="slider">
     <span>"Tempo " <b>"{studio.song.tempo} bpm"</b></span>
-    <input
-      type="range"
+    <Slider
       aria-label="Tempo"
       min={min_tempo}
       max={max_tempo}
@@ -69,4 +67,9 @@ view TempoSlider() {
       on.input={studio.change(song => song.tempo = value, dial: :tempo)}
     />
   </label>
+}
+
+// A drag is one step to undo, from its press to its release. So is a run of arrow keys.
+view Slider(...input) {
+  <input type="range" on.pointerdown={studio.end_burst()} on.pointerup={studio.end_burst()} .../>
 }
