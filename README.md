@@ -11,21 +11,6 @@ It's written in Stet, whose pages are experimental. It has been tried only in Ch
     stet test             # runs the tests, some of which need Chromium
     stet test --scripts   # also measures the real synthesizer's sound, and crashes the browser
 
-## Open questions
-
-The brief doesn't settle these. Each says what the page does now.
-
-- **May a note be shortened from its front?** Only its end is cut. So a long note whose first eighth
-  is crowded is moved or dropped, though it could come in late.
-- **Should a change be heard in the middle of an eighth?** It's heard from the next one that's sent
-  to the speaker, which is up to 0.76 s later at the slowest tempo. Until then the old notes go on.
-- **Do overtones count?** They don't. A note that moves down an octave leaves its second harmonic
-  where it was, which for keys, strings, guitar and bass is about half as strong as the note.
-- **Should more than one song be kept?** There's one, and Undo's 200 steps are forgotten at a reload
-  or when another tab changes it. After that, what **Start from…** or a shorter loop took is gone.
-- **Should a note that's drawn inside a longer one split it?** The longer one loses its tail. That
-  goes for a lead that's switched off too, whose notes can't be seen until the press puts it back.
-
 ## Using it
 
 - Press **Play**, and flip the signal between **As written** and **Making way**. The **Clearance**
@@ -51,20 +36,54 @@ near the train, but the figures under the market still count the whole song.
    the first eighth that's played with those settings. As written lets you hear it broken.
 2. **Each note gets the gentlest permitted change that clears the way.** From the gentlest, it's:
    - left alone;
-   - shortened as little as possible, if at least half of it is left;
+   - cut at its end, or brought in late, by as little as possible, if at least half of it is left;
    - moved an octave down, or else up;
    - moved to the nearest note of its bar's chord that's less than an octave away, or the lower of two;
-   - shortened to less than half;
+   - cut or brought in late with less than half left, whichever leaves more, and cut if they tie;
    - dropped, which is always permitted.
 3. **Removing the lead restores every stall's original notes exactly,** whether it's switched off or
    erased. For a stall that follows the chords, those are its loop's notes as fitted to each chord.
    A note takes the nearest note of the chord that it starts under, or the higher of two.
+4. **A song that Start from… replaced can be opened again exactly,** until ten others have been put
+   away after it.
 
-The brief doesn't say what's gentlest, so that order is this page's own. Each note is judged by
-itself, and is never moved outside C2 to C6. If two notes of a stall overlap on one pitch, they sound
-as one, which is struck again where the later begins. There's no reverb, since a tail would linger in
-the lead's way. For the same reason, Play waits a moment for any tone that's still dying away, and a
-note that's written just after Stop waits for the music.
+### Folding
+
+- Each note is judged by itself, and is never moved outside C2 to C6. No note is cut at both ends,
+  or both cut and moved.
+- "Come in late" is a permit of its own, which doesn't depend on "Shorten a note". A late note keeps
+  its end and its pitch, even across a bar line, and is struck at its new start. The figures count it
+  as shortened.
+- That permit is off in new stalls, and in songs that were saved before there was one. In the
+  examples it's on for Silk, Lanterns and Umbrellas alone.
+- Overtones don't count. Only a note's own pitch has to keep the clearance.
+
+### Sound
+
+- A change is heard from the next eighth that's sent to the speaker, which is up to 0.76 s later at
+  the slowest tempo. Until then the old notes go on.
+- If two notes of a stall overlap on one pitch, they sound as one, which is struck again where the
+  later begins.
+- There's no reverb, since a tail would linger in the lead's way. For the same reason, Play waits a
+  moment for any tone that's still dying away, and a note that's written just after Stop waits for
+  the music.
+
+### Writing and saving
+
+- A note that's drawn inside a longer one takes its tail. That goes for a lead that's switched off
+  too, whose notes can't be seen until the press puts it back.
+- Undo is forgotten at a reload, and when another tab changes the song.
+- A saved song in which two stalls share a cloth can't be read, unless it was saved before cloths
+  were checked. Then its stalls are dyed afresh.
+
+### Earlier songs
+
+- Whenever **Start from…** replaces a song, that song goes to the top of **Earlier songs**, in the
+  same menu, with its stalls' names and the date and time. An empty list isn't shown.
+- The list keeps the ten newest, and outlasts a reload or a crash. A song that's just the same as one
+  of the menu's built-in choices isn't listed. None is listed twice: it moves to the top.
+- Choosing an entry opens it exactly as it was, and it stays listed. That replaces the open song like
+  any other choice, and can be undone. Undo and Redo never change the list.
 
 ## What's proved, and what's only tested
 
@@ -72,7 +91,7 @@ A song is folded into a score, which goes to the synthesizer or into a MIDI file
 **proved** for every song, and from the tones on, for any call that returns:
 
 - It has a score. Working that out always ends, and never panics.
-- The three rules hold of that score. What "gentlest" and "permitted" mean is in
+- The first three rules hold of that score. What "gentlest" and "permitted" mean is in
   `rules/gentleness.stet`, apart from the code that chooses.
 - A stall's original notes are every note of its loop, in every repeat, and no others. Each has its
   written pitch, or if the stall follows the chords, the nearest note of its chord.
@@ -105,8 +124,7 @@ The proofs stop there. These are **only tested**:
 These are **checked at run time**, when a song is read or changed: each stall has its own cloth, its
 notes fit in its loop, and the lead plays one note at a time. A saved song that breaks one can't be
 read. The page then warns of that, and opens the first example, or any song that an earlier build
-left. The exception is a song that was saved before cloths were checked, whose stalls are dyed afresh
-if two share one.
+left.
 
 ## The code
 
