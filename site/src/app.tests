@@ -1,6 +1,8 @@
 import json
 import test_tabs { BrowserTab, TabStorageArea, css, open_blank_tab, open_tab, wait }
-import ./helpers { drawn_awnings, drawn_lead, figures, full_song, number, open_song, small_song }
+import ./helpers {
+  drawn_awnings, drawn_lead, figures, full_song, g4, number, one_note_song, open_song, small_song,
+}
 import ./music/songs { Song }
 import ./rules/arranging
 import ./sound/midi
@@ -20,6 +22,14 @@ test "each kind of fold is drawn and counted" {
   expect drawn_awnings(tab, 1) == ["E5@5", "E5@6"]
   expect drawn_awnings(tab, 2) == ["B4@4↑", "B4@5↑", "B4@6↑", "A4@6", "F3@8", "F3@9"]
   expect figures(tab) == "0 4 1 1 2 3"
+}
+
+test "a late awning folds from the front, and counts as shortened" {
+  tab = open_song(one_note_song(g4(1, 8), [g4(1, 1)]))
+  expect drawn_awnings(tab, 0) == ["G4@1×0.875"] and figures(tab) == "0 0 1 0 0 0"
+  expect (number(tab, css(".outline"), "x"), number(tab, css(".outline"), "width")) == (0.0, 160.0)
+  tab.click("Lead on the line")
+  expect drawn_awnings(tab, 0) == ["G4@0"] and figures(tab) == "0 1 0 0 0 0"
 }
 
 test "the comparison switch shows the stalls as written, and marks what's in the way" {

@@ -36,6 +36,7 @@ spec fn clears(fold: Fold, note: Note, railway: Railway) -> Bool {
   match fold {
     :keep => every step in note.start..note.end { is_free(railway, step, note.pitch) }
     :shorten(end) => every step in note.start..end { is_free(railway, step, note.pitch) }
+    :late(start) => every step in start..note.end { is_free(railway, step, note.pitch) }
     :octave(to) | :chord_note(to) => every step in note.start..note.end {
       is_free(railway, step, to)
     }
@@ -47,21 +48,25 @@ spec fn is_permitted(fold: Fold, note: Note, chord: Chord, permits: Permits) -> 
   match fold {
     :keep | :drop => true
     :shorten(end) => permits.shorten and note.start < end < note.end
+    :late(start) => permits.late and note.start < start < note.end
     :octave(to) => permits.octave and (to - note.pitch).abs() == 12
     :chord_note(to) => permits.chord_note and chord.has(to) and 0 < (to - note.pitch).abs() < 12
   }
 }
 
 // The kind of change comes first, and then its size. A note that loses over half of its length is
-// nearly gone, so that's harsher than moving it.
-spec fn harshness(fold: Fold, note: Note) -> (Int, Int) {
+// nearly gone, so that's harsher than moving it. A cut is gentler than a late entry that loses as
+// much.
+spec fn harshness(fold: Fold, note: Note) -> (Int, Int, Int) {
   match fold {
-    :keep => (0, 0)
-    :shorten(end) if note.end - end <= end - note.start => (1, note.end - end)
-    :octave(to) => (2, leap(note.pitch, to))
-    :chord_note(to) => (3, leap(note.pitch, to))
-    :shorten(end) => (4, note.end - end)
-    :drop => (5, 0)
+    :keep => (0, 0, 0)
+    :shorten(end) if note.end - end <= end - note.start => (1, note.end - end, 0)
+    :late(start) if start - note.start <= note.end - start => (1, start - note.start, 1)
+    :octave(to) => (2, leap(note.pitch, to), 0)
+    :chord_note(to) => (3, leap(note.pitch, to), 0)
+    :shorten(end) => (4, note.end - end, 0)
+    :late(start) => (4, start - note.start, 1)
+    :drop => (5, 0, 0)
   }
 }
 

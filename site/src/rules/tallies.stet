@@ -18,7 +18,7 @@ pub fn Tally.of(song: Song, version: Version) -> Tally {
 
   Tally {
     kept: awnings.count(awning => awning.fold is :keep),
-    shortened: awnings.count(awning => awning.fold is :shorten(_)),
+    shortened: awnings.count(awning => awning.fold is :shorten(_) | :late(_)),
     octaves: awnings.count(awning => awning.fold is :octave(_)),
     chord_notes: awnings.count(awning => awning.fold is :chord_note(_)),
     dropped: awnings.count(awning => awning.fold is :drop),

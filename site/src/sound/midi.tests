@@ -1,5 +1,7 @@
 import codec
-import ../helpers { full_song }
+import sha256
+import ../helpers { full_song, g4, one_note_song }
+import ../music/examples { Example }
 import ../music/notation { line }
 import ../music/stalls { max_stalls }
 
@@ -127,4 +129,31 @@ test "every pitch, the longest note and an overlong name read back" {
   lead = Track { name: "♪".repeat(50), instrument: :flute, notes: scale }
   drone = Track { name: "", instrument: :bass, notes: line("C2+C6" + " -".repeat(63)) }
   expect_to_read_back(Score { lead, backing: [drone] }, 50)
+}
+
+test "a late note's key goes down at its new start, and comes up at its written end" {
+  file = encode(arranging.score(one_note_song(g4(1, 8), [g4(1, 1)]), :making_way), 120)
+  var reader = Reader { bytes: file, at: 14 }
+  expect reader.presses(0, 0) == []
+  expect reader.presses(0, 64 * 48) == [Press { key: 67, down: 0, up: 48 }]
+  expect reader.presses(1, 64 * 48) == [Press { key: 67, down: 48, up: 8 * 48 }]
+}
+
+// Each digest is of an example's files at every clearance, from the last build that had no late
+// notes.
+test "a song in which no stall may come in late is exported as it always was" {
+  (example, digest) = each(
+    (Example.morning, "b73a47595306d47fec744827157f08126e66f879c208e409b177284d4bd88fba"),
+    (Example.night, "127dbbed713ec110686f73a603fc3d761f15c5c543349b51967f02a5fc465d22"),
+    (Example.rush, "e5805c0bef7af306058ec8e4747f814597bfa6fcd92e4bd5a831da761a0fdc68"),
+  )
+  var song = example.song(), files = List<u8>()
+  for edit stall in song.stalls { stall.permits.late = false }
+
+  for clearance in 0..=12 {
+    song.clearance = clearance
+    files.append(encode(arranging.score(song, :making_way), song.tempo))
+  }
+
+  expect codec.hex(sha256.sha256(files)) == digest
 }

@@ -1,7 +1,9 @@
 import random
 import tasks
 import test_tabs { BrowserTab, css, open_blank_tab }
-import ../helpers { FakeSpeaker, drawn_awnings, full_song, listen, number, open_song, small_song }
+import ../helpers {
+  FakeSpeaker, drawn_awnings, full_song, g4, listen, number, one_note_song, open_song, small_song,
+}
 import ../music/notation { line }
 import ../music/notes { Note }
 import ../music/pitches
@@ -86,6 +88,13 @@ test "a note that lasts the whole song is struck again each time round" {
   tab.set_frame_rate(2)
   tab.click("Play")
   listen(11s)
+  expect Speaker.start.calls.size == 2
+}
+
+test "a late note is struck once, as the lead leaves, and is held to its written end" {
+  open_song(one_note_song(g4(1, 8), [g4(1, 1)])).click("Play")
+  listen(2300ms)
+  expect [0.24, 0.26, 1.99, 2.01].map(seconds => heard_at(seconds)) == ["0:G4", "1:G4", "1:G4", ""]
   expect Speaker.start.calls.size == 2
 }
 

@@ -6,17 +6,22 @@ import ./plan
 const stripe_width = 5
 
 // Where the cloth hangs, and how far it's squeezed across and rolled up.
-data Pose { y: Int, across: F64 = 1.0, down: F64 = 1.0 }
+data Pose { x: Int, y: Int, across: F64 = 1.0, down: F64 = 1.0 }
 
 fn pose(awning: Awning, is_folded: Bool) -> Pose {
   note = awning.written
-  spread = Pose { y: plan.top(note.pitch) }
+  spread = Pose { x: plan.left(note.start), y: plan.top(note.pitch) }
   if not is_folded { return spread }
 
   match awning.fold {
     :keep => spread
     :shorten(end) => Pose { ..spread, across: F64(end - note.start) / F64(note.length()) }
-    :octave(to) | :chord_note(to) => Pose { y: plan.top(to) }
+    :late(start) => Pose {
+      ..spread,
+      x: plan.left(start),
+      across: F64(note.end - start) / F64(note.length()),
+    }
+    :octave(to) | :chord_note(to) => Pose { ..spread, y: plan.top(to) }
     :drop => Pose { ..spread, down: 0.0 }
   }
 }
@@ -55,7 +60,7 @@ pub view Canopy(awning: Awning, is_folded: Bool, is_crowding: Bool) {
     }
     <g
       class="cloth"
-      style.transform="translate({@x}px, {@hung.y}px) scale({@hung.across}, {@hung.down})"
+      style.transform="translate({@hung.x}px, {@hung.y}px) scale({@hung.across}, {@hung.down})"
     >
       <path class="dyed" d={stripes(@note, 0)}/>
       <path class="pale" d={stripes(@note, 1)}/>

@@ -1,5 +1,7 @@
 import test_tabs { BrowserTab, css }
-import ../helpers { open_song, point_at, small_song }
+import ../helpers { g4, one_note_song, open_song, point_at, small_song }
+import ../music/notation { line }
+import ../rules/folding { Permits }
 
 with test_tabs
 
@@ -25,6 +27,35 @@ test "pointing at an awning says what it does, and why it does nothing gentler" 
       + " To make way, it is dropped."
       + " Shortening costs over half of it. It may not change octave. It may not change note."
   expect story(tab, 8.5, "F3") == "Fish: F3 in bar 2 is clear of the lead, and plays as written."
+}
+
+test "pointing at a late awning, or at its outline, names the note that it waits for" {
+  tab = open_song(one_note_song(g4(1, 8), line("G4 A4 C5")))
+  expect story(tab, each(0.5, 5.5), "G4")
+    == "Tea: G4 in bar 1 is 2 semitones from the lead’s A4."
+      + " To make way, it comes in late by 2 eighths."
+}
+
+test "a note that comes in very late says why it does nothing gentler" {
+  permits = Permits { late: true, octave: false, chord_note: false }
+  expect story(open_song(one_note_song(g4(1, 8), [g4(3, 5)], permits: permits)), 6.5, "G4")
+    == "Tea: G4 in bar 1 is right on the lead’s G4. To make way, it comes in late by 5 eighths."
+      + " Shortening or coming in late costs over half of it."
+      + " It may not change octave. It may not change note."
+}
+
+test "a note that's moved says why it didn't come in late" {
+  (permits, reason) = each(
+    (Permits { late: true }, "Shortening or coming in late costs over half of it."),
+    (
+      Permits { late: true, shorten: false },
+      "It may not be shortened. Coming in late costs over half of it.",
+    ),
+    (Permits {}, "Shortening costs over half of it. It may not come in late."),
+    (Permits { shorten: false }, "It may not be shortened or come in late."),
+  )
+  expect story(open_song(one_note_song(g4(1, 8), [g4(1, 5)], permits: permits)), 6.5, "G3")
+    == "Tea: G4 in bar 1 is right on the lead’s G4. To make way, it moves down an octave to G3. {reason}"
 }
 
 test "pointing anywhere else names the place" {
