@@ -1,7 +1,8 @@
 import json
 import test_tabs { BrowserTab, TabStorageArea, css, open_blank_tab, open_tab, wait }
 import ./helpers {
-  drawn_awnings, drawn_lead, figures, full_song, g4, number, one_note_song, open_song, small_song,
+  drawn_awnings, drawn_lead, figures, full_song, g4, late_stalls, number, one_note_song, open_song,
+  small_song,
 }
 import ./music/songs { Song }
 import ./rules/arranging
@@ -147,6 +148,20 @@ test "a song that the last build saved opens, and is left for a rollback to find
   tab.type("Clearance", "0")
   tab.reload()
   expect figures(tab) == "0 8 0 1 2 0" and tab.stored(:local, "song") == json.encode(small_song)
+}
+
+// This is what the last build that had no late notes saved.
+const old_morning_market: [u8] = embed "morning_market_before_late.json"
+
+test "Morning Market comes in late if it's opened afresh, but not if it was saved before" {
+  tab = open_tab("/")
+  tab.store(:unsent, "song", old_morning_market.utf8())
+  tab.reload()
+  expect late_stalls(tab) == [] and figures(tab) == "0 105 5 7 22 5"
+  tab.click("Start from…")
+  tab.click("Morning Market")
+  expect late_stalls(tab) == ["Silk"] and figures(tab) == "0 105 7 5 22 5"
+  expect drawn_awnings(tab, 0).has("E4@28×0.5") and drawn_awnings(tab, 0).has("E4@44×0.5")
 }
 
 test "old stalls that shared a cloth each get their own, so the pen writes in the chosen one" {

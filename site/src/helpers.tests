@@ -93,6 +93,13 @@ pub fn open_song(song: Song) -> BrowserTab {
 // octave, on another chord note and dropped.
 pub fn figures(tab: BrowserTab) -> Text { tab.texts(css(".tally dd")).join(" ") }
 
+// Names the stalls whose booths have "Come in late" ticked.
+pub fn late_stalls(tab: BrowserTab) -> List<Text> {
+  tab.texts(css(".pen"))[2..].filter(title => {
+    tab.texts(css("[aria-label='{title}'] label:has(:checked)")).has("Come in late")
+  })
+}
+
 // Reads each awning of a stall as its pitch and step, as in "C5@0", with "×0.5" after it if it's
 // squeezed to half its length, or "↑" if it's rolled up.
 pub fn drawn_awnings(tab: BrowserTab, cloth: Int) -> List<Text> {

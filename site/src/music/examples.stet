@@ -37,6 +37,7 @@ pub const morning_market = Song {
       instrument: :strings,
       bars: 1,
       notes: line("E4+C5 - - - - - - -"),
+      permits: Permits { late: true },
     },
     Stall {
       name: "Mangoes",
@@ -85,6 +86,7 @@ const night_train = Song {
       instrument: :strings,
       bars: 1,
       notes: line("A4 - - - - - - -"),
+      permits: Permits { late: true },
     },
     Stall {
       name: "Tea",
@@ -132,6 +134,7 @@ const rush_hour = Song {
       instrument: :strings,
       bars: 1,
       notes: line("G4+E5 - - - G4+B4 - - -"),
+      permits: Permits { late: true },
     },
     Stall {
       name: "Radios",

@@ -108,6 +108,11 @@ view StallBooth(index: Size, stall: Stall) {
         on.tick={change(index, it => it.permits.shorten = value)}
       />
       <Tick
+        label="Come in late"
+        checked={stall.permits.late}
+        on.tick={change(index, it => it.permits.late = value)}
+      />
+      <Tick
         label="Move it an octave"
         checked={stall.permits.octave}
         on.tick={change(index, it => it.permits.octave = value)}

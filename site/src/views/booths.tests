@@ -1,6 +1,9 @@
 import json
 import test_tabs { BrowserTab, css }
-import ../helpers { FakeSpeaker, drawn_awnings, drawn_lead, figures, listen, open_song, small_song }
+import ../helpers {
+  FakeSpeaker, drawn_awnings, drawn_lead, figures, g4, late_stalls, listen, one_note_song,
+  open_song, small_song,
+}
 import ../music/notation { line }
 import ../music/songs { Song }
 import ../music/stalls { Stall }
@@ -20,6 +23,31 @@ test "as each permit is withdrawn, a note takes the next gentlest way" {
   expect drawn_awnings(tab, 0)[0] == "G4@0"
   tick(tab, "Tea", "Pick another chord note")
   expect drawn_awnings(tab, 0)[0] == "C5@0↑"
+}
+
+test "coming in late is a permit of its own, which is saved" {
+  tab = open_song(one_note_song(g4(1, 8), [g4(1, 1)]))
+  tick(tab, "Tea", "Come in late")
+  expect drawn_awnings(tab, 0) == ["G3@0"]
+  for label in ["Come in late", "Shorten a note", "Move it an octave", "Pick another chord note"] {
+    tick(tab, "Tea", label)
+  }
+
+  tab.reload()
+  expect drawn_awnings(tab, 0) == ["G4@1×0.875"] and figures(tab) == "0 0 1 0 0 0"
+}
+
+test "only the examples' pads may come in late, and a new stall may not" {
+  (title, pad) = each(
+    ("Morning Market", "Silk"),
+    ("Night Train", "Lanterns"),
+    ("Rush Hour", "Umbrellas"),
+    ("An empty street", ""),
+  )
+  tab = open_song(small_song)
+  for label in ["Start from…", title, "Open a stall"] { tab.click(label) }
+
+  expect late_stalls(tab).join(" ") == pad
 }
 
 test "a new chord moves the stalls that follow it, and no others" {

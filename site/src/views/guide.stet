@@ -10,10 +10,12 @@ pub view Guide() {
         "A note that would gets the first of these that its stall permits and that clears the way:"
       </p>
       <ol>
-        <li><b>"Shorten it"</b> ", if at least half of it is left."</li>
+        <li>
+          <b>"Shorten it"</b> " or " <b>"bring it in late"</b> ", if at least half of it is left."
+        </li>
         <li><b>"Move it an octave"</b> " down, or else up."</li>
         <li><b>"Pick the nearest chord note"</b> " within an octave."</li>
-        <li><b>"Shorten it to a stub"</b> ", or else " <b>"drop it"</b> "."</li>
+        <li><b>"Leave a stub"</b> " of its longer end, or else " <b>"drop it"</b> "."</li>
       </ol>
     </section>
     <section>
