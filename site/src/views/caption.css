@@ -3,5 +3,6 @@
 b { color: var(--cloth, var(--gold)); }
 
 /* There's room for the longest story, so the page doesn't jump as the pointer moves. */
-@media (width < 1260px) { .caption { min-height: 2lh; } }
-@media (width < 700px) { .caption { min-height: 4lh; } }
+@media (width < 1460px) { .caption { min-height: 2lh; } }
+@media (width < 760px) { .caption { min-height: 4lh; } }
+@media (width < 420px) { .caption { min-height: 5lh; } }

@@ -58,6 +58,23 @@ test "a note that's moved says why it didn't come in late" {
     == "Tea: G4 in bar 1 is right on the lead’s G4. To make way, it moves down an octave to G3. {reason}"
 }
 
+test "there's room for a long story, so the page doesn't jump" {
+  set_time_limit(120s)
+  permits = Permits { late: true, shorten: false, octave: false, chord_note: false }
+  var song = one_note_song(g4(1, 16), line("A♭5" + " -".repeat(12)), permits: permits)
+  song.clearance = 12
+  song.stalls[0].name = "Paper umbrellas"
+  song.stalls[0].notes[0].pitch += 1
+  tab = open_song(song)
+  for width in [360, 420, 760, 1260, 1460] {
+    tab.resize(width, 900)
+    expect story(tab, 1.5, "C4") == "C4 in bar 1, eighth 2"
+    height = tab.bounding_box(css(".caption")).height
+    expect story(tab, 1.5, "A♭4").contains("comes in late by 13 eighths. It may not be shortened.")
+    expect (width, tab.bounding_box(css(".caption")).height) == (width, height)
+  }
+}
+
 test "pointing anywhere else names the place" {
   tab = open_song(small_song)
   expect story(tab, 2.5, "D5") == "Lead: D5 in bar 1, eighth 3"
