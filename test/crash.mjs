@@ -16,14 +16,42 @@ function setClearance(semitones) {
   slider.dispatchEvent(new Event("input", { bubbles: true }))
 }
 
+// What a crash took comes back a moment after the page opens.
+async function expectClearance(semitones) {
+  for (let tries = 0; tries < 100 && await clearance() !== semitones; tries++) await sleep(100)
+  assert.equal(await clearance(), semitones)
+}
+
 test("a change outlasts a browser that's killed a moment later", async () => {
   await tab.run(setClearance, "11")
 
   // Chromium waits at least five seconds before it puts local storage on disk.
   await sleep(3000)
   await tab.crash()
+  await expectClearance("11")
+})
 
-  // What a crash took comes back a moment after the page opens.
-  for (let tries = 0; tries < 100 && await clearance() !== "11"; tries++) await sleep(100)
-  assert.equal(await clearance(), "11")
+// Picks the first item of Start from… that begins with these words, and says whether there was one.
+async function startFrom(words) {
+  const find = (selector, text) =>
+    [...document.querySelectorAll(selector)].find(it => it.textContent.trim().startsWith(text))
+
+  find("button", "Start from…").click()
+  for (let tries = 0; tries < 100 && !find("[role=menuitem]", words); tries++) {
+    await new Promise(resolve => setTimeout(resolve, 100))
+  }
+
+  const item = find("[role=menuitem]", words)
+  item?.click()
+  return item !== undefined
+}
+
+test("a song that was put away outlasts a browser that's killed a moment later", async () => {
+  await tab.run(setClearance, "9")
+  assert(await tab.run(startFrom, "Night Train"))
+  await sleep(3000)
+  await tab.crash()
+  await expectClearance("4")
+  assert(await tab.run(startFrom, "Silk, Mangoes, Orchids, Rice"))
+  await expectClearance("9")
 })

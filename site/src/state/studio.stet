@@ -2,6 +2,7 @@
 import storage
 import extra/undo { History }
 import ../music/examples
+import ../music/shelves { Shelf }
 import ../music/songs { Song }
 import ../rules/arranging { Version }
 import ../writing/gestures { Gesture }
@@ -18,6 +19,10 @@ live saved =
 
 pub live is_unreadable =
   @saved.is_unreadable or @saved.found is none and @saved_earlier.is_unreadable
+
+live shelf = storage.slot("earlier_songs", Shelf(), area: :unsent)
+
+pub live earlier_songs = @shelf.value.entries
 
 var history = History<Song>.new(max_steps: 200)
 var last_dial: Dial? = none
@@ -46,6 +51,13 @@ pub fn change(make_change: fn(edit Song), dial: Dial? = none) {
   if dial is none or dial != @last_dial { @history.record(@saved.value) }
   save(changed)
   @last_dial = dial
+}
+
+// Opens another song, and puts away the one that it replaces.
+pub fn start_from(next: Song) {
+  (replaced, now) = (copy @saved.value, Clock.now())
+  @shelf.change(it => it.put_away(replaced, now))
+  change(it => it = copy next)
 }
 
 // The next change is a step of its own, even if it's made with the same dial.

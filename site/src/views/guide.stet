@@ -28,7 +28,7 @@ pub view Guide() {
       <p>
         "A dotted outline is where a folded note was written. "
         "Take the lead off the line, and every note goes back there. "
-        "Your song is saved in this browser."
+        "Your song is saved in this browser, and “Start from…” keeps the last ten that it replaced."
       </p>
     </section>
     <section>

@@ -1,9 +1,11 @@
 // The buttons that act on the song as a whole.
 import browser
 import icons { Icon }
+import locale
 import widgets/menus { Menu, MenuItem }
 import widgets/toasts
 import ../music/examples { Example }
+import ../music/songs { Song }
 import ../sound/midi
 import ../state/studio
 
@@ -12,8 +14,9 @@ pub view SongTools() {
     <Menu>
       view label() { <Icon name={icons.store}/>"Start from…" }
       for example in Example.all {
-        <MenuItem on.click={start_from(example)}>{example.title}</MenuItem>
+        <MenuItem on.click={start_from(example.song(), example.title)}>{example.title}</MenuItem>
       }
+      if not studio.earlier_songs.is_empty() { <EarlierSongs/> }
     </Menu>
     <button class="ghost" disabled={not studio.can_undo} on.click={studio.undo()}>
       <Icon name={icons.undo_2}/>"Undo"
@@ -32,10 +35,28 @@ pub view SongTools() {
   </div>
 }
 
-fn start_from(example: Example) {
-  if example.song() == studio.song { return }
-  studio.change(song => song = example.song())
-  toasts.show("Opened “{example.title}”. Undo brings back what you had.")
+view EarlierSongs() {
+  <div class="earlier" role="group" aria-labelledby="earlier-songs">
+    <div id="earlier-songs">"Earlier songs"</div>
+    for i, entry in studio.earlier_songs key i {
+      names = stall_names(entry.song)
+      <MenuItem on.click={start_from(entry.song, names)}>
+        <span>{names}</span>
+        " "
+        <small>{locale.date_time(entry.put_away_at)}</small>
+      </MenuItem>
+    }
+  </div>
+}
+
+fn stall_names(song: Song) -> Text {
+  if song.stalls.is_empty() { "No stalls" } else { song.stalls.map(it => it.title()).join(", ") }
+}
+
+fn start_from(song: Song, title: Str) {
+  if song == studio.song { return }
+  studio.start_from(song)
+  toasts.show("Opened “{title}”. Undo brings back what you had.")
 }
 
 fn download() {
