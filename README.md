@@ -84,6 +84,10 @@ near the train, but the figures under the market still count the whole song.
   of the menu's built-in choices isn't listed. None is listed twice: it moves to the top.
 - Choosing an entry opens it exactly as it was, and it stays listed. That replaces the open song like
   any other choice, and can be undone. Undo and Redo never change the list.
+- The ten newest come first. If you choose the oldest of ten, and the song that it replaces is new to
+  the list, the oldest opens but leaves the list. It goes back on when it's next replaced.
+- If the browser has no room to put a saved song away, **Start from…** says so and leaves it open.
+  Where even the open song can't be saved, the page warns of that, and the list lasts until a reload.
 
 ## What's proved, and what's only tested
 

@@ -19,11 +19,13 @@ pub Shelf is Json { is_saved = true }
 
 pub fn Shelf.new() -> Shelf { Shelf { entries: [] } }
 
-pub fn Shelf.put_away(edit self, song: Song, now: Moment) {
+// Returns false for a built-in song, which needs no keeping.
+pub fn Shelf.put_away(edit self, song: Song, now: Moment) -> ignorable Bool {
   spec before = old @entries
   spec is_built_in = any example: Example { example.song() == song }
 
   claim never panics
+  claim result == not is_built_in
   claim if is_built_in {
     @entries == before
   } else {
@@ -43,8 +45,9 @@ pub fn Shelf.put_away(edit self, song: Song, now: Moment) {
     }
   }
 
-  if Example.all.any(example => example.song() == song) { return }
+  if Example.all.any(example => example.song() == song) { return false }
   if @entries.find_where(entry => entry.song == song) is some(place) { _ = @entries.remove(place) }
   @entries.truncate(max_entries - 1)
   @entries.insert(0, Entry { song, put_away_at: now })
+  true
 }

@@ -53,11 +53,20 @@ pub fn change(make_change: fn(edit Song), dial: Dial? = none) {
   @last_dial = dial
 }
 
-// Opens another song, and puts away the one that it replaces.
-pub fn start_from(next: Song) {
+// Opens another song, and puts away the one that it replaces. Returns false, and changes nothing,
+// if there's no room to. Otherwise a smaller song could still be saved over the only copy.
+pub fn start_from(next: Song) -> Bool {
   (replaced, now) = (copy @saved.value, Clock.now())
-  @shelf.change(it => it.put_away(replaced, now))
+  (before, needs_keeping) = @shelf.change(it => (copy it, it.put_away(replaced, now)))
+
+  // A browser that can't save even the open song goes on without saving.
+  if needs_keeping and @shelf.has_failed and not @saved.has_failed {
+    @shelf.set(before)
+    return false
+  }
+
   change(it => it = copy next)
+  true
 }
 
 // The next change is a step of its own, even if it's made with the same dial.

@@ -55,8 +55,14 @@ fn stall_names(song: Song) -> Text {
 
 fn start_from(song: Song, title: Str) {
   if song == studio.song { return }
-  studio.start_from(song)
-  toasts.show("Opened “{title}”. Undo brings back what you had.")
+  if studio.start_from(song) {
+    toasts.show("Opened “{title}”. Undo brings back what you had.")
+  } else {
+    toasts.show(
+      "There’s no room in this browser to put your song away, so it stays open.",
+      kind: :error,
+    )
+  }
 }
 
 fn download() {

@@ -144,3 +144,27 @@ test "two tabs share one list, and neither loses what the other put away" {
   put_away_at_tempo(first, 93)
   expect saved_tempos(second) == [93, 70] and listed(second).size == 2
 }
+
+test "a saved song isn't replaced if there's no room to put it away" {
+  tab = open_tab("/")
+  put_away_at_tempo(tab, 91)
+  tab.type("Tempo", "92")
+  tab.set_storage_full(true)
+  choose(tab, "Rush Hour")
+  expect tab.has_text(css("body"), "no room in this browser to put your song away")
+  expect tab.value("Tempo") == "92" and listed(tab).size == 1
+  tab.set_storage_full(false)
+  put_away_at_tempo(tab, 93)
+  expect tab.value("Tempo") == "84" and saved_tempos(tab) == [93, 91]
+}
+
+test "a browser that can save nothing still starts from any song, and lists what it replaced" {
+  tab = open_tab("/")
+  tab.set_storage_full(true)
+  choose(tab, "Rush Hour")
+  for tempo in [91, 92] { put_away_at_tempo(tab, tempo) }
+
+  expect tab.value("Tempo") == "84" and listed(tab).size == 2
+  choose_entry(tab, 2)
+  expect tab.value("Tempo") == "91" and tab.has_text(css("body"), "couldn't be saved")
+}
