@@ -77,6 +77,12 @@ test("making way, the backing is heard out of the lead's way", async () => {
   assert.deepEqual(pitchesByBeat(await hear(crowded, 6), [C4, C5, E5]), [[C5], [E5], [C4, E5]])
 })
 
+test("a late note is heard from where the lead ends", async () => {
+  const late = song([note(E5, 0, 2)], [[note(C5, 0, 6)]])
+  late.stalls[0].permits = { late: true }
+  assert.deepEqual(pitchesByBeat(await hear(late, 6), [C4, C5, E5]), [[E5], [C5], [C5]])
+})
+
 test("as written, the crowding is heard", async () => {
   const sound = await hear(crowded, 6, [{ at: 0, label: "As written" }, play])
   assert.deepEqual(pitchesByBeat(sound, [C4, C5, E5]), [[C5], [C5, E5], [C5, E5]])
