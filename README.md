@@ -21,9 +21,9 @@ It's written in Stet, whose pages are experimental. It has been tried only in Ch
 - A song is eight bars of eighth notes from C2 to C6, with a chord over each bar and up to six
   stalls. A stall's booth sets its sound, the length of its loop and the changes that it permits.
   A shorter loop loses its later bars, and the page warns if that costs any notes.
-- **Start from…** has three examples and an empty street, and **Make up a tune** lays a new lead.
-  **MIDI** downloads the version that you're hearing. The song is saved in the browser, where it
-  outlasts a crash.
+- **Start from…** has three examples, an empty street and your earlier songs. **Make up a tune**
+  lays a new lead, and **MIDI** downloads the version that you're hearing. The song is saved in the
+  browser, where it outlasts a crash.
 - **Undo** goes back up to 200 steps. Each drag of a slider is one, and so is a run of arrow keys.
 
 While the music is stopped, every fold shows at once. While it plays, an awning is drawn folded only
@@ -100,7 +100,8 @@ A song is folded into a score, which goes to the synthesizer or into a MIDI file
 - A stall's original notes are every note of its loop, in every repeat, and no others. Each has its
   written pitch, or if the stall follows the chords, the nearest note of its chord.
 - Making way never changes the lead or a note that's clear of it, lengthens a note, or moves one to
-  anything but its own octave or a chord note.
+  anything but its own octave or a chord note. It changes just one of a note's start, end and pitch,
+  and changes the start only in a stall that may come in late.
 - The tones that are picked to sound at a step are just the pitches of the notes that are due then,
   of the lead and of each stall that isn't muted. Each has its part's instrument, and no part has a
   pitch twice. In Making way, the backing's keep the clearance from the lead's.
@@ -110,6 +111,11 @@ A song is folded into a score, which goes to the synthesizer or into a MIDI file
   changes nothing outside it. Within the part, the note that's put down goes in, and every other
   that doesn't sound at the same time is kept.
 
+It's also **proved** that putting a song away lists it first, exactly and with the time that was
+given, unless it's a built-in choice, which changes nothing. The list never has more than ten songs,
+or one twice. Every other entry is kept unaltered, and goes down a place only when a song from below
+it or from outside goes on top. It's lost only by going down from the tenth place.
+
 The proofs stop there. These are **only tested**:
 
 - Which notes each chord has, which the proofs take as given.
@@ -118,23 +124,28 @@ The proofs stop there. These are **only tested**:
   and the clearance is checked while the song is being changed.
 - That the synthesizer plays what it's given. `test/listen.mjs` renders the built page's sound in
   Chromium, and measures it. Each instrument has to be within 15 cents at a low, a middle and a high
-  pitch, and silent within 5 ms of a note's end. It also listens to the signal, taking off the lead,
-  and Stop. Nothing judges the timbres or the mix.
+  pitch, and silent within 5 ms of a note's end. It also listens to a late note, the signal, taking
+  off the lead, and Stop. Nothing judges the timbres or the mix.
 - That the MIDI file's bytes hold the keys that were picked. A separate reader reads generated scores
   back, note for note.
+- That a song with no permit to come in late is exported as it was before there was one. The three
+  examples are compared with that build's files, at every clearance.
+- That Start from… puts away the song that it replaces, that an entry opens as it was, and that Undo
+  and Redo leave the list alone.
 - The drawing, the figures, the explanations, the controls, where a gesture puts its note and how it
-  trims those that it meets, undo and saving. `test/crash.mjs` kills Chromium just after a change.
+  trims those that it meets, undo and saving. `test/crash.mjs` kills Chromium just after a change,
+  and just after a song is put away.
 
 These are **checked at run time**, when a song is read or changed: each stall has its own cloth, its
 notes fit in its loop, and the lead plays one note at a time. A saved song that breaks one can't be
 read. The page then warns of that, and opens the first example, or any song that an earlier build
-left.
+left. If the list of earlier songs can't be read, it starts again empty.
 
 ## The code
 
-It's in `site/src`. `music/` has notes, chords, stalls and songs, `rules/` the folding and its
-proofs, and `writing/` the edits. None of those has a var or a view. `sound/` has the synthesizer
-and the MIDI writer, `state/` the vars, and `views/` the page.
+It's in `site/src`. `music/` has notes, chords, stalls, songs and the shelf of earlier ones, `rules/`
+the folding and its proofs, and `writing/` the edits. None of those has a var or a view. `sound/`
+has the synthesizer and the MIDI writer, `state/` the vars, and `views/` the page.
 
 It uses Stet's look, icons, menus, toasts, tooltips, shortcuts and undo. It leaves out tabs, since
 choosing a part changes the pen and not the panel, and zoomable, whose drag and arrow keys are needed
