@@ -18,12 +18,14 @@ It's written in Stet, whose pages are experimental. It has been tried only in Ch
 - Choose a part beside **Write**. Drag to draw, move or stretch a note, and click one to erase it.
   A shortened awning is stretched by the end of its cloth or of its outline, and the written note
   ends where you let go. The keyboard can do the same, as the guide at the foot of the page says.
-- A song is eight bars of eighth notes from C2 to C6, with a chord over each bar and up to six
+- A song is 8 to 32 bars of eighth notes from C2 to C6, with a chord over each bar and up to six
   stalls. A stall's booth sets its sound, the length of its loop and the changes that it permits.
   A shorter loop loses its later bars, and the page warns if that costs any notes.
 - **Start from…** has three examples, an empty street and your earlier songs. **Make up a tune**
   lays a new lead, and **MIDI** downloads the version that you're hearing. The song is saved in the
   browser, where it outlasts a crash.
+- **Length** sets the number of bars, and pressing a bar's number plays from there. **Open a tune…**,
+  in the lead's booth, takes the lead from a MIDI file.
 - **Undo** goes back up to 200 steps. Each drag of a slider is one, and so is a run of arrow keys.
 
 While the music is stopped, every fold shows at once. While it plays, an awning is drawn folded only
@@ -46,6 +48,13 @@ near the train, but the figures under the market still count the whole song.
    A note takes the nearest note of the chord that it starts under, or the higher of two.
 4. **A song that Start from… replaced can be opened again exactly,** until ten others have been put
    away after it.
+5. **Every note of an opened tune is a note of the chosen part.** It starts within half an eighth of
+   that note, and has its pitch but for the one octave shift. A lead that this page exported comes
+   back note for note.
+6. **No file, however damaged, breaks the page or changes a stall.** One that's refused or cancelled
+   changes nothing.
+
+The first three hold in every bar, at every length, wherever playing starts.
 
 ### Folding
 
@@ -57,6 +66,47 @@ near the train, but the figures under the market still count the whole song.
 - That permit is off in new stalls, and in songs that were saved before there was one. In the
   examples it's on for Silk, Lanterns and Umbrellas alone.
 - Overtones don't count. Only a note's own pitch has to keep the clearance.
+
+### Length
+
+- The examples have 8 bars, and so do songs that were saved before there was a Length.
+- Added bars repeat the song's chords from bar 1, and have no lead. Shortening loses the later chords
+  and cuts the lead there, with a warning if that costs a note or part of one, even of a lead that's
+  switched off. Neither changes a stall's loop.
+- Loops repeat to the song's end. The last repeat is cut there, and what's left counts as its
+  original notes.
+- Bars are as wide at every length. The market scrolls, and follows the train.
+- Writing, the figures, MIDI and Make up a tune cover the whole song.
+
+### Opening a tune
+
+It reads a Standard MIDI File of format 0 or 1. A part is one channel's notes in one track, apart
+from drums (channel 10). You choose a part, and the bar to start from, which becomes bar 1.
+
+1. Bars must be four quarter notes long, as they are if the file doesn't say. Only the first may be
+   shorter: it's a pickup, and is padded in front to a whole bar.
+2. Each start and end goes to the nearest eighth, or the earlier of two. A note keeps at least one
+   eighth.
+3. Of notes that then start together, the one that began nearest that eighth is kept, and of those
+   the highest. A note is cut where the next kept one starts.
+4. Notes that then start before the chosen bar, or beyond 32 bars, are left out. The last is cut at
+   that limit.
+5. If what's kept doesn't fit C2 to C6, it all moves by the fewest octaves that make it fit. Nothing
+   snaps to a key.
+
+**These rules lose things.** Sixteenths are thinned to one note an eighth. Triplets are bent onto
+eighths, and of three in a beat only two may be left. A melody that shares its part with an
+accompaniment comes out mixed with it: any backing note that starts by itself is taken, and cuts the
+melody's note short. Give the melody a track or a channel of its own first.
+
+- The tune replaces the lead, and switches it on. The song grows to hold it, and never shrinks. The
+  file's first tempo, if any, is rounded, held to 50–180, and becomes the song's. Stalls, existing
+  chords and the clearance stay.
+- The page says how many of the part's notes it took, how many it left out, and any octave shift.
+- It's one step to undo. The song as it was goes into Earlier songs, just as with Start from…,
+  including when there's no room.
+- A file is refused, with the reason, if it's over 1 MB, damaged, not such MIDI, not timed in beats,
+  or has other bar lengths. So is a choice that leaves no notes, or that no octave shift fits.
 
 ### Sound
 
