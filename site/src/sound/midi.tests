@@ -3,7 +3,9 @@ import sha256
 import ../helpers { full_song, g4, one_note_song }
 import ../music/examples { Example }
 import ../music/notation { line }
+import ../music/songs { Song }
 import ../music/stalls { max_stalls }
+import ../rules/arranging { Version }
 
 test "a small file has the bytes that the standard asks for" {
   lead = Track { name: "L", instrument: :flute, notes: line("C4 - - D4") }
@@ -156,4 +158,19 @@ test "a song in which no stall may come in late is exported as it always was" {
   }
 
   expect codec.hex(sha256.sha256(files)) == digest
+}
+
+// The digest is from the last build in which every song had eight bars.
+test "an eight-bar song is exported as it was before a song could be longer" {
+  var files = List<u8>()
+  for song in Example.all.map(example => example.song()) + [full_song] {
+    for clearance in 0..=12 {
+      for version in [Version.making_way, Version.as_written] {
+        files.append(encode(arranging.score(Song { ..song, clearance }, version), song.tempo))
+      }
+    }
+  }
+
+  expect codec.hex(sha256.sha256(files))
+    == "3c41295bddc9343471dc6c6a020e631bf67ab6198a8e1890ab81169f6481925f"
 }
