@@ -219,7 +219,7 @@ test "the MIDI file has all of the song as it is now" {
   tab.type("Clearance", "1")
   tab.click("Download MIDI")
   score = arranging.score(Song { ..full_song, clearance: 1 }, :making_way)
-  expect tab.downloads().map(file => file.body) == [midi.encode(score, 150)]
+  expect tab.downloads().map(file => file.body) == [midi.encode(score, 150, 64)]
 }
 
 test "the keys do what the guide says, except while a name is being typed" {

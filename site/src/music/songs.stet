@@ -4,7 +4,7 @@ import ../rules/folding { Clearance, Railway }
 import ./chords { Progression }
 import ./instruments { Instrument }
 import ./keys { Key }
-import ./notes { Note }
+import ./notes { End, Note, steps_per_bar }
 import ./stalls { Stall, max_stalls }
 
 pub const min_tempo = 50
@@ -96,6 +96,10 @@ fn dye_apart(stalls: StallsV1) -> Stalls {
   if have_own_cloths(stalls) { return stalls }
   List.filled_by(stalls.size, i => Stall { ..stalls[i], cloth: i })
 }
+
+pub fn Song.bars(self) -> Int { @progression.size }
+
+pub fn Song.step_count(self) -> End { @progression.size * steps_per_bar }
 
 pub fn Song.railway(self) -> Railway {
   // Gentleness is judged against this, so more lead or more room would pass off needless folds.

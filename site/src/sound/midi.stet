@@ -1,6 +1,6 @@
 // Writes a score as a Standard MIDI File, with a track for each part that isn't muted.
 import ../music/instruments { Instrument }
-import ../music/notes { Note, step_count, steps_per_beat }
+import ../music/notes { End, Note, steps_per_beat }
 import ../music/pitches { highest, lowest }
 import ../music/songs { Tempo }
 import ../rules/arranging { Score, Track }
@@ -22,7 +22,7 @@ table general_midi_program(instrument: Instrument) -> u8 {
   :bass    => 32
 }
 
-pub fn encode(score: Score, tempo: Tempo) -> List<u8> {
+pub fn encode(score: Score, tempo: Tempo, step_count: End) -> List<u8> {
   var tracks = score.backing.filter(track => not track.is_muted)
   tracks.insert(0, score.lead)
 
@@ -30,7 +30,9 @@ pub fn encode(score: Score, tempo: Tempo) -> List<u8> {
   header.put_be16(u16(tracks.size + 1))
   header.put_be16(ticks_per_step * steps_per_beat)
   var file = chunk("MThd", header) + chunk("MTrk", tempo_track(tempo))
-  for channel, track in tracks { file.append(chunk("MTrk", note_track(track, u8(channel)))) }
+  for channel, track in tracks {
+    file.append(chunk("MTrk", note_track(track, u8(channel), step_count)))
+  }
 
   file
 }
@@ -50,7 +52,7 @@ fn tempo_track(tempo: Tempo) -> List<u8> {
   bytes + delay(0) + end_of_track
 }
 
-fn note_track(track: Track, channel: u8) -> List<u8> {
+fn note_track(track: Track, channel: u8, step_count: End) -> List<u8> {
   name = track.name.first_bytes(127)
   var bytes: List<u8> = [0, 0xff, 0x03, u8(name.size)]
   bytes.extend(name)

@@ -16,7 +16,7 @@ test "a small file has the bytes that the standard asks for" {
     4d54726b 0000001e 00ff03014c 00c049
     00903c5a 8110803c5a 00903e5a 30803e5a 9640ff2f00
     """
-  expect codec.hex(encode(score, 120)) == expected.words().list().join("")
+  expect codec.hex(encode(score, 120, 64)) == expected.words().list().join("")
 }
 
 test "a note inside a longer one of the same pitch doesn't cut it short" {
@@ -100,7 +100,7 @@ fn expected_presses(notes: [Note], eighth: Int) -> List<Press> {
 
 fn expect_to_read_back(score: Score, tempo: Tempo) {
   parts = [score.lead] + score.backing.filter(track => not track.is_muted)
-  file = encode(score, tempo)
+  file = encode(score, tempo, 64)
   var reader = Reader { bytes: file }
   expect reader.next(4) == "MThd".bytes and reader.number(4) == 6 and reader.number(2) == 1
   expect reader.number(2) == parts.size + 1
@@ -134,7 +134,7 @@ test "every pitch, the longest note and an overlong name read back" {
 }
 
 test "a late note's key goes down at its new start, and comes up at its written end" {
-  file = encode(arranging.score(one_note_song(g4(1, 8), [g4(1, 1)]), :making_way), 120)
+  file = encode(arranging.score(one_note_song(g4(1, 8), [g4(1, 1)]), :making_way), 120, 64)
   var reader = Reader { bytes: file, at: 14 }
   expect reader.presses(0, 0) == []
   expect reader.presses(0, 64 * 48) == [Press { key: 67, down: 0, up: 48 }]
@@ -154,7 +154,7 @@ test "a song in which no stall may come in late is exported as it always was" {
 
   for clearance in 0..=12 {
     song.clearance = clearance
-    files.append(encode(arranging.score(song, :making_way), song.tempo))
+    files.append(encode(arranging.score(song, :making_way), song.tempo, song.step_count()))
   }
 
   expect codec.hex(sha256.sha256(files)) == digest
@@ -166,7 +166,13 @@ test "an eight-bar song is exported as it was before a song could be longer" {
   for song in Example.all.map(example => example.song()) + [full_song] {
     for clearance in 0..=12 {
       for version in [Version.making_way, Version.as_written] {
-        files.append(encode(arranging.score(Song { ..song, clearance }, version), song.tempo))
+        files.append(
+          encode(
+            arranging.score(Song { ..song, clearance }, version),
+            song.tempo,
+            song.step_count(),
+          )
+        )
       }
     }
   }

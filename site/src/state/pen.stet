@@ -1,5 +1,4 @@
 // The part that's being written, and where the pointer or the keyboard's cursor is in the market.
-import ../music/notes { step_count }
 import ../music/pitches { highest, lowest }
 import ../music/stalls { Cloth }
 import ../rules/arranging { Awning }
@@ -64,7 +63,7 @@ pub fn point_at(cell: Cell, at_edge: Bool = false) {
 
 pub fn move_by(steps: Int, semitones: Int) {
   cell = @cursor else return point_at(Cell { step: 0, pitch: 72 })
-  step = (cell.step + steps).clamp(0, step_count - 1)
+  step = (cell.step + steps).clamp(0, studio.step_count - 1)
   point_at(Cell { step, pitch: (cell.pitch + semitones).clamp(lowest, highest) })
 }
 

@@ -2,7 +2,7 @@
 // is then, so a change is heard from the next step sent, even in the middle of a long note.
 import widgets/toasts
 import ../music/instruments { Instrument }
-import ../music/notes { Note, Step, step_count, steps_per_beat }
+import ../music/notes { Note, Step, steps_per_beat }
 import ../music/pitches { Pitch }
 import ../rules/passing
 import ../sound/speaker { Speaker }
@@ -19,7 +19,7 @@ pub var is_playing = false
 
 // How many steps into the song the music is, with the part of a step that has passed.
 pub var position = 0.0
-pub live step: Step = @position.floor().to_int_clamped(0, step_count - 1)
+pub live step: Step = @position.floor().to_int_clamped(0, studio.step_count - 1)
 
 var sounding: List<Tone> = []
 var steps_sent = 0
@@ -35,7 +35,8 @@ live step_seconds = 60.0 / F64(studio.song.tempo * steps_per_beat)
 
 // While the music is stopped, every fold shows at once.
 pub fn is_folded(note: Note) -> Bool {
-  studio.version == :making_way and (not @is_playing or passing.is_near(note, @step))
+  studio.version == :making_way
+    and (not @is_playing or passing.is_near(note, @step, studio.step_count))
 }
 
 // Sounds a note as it's written, unless that would get in the way of the music.
@@ -87,12 +88,12 @@ task follow_the_music {
   loop {
     _ = await Window.next_frame()
     steps_played = F64(@steps_sent) - (@next_step_time - Speaker.now()) / @step_seconds
-    @position = steps_played.clamp(0.0, F64(@steps_sent)) % F64(step_count)
+    @position = steps_played.clamp(0.0, F64(@steps_sent)) % F64(studio.step_count)
   }
 }
 
 fn send_next_step() {
-  next = @steps_sent % step_count
+  next = @steps_sent % studio.step_count
   due = tones.at(studio.score, next)
 
   // A tone has to be let go before it's struck again.

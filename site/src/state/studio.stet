@@ -33,6 +33,7 @@ pub var version = Version.making_way
 pub var gesture: Gesture? = none
 
 pub live song = if @gesture is some(gesture) { gesture.preview(@saved.value) } else { @saved.value }
+pub live step_count = @song.step_count()
 pub live railway = @song.railway()
 pub live score = arranging.score(@song, @version)
 pub live can_undo = @history.can_undo()

@@ -1,5 +1,5 @@
 // The market is a piano roll, with the stalls' notes as awnings and the lead as a railway.
-import ../music/notes { step_count, steps_per_bar, steps_per_beat }
+import ../music/notes { steps_per_bar, steps_per_beat }
 import ../music/pitches { highest, lowest, octave }
 import ../music/stalls { Stall }
 import ../state/pen
@@ -18,7 +18,7 @@ import ./train { Train }
 const least_width = 1080
 
 pub view Market() {
-  live rails = Route.through(studio.railway.lead)
+  live rails = Route.through(studio.railway.lead, studio.step_count)
 
   // The view doesn't move under someone who's writing.
   task follow_the_train {
@@ -26,7 +26,8 @@ pub view Market() {
     restart on player.position
 
     (window_width, _) = Window.size()
-    train = (player.position * F64(least_width) / F64(step_count)).to_int_clamped(0, least_width)
+    train =
+      (player.position * F64(least_width) / F64(studio.step_count)).to_int_clamped(0, least_width)
     if window_width < least_width { Window.scroll("scroller", train - window_width / 3, 0) }
   }
 
@@ -35,7 +36,7 @@ pub view Market() {
       <ChordSigns/>
       <PitchLabels/>
       <Surface>
-        <svg viewBox="0 0 {plan.width} {plan.height}" aria-hidden="true">
+        <svg viewBox="0 0 {plan.width(studio.step_count)} {plan.height}" aria-hidden="true">
           <Ground/>
           <Ballast railway={studio.railway}/>
           if @rails is some(rails) { <Rails route={rails}/> }
@@ -60,12 +61,14 @@ view PitchLabels() {
 }
 
 view Ground() {
+  live width = plan.width(studio.step_count)
+
   for pitch in lowest..=highest {
     if pitch % octave is 1 | 3 | 6 | 8 | 10 {
-      <rect class="black-key" y={plan.top(pitch)} width={plan.width} height={plan.row_height}/>
+      <rect class="black-key" y={plan.top(pitch)} width={@width} height={plan.row_height}/>
     }
   }
-  for step in 0..step_count by steps_per_beat {
+  for step in 0..studio.step_count by steps_per_beat {
     <path
       class="beat"
       class.bar-line={step % steps_per_bar == 0}

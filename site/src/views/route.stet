@@ -1,5 +1,5 @@
 // The line that the rails take. It runs level along each note of the lead, and curves to the next.
-import ../music/notes { Note }
+import ../music/notes { End, Note }
 import ./plan
 
 // How far into a note a curve may reach.
@@ -11,14 +11,15 @@ data Point { x: Int, y: Int }
 pub type Route { heights: List<F64> }
 
 // Returns none for a lead with no notes. The notes are in order, and don't overlap.
-pub fn Route.through(lead: [Note]) -> Route? {
+pub fn Route.through(lead: [Note], step_count: End) -> Route? {
+  width = plan.width(step_count)
   level = lead.flat_map(level_stretch)
   (first, last) = (try level.first(), try level.last())
-  var points: List<Point> = [Point { ..last, x: last.x - plan.width }]
+  var points: List<Point> = [Point { ..last, x: last.x - width }]
   points.extend(level)
-  points.push(Point { ..first, x: first.x + plan.width })
+  points.push(Point { ..first, x: first.x + width })
 
-  heights = List.filled_by(plan.width, x => {
+  heights = List.filled_by(width, x => {
     next = points.partition_point(point => point.x <= x)
     ease(points[next - 1], points[next], x)
   })
@@ -37,11 +38,11 @@ fn ease(from: Point, to: Point, x: Int) -> F64 {
   F64(from.y) + F64(to.y - from.y) * part * part * (3.0 - 2.0 * part)
 }
 
-fn Route.height(self, x: Int) -> F64 { @heights[x.floor_mod(plan.width)] }
+fn Route.height(self, x: Int) -> F64 { @heights[x.floor_mod(@heights.size)] }
 
 pub fn Route.svg_path(self) -> Text {
   var path = "M"
-  for x in 0..=plan.width by 2 { path.add(" {x} {@height(x).to_fixed(1)}") }
+  for x in 0..=@heights.size by 2 { path.add(" {x} {@height(x).to_fixed(1)}") }
 
   path
 }

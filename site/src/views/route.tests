@@ -1,6 +1,6 @@
 import ../music/notation { line }
 
-fn route_of(lead: Str) -> Route { Route.through(line(lead)) else panic("there's no route") }
+fn route_of(lead: Str) -> Route { Route.through(line(lead), 64) else panic("there's no route") }
 
 test "the rails run along each note, and are halfway to the next where the two meet" {
   route = route_of("C6 - - - C5 - - -")
@@ -11,7 +11,7 @@ test "one note makes a straight line, even at the end of the song" {
   expect route_of(". ".repeat(63) + "C5").heights.all(height => height == 135.0)
 }
 
-expect Route.through([]) is none
+expect Route.through([], 64) is none
 
 test "vehicles follow each other, and tilt on a slope" {
   route = route_of("C6 - - - - - - - C5 - - -")

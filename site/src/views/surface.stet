@@ -22,7 +22,8 @@ pub view Surface(children: view()) {
     if studio.gesture is not none and @pointer != event.id { return }
     @is_pointing = true
     (across, down) = (event.x / event.width, event.y / event.height)
-    pen.point_at(plan.cell_at(across, down), at_edge: plan.is_at_edge(across))
+    cell = plan.cell_at(across, down, studio.step_count)
+    pen.point_at(cell, at_edge: plan.is_at_edge(across, studio.step_count))
   }
 
   fn press(event: PointerEvent) {
@@ -30,7 +31,7 @@ pub view Surface(children: view()) {
     studio.cancel_gesture()
     @pointer = event.id
     move(event)
-    pen.press(plan.is_at_edge(event.x / event.width))
+    pen.press(plan.is_at_edge(event.x / event.width, studio.step_count))
   }
 
   fn release(event: PointerEvent, is_canceled: Bool) {

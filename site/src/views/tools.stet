@@ -66,7 +66,7 @@ fn start_from(song: Song, title: Str) {
 }
 
 fn download() {
-  bytes = midi.encode(studio.score, studio.song.tempo)
+  bytes = midi.encode(studio.score, studio.song.tempo, studio.step_count)
   name = "melody-{studio.version.name.replace("_", "-")}.mid"
   Files.download(File([Uint8Array(bytes)], name, type: "audio/midi"))
 }

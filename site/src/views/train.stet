@@ -1,5 +1,6 @@
 // The train is the playhead. It has a layer of its own, so moving it doesn't repaint the market.
 import ../state/player
+import ../state/studio
 import ./plan
 import ./route { Route }
 
@@ -7,16 +8,17 @@ const vehicle_count = 4
 const vehicle_length = 33.0
 
 pub view Train(route: Route?) {
+  live width = plan.width(studio.step_count)
   live x = player.position * F64(plan.step_width)
 
-  <svg class="train" viewBox="0 0 {plan.width} {plan.height}" aria-hidden="true">
+  <svg class="train" viewBox="0 0 {@width} {plan.height}" aria-hidden="true">
     <rect class="playhead" x={@x} width="1" height={plan.height}/>
     if route is some(rails) {
       <Vehicles route={rails} front={@x}/>
 
       // As the engine comes in on the left, its carriages are still leaving on the right.
       if @x < F64(vehicle_count) * vehicle_length {
-        <Vehicles route={rails} front={@x + F64(plan.width)}/>
+        <Vehicles route={rails} front={@x + F64(@width)}/>
       }
     }
   </svg>

@@ -1,6 +1,6 @@
 // A gesture is one press, drag and release. It's applied afresh to the song as it was at the press,
 // so a note that's dragged across others leaves them as they were.
-import ../music/notes { Note, step_count }
+import ../music/notes { Note }
 import ../music/pitches { highest, lowest }
 import ../music/songs { Song }
 import ../rules/arranging { Awning }
@@ -121,7 +121,7 @@ fn Gesture.stretched_note(self, song: Song, held: Held) -> Note {
 // Returns the cell in which a moved note begins. It stops short of the end of its repeat.
 fn Gesture.moved_start(self, song: Song, held: Held) -> Cell {
   loop_steps = @part.loop_steps(song)
-  step = (held.laid_out.start + @to.step - @from.step).clamp(0, step_count - 1)
+  step = (held.laid_out.start + @to.step - @from.step).clamp(0, song.step_count() - 1)
   repeat_end = step - step % loop_steps + loop_steps
   Cell {
     step: min(step, repeat_end - held.laid_out.length()),

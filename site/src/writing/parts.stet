@@ -2,7 +2,7 @@
 import ../music/chords
 import ../music/instruments { Instrument }
 import ../music/keys
-import ../music/notes { Note, Step, step_count }
+import ../music/notes { Note, Step }
 import ../music/pitches { Pitch }
 import ../music/songs { Song }
 
@@ -13,7 +13,7 @@ pub data Cell { step: Step, pitch: Pitch }
 pub fn Cell.is_on(self, note: Note) -> Bool { note.pitch == @pitch and note.sounds_at(@step) }
 
 pub fn Part.loop_steps(self, song: Song) -> Int {
-  if self is :stall(index) { song.stalls[index].loop_steps() } else { step_count }
+  if self is :stall(index) { song.stalls[index].loop_steps() } else { song.step_count() }
 }
 
 pub fn Part.instrument(self, song: Song) -> Instrument {
