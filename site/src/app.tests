@@ -181,6 +181,14 @@ test "a song that's saved now is refused if two of its stalls share a cloth" {
   expect tab.is_visible("Write Mangoes") and not tab.is_visible("Write Fish")
 }
 
+test "a saved song is refused if its lead runs past its end" {
+  tab = open_song(one_note_song(g4(1, 1), [g4(95, 96)], bars: 12))
+  expect drawn_lead(tab) == ["G4@94+2"]
+  tab.store(:local, "song", tab.stored(:local, "song")?.replace(`"end":96`, `"end":97`))
+  tab.reload()
+  expect tab.has_text(css("main"), unreadable_warning)
+}
+
 test "the real synthesizer plays the first example without a fault" {
   tab = open_tab("/")
   tab.click("Play")

@@ -62,15 +62,16 @@ pub const full_song = Song {
 // Its eighths are counted from 1, as a musician would, and it includes both.
 pub fn g4(first: Int, last: Int) -> Note { Note { start: first - 1, end: last, pitch: 67 } }
 
-// Its one stall has one note, and doesn't follow the chords, which are C major.
+// Its one stall has one note in eight bars, and doesn't follow the chords, which are C major.
 pub fn one_note_song(
   note: Note,
   lead: List<Note>,
   permits: Permits = Permits { late: true },
+  bars: Int = 8,
 ) -> Song {
   Song {
     ..small_song,
-    progression: progression("Cmaj ".repeat(8)),
+    progression: progression("Cmaj ".repeat(bars)),
     lead,
     clearance: 3,
     stalls: [Stall { ..small_song.stalls[0], notes: [note], follows_chords: false, permits }],

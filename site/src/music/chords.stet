@@ -1,5 +1,5 @@
 import json { Json }
-import ./notes { Step, bar_count, steps_per_bar }
+import ./notes { Step, max_bars, min_bars, steps_per_bar }
 import ./pitches { Pitch, PitchClass, octave }
 
 pub table Quality | label: Str {
@@ -50,10 +50,12 @@ pub spec fn is_nearest(chord: Chord, to: Pitch, found: Pitch) -> Bool {
 
 pub fn Chord.name(self) -> Text { "{pitches.class_name(@root)}{@quality.label}" }
 
-// There's one chord for each bar.
-pub type Progression = List<Chord> where it.size == bar_count
+// There's one chord for each bar, so this is what sets a song's length.
+pub type Progression = List<Chord> where min_bars <= it.size <= max_bars
 
 pub fn at(progression: Progression, step: Step) -> Chord {
+  require step < progression.size * steps_per_bar
+
   claim every bar, chord in progression {
     if bar * steps_per_bar <= step < (bar + 1) * steps_per_bar { result == chord }
   }

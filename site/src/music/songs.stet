@@ -4,7 +4,7 @@ import ../rules/folding { Clearance, Railway }
 import ./chords { Progression }
 import ./instruments { Instrument }
 import ./keys { Key }
-import ./notes { End, Note, steps_per_bar }
+import ./notes { End, Length, Note, steps_per_bar }
 import ./stalls { Stall, max_stalls }
 
 pub const min_tempo = 50
@@ -48,7 +48,7 @@ pub data Song {
   has_lead: Bool = true,
   clearance: Clearance,
   stalls: Stalls,
-}
+} where lead.all(note => note.end <= progression.size * steps_per_bar)
 
 pub Song is Json {
   is_saved = true
@@ -80,7 +80,7 @@ data SongV1 {
   has_lead: Bool = true,
   clearance: Clearance,
   stalls: StallsV1,
-}
+} where lead.all(note => note.end <= progression.size * steps_per_bar)
 
 pub SongV1 is Json
 
@@ -97,7 +97,7 @@ fn dye_apart(stalls: StallsV1) -> Stalls {
   List.filled_by(stalls.size, i => Stall { ..stalls[i], cloth: i })
 }
 
-pub fn Song.bars(self) -> Int { @progression.size }
+pub fn Song.bars(self) -> Length { @progression.size }
 
 pub fn Song.step_count(self) -> End { @progression.size * steps_per_bar }
 

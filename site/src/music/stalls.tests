@@ -31,3 +31,10 @@ test "a loop sounds the same when it's lengthened, and is cut when it's shortene
   expect stall.with_bars(each(2, 4, 8)).lay_out(changes) == stall.lay_out(changes)
   expect stall.with_bars(1).notes == line("C4 . . . . . E4 -")
 }
+
+test "the last repeat is cut at the song's end, and loses the notes that would start after it" {
+  notes = line(". . . . . . . . | G4") + line("C4 . . . . . E4 - | - -")
+  stall = Stall { name: "Tea", cloth: 0, instrument: :keys, bars: 2, notes, follows_chords: false }
+  laid_out = stall.lay_out(progression("Cmaj ".repeat(9)))
+  expect laid_out.size == 14 and laid_out[12..] == line(". ".repeat(64) + "C4 . . . . . E4 -")
+}

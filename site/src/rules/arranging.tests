@@ -71,3 +71,10 @@ test "a note that comes in under the next bar's chord keeps its pitch" {
   across_the_bar.stalls[0].follows_chords = true
   expect heard(across_the_bar) == [g4(9, 14)]
 }
+
+test "what's left of a cut note is its original, so half of that is enough to keep" {
+  twelve_bars = one_note_song(g4(29, 36), [g4(95, 96)], bars: 12)
+  expect score(twelve_bars, :as_written).backing[0].notes == [g4(29, 36), g4(93, 96)]
+  expect heard(twelve_bars) == [g4(29, 36), g4(93, 94)]
+  expect heard(Song { ..twelve_bars, has_lead: false }) == [g4(29, 36), g4(93, 96)]
+}

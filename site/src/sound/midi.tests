@@ -98,9 +98,9 @@ fn expected_presses(notes: [Note], eighth: Int) -> List<Press> {
   presses
 }
 
-fn expect_to_read_back(score: Score, tempo: Tempo) {
+fn expect_to_read_back(score: Score, tempo: Tempo, eighths: Int) {
   parts = [score.lead] + score.backing.filter(track => not track.is_muted)
-  file = encode(score, tempo, 64)
+  file = encode(score, tempo, eighths)
   var reader = Reader { bytes: file }
   expect reader.next(4) == "MThd".bytes and reader.number(4) == 6 and reader.number(2) == 1
   expect reader.number(2) == parts.size + 1
@@ -109,7 +109,7 @@ fn expect_to_read_back(score: Score, tempo: Tempo) {
   // The first track only sets the tempo.
   expect reader.presses(0, 0) == []
   for channel, part in parts {
-    expect reader.presses(channel, 64 * eighth).sorted_by(press => (press.down, press.key))
+    expect reader.presses(channel, eighths * eighth).sorted_by(press => (press.down, press.key))
       == expected_presses(part.notes, eighth).sorted_by(press => (press.down, press.key))
   }
 
@@ -119,18 +119,22 @@ fn expect_to_read_back(score: Score, tempo: Tempo) {
 type Backing = List<Track> where it.size <= max_stalls
 
 test "any score reads back note for note" (lead: Track, backing: Backing, tempo: Tempo) {
-  expect_to_read_back(Score { lead, backing }, tempo)
+  expect_to_read_back(Score { lead, backing }, tempo, 256)
 }
 
 test "a song with six stalls reads back note for note" {
-  expect_to_read_back(arranging.score(full_song, each(:as_written, :making_way)), full_song.tempo)
+  expect_to_read_back(
+    arranging.score(full_song, each(:as_written, :making_way)),
+    full_song.tempo,
+    64,
+  )
 }
 
 test "every pitch, the longest note and an overlong name read back" {
   scale = List.filled_by(49, i => Note { start: i, end: i + 1, pitch: 36 + i })
   lead = Track { name: "♪".repeat(50), instrument: :flute, notes: scale }
-  drone = Track { name: "", instrument: :bass, notes: line("C2+C6" + " -".repeat(63)) }
-  expect_to_read_back(Score { lead, backing: [drone] }, 50)
+  drone = Track { name: "", instrument: :bass, notes: line("C2+C6" + " -".repeat(255)) }
+  expect_to_read_back(Score { lead, backing: [drone] }, 50, 256)
 }
 
 test "a late note's key goes down at its new start, and comes up at its written end" {
@@ -139,6 +143,16 @@ test "a late note's key goes down at its new start, and comes up at its written 
   expect reader.presses(0, 0) == []
   expect reader.presses(0, 64 * 48) == [Press { key: 67, down: 0, up: 48 }]
   expect reader.presses(1, 64 * 48) == [Press { key: 67, down: 48, up: 8 * 48 }]
+}
+
+test "every track of a twelve-bar song lasts twelve bars, and its cut note makes way" {
+  song = one_note_song(g4(29, 36), [g4(95, 96)], bars: 12)
+  file = encode(arranging.score(song, :making_way), 120, song.step_count())
+  var reader = Reader { bytes: file, at: 14 }
+  expect reader.presses(0, 0) == []
+  expect reader.presses(0, 96 * 48) == [Press { key: 67, down: 94 * 48, up: 96 * 48 }]
+  expect reader.presses(1, 96 * 48).map(press => (press.key, press.down / 48, press.up / 48))
+    == [(67, 28, 36), (67, 92, 94)]
 }
 
 // Each digest is of an example's files at every clearance, from the last build that had no late

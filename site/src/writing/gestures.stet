@@ -39,7 +39,7 @@ pub fn Gesture.new(
     else return Gesture { part, grip: :empty_cell, from: cell, to: cell }
 
   awning = drawn[found]
-  held = Held { index: found % part.notes(song).size, laid_out: awning.written }
+  held = Held { index: part.written_place(song, found), laid_out: awning.written }
   cloth = awning.heard() else awning.written
   is_at_end = is_at_edge and (cell.step == awning.written.end - 1 or cell.step == cloth.end - 1)
   Gesture { part, grip: if is_at_end { :end(held) } else { :body(held) }, from: cell, to: cell }
@@ -118,13 +118,14 @@ fn Gesture.stretched_note(self, song: Song, held: Held) -> Note {
   Note { ..note, end: end.clamp(note.start + 1, @part.loop_steps(song)) }
 }
 
-// Returns the cell in which a moved note begins. It stops short of the end of its repeat.
+// Returns the cell in which a moved note begins. It stops short of the end of its repeat, by all of
+// its written length, even if the song's end has cut what's drawn.
 fn Gesture.moved_start(self, song: Song, held: Held) -> Cell {
   loop_steps = @part.loop_steps(song)
   step = (held.laid_out.start + @to.step - @from.step).clamp(0, song.step_count() - 1)
   repeat_end = step - step % loop_steps + loop_steps
   Cell {
-    step: min(step, repeat_end - held.laid_out.length()),
+    step: min(step, repeat_end - @part.notes(song)[held.index].length()),
     pitch: (held.laid_out.pitch + @to.pitch - @from.pitch).clamp(lowest, highest),
   }
 }

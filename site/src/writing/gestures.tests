@@ -1,7 +1,8 @@
+import ../helpers { g4, one_note_song }
 import ../music/chords { Progression }
 import ../music/examples
 import ../music/notation { line, pitch }
-import ../music/notes { bar_count, steps_per_bar }
+import ../music/notes { steps_per_bar }
 import ../music/stalls { Bars, Stall }
 import ../rules/folding { Permits }
 
@@ -13,6 +14,11 @@ const song = Song {
 }
 
 fn at(step: Int, name: Str) -> Cell { Cell { step, pitch: pitch(name) } }
+
+// Wraps a generated cell round, so that it's in a song with these chords.
+fn Cell.within(self, progression: Progression) -> Cell {
+  Cell { ..self, step: @step % (progression.size * steps_per_bar) }
+}
 
 fn drag(before: Song, part: Part, path: [Cell], is_at_edge: Bool = false) -> Song {
   drawn = match part {
@@ -79,10 +85,10 @@ test "a long note that's stopped by the end of its loop takes the chord where it
 test "a note that's drawn or moved takes the nearest note of the chord that it ends up under" (
   progression: Progression,
   bars: Bars,
-  from: Cell,
-  to: Cell,
-  dropped_at: Cell,
+  cells: (Cell, Cell, Cell),
 ) {
+  (from, to) = (cells.0.within(progression), cells.1.within(progression))
+  dropped_at = cells.2.within(progression)
   stall = Stall { ..song.stalls[0], bars, notes: [] }
   drawn = drag(Song { ..song, progression, lead: [], stalls: [stall] }, :stall(0), [from, to])
   note = drawn.stalls[0].lay_out(progression)[from.step / stall.loop_steps()]
@@ -93,7 +99,7 @@ test "a note that's drawn or moved takes the nearest note of the chord that it e
   moved = drag(drawn, :stall(0), [Cell { step: note.start, pitch: note.pitch }, dropped_at])
   landed = moved.stalls[0].lay_out(progression)[dropped_at.step / stall.loop_steps()]
   expect landed.pitch == chords.at(progression, landed.start).nearest(dropped_at.pitch)
-  expect landed.length() == note.length()
+  expect moved.stalls[0].notes[0].length() == drawn.stalls[0].notes[0].length()
 }
 
 test "an awning can be picked up where it's written, where it has folded to, or in a repeat" {
@@ -107,17 +113,21 @@ test "however an awning is folded, either of its ends sets where the written not
   permits: Permits,
   pressed_repeat: u8,
   crowded_eighth: u8,
-  to: Cell,
+  progression: Progression,
+  cell: Cell,
 ) {
+  to = cell.within(progression)
   loop_steps = bars * steps_per_bar
   start = note.start % loop_steps
   written = Note { ..note, start, end: min(start + note.length(), loop_steps) }
   stall = Stall { ..song.stalls[0], bars, notes: [written], follows_chords, permits }
-  repeat = pressed_repeat % (bar_count / bars)
-  outline = stall.lay_out(song.progression)[repeat]
+  repeats = stall.lay_out(progression)
+  repeat = pressed_repeat % repeats.size
+  outline = repeats[repeat]
   crowded = outline.start + crowded_eighth % outline.length()
   before = Song {
     ..song,
+    progression,
     lead: [Note { ..outline, start: crowded, end: crowded + 1 }],
     stalls: [stall],
   }
@@ -134,10 +144,13 @@ test "however an awning is folded, either of its ends sets where the written not
 }
 
 test "any gestures leave a song that can be played, and touch only their own part" (
+  progression: Progression,
+  bars: Bars,
   strokes: List<(Bool, Cell, Cell, Bool)>,
 ) {
-  var current = copy song
-  for (is_lead, from, to, is_at_edge) in strokes {
+  var current = Song { ..song, progression, stalls: [song.stalls[0].with_bars(bars)] }
+  for (is_lead, first, last, is_at_edge) in strokes {
+    (from, to) = (first.within(progression), last.within(progression))
     part: Part = if is_lead { :lead } else { :stall(0) }
 
     // The first press usually draws a note, and the second then takes hold of it.
@@ -147,4 +160,29 @@ test "any gestures leave a song that can be played, and touch only their own par
   }
 
   expect arranging.score(current, :making_way).lead.notes == current.lead
+}
+
+// Its loop's second repeat is cut after four bars, where it leaves half of this note.
+const twelve_bars = one_note_song(g4(29, 36), [], bars: 12)
+
+test "the lead can be written up to the end of a longer song, and no further" {
+  drawn = drag(twelve_bars, :lead, [at(90, "G4"), at(93, "G4")])
+  expect drawn.lead == [g4(91, 94)]
+  expect drag(drawn, :lead, [at(90, "G4"), at(95, "G4")]).lead == [g4(93, 96)]
+}
+
+test "a note that the song's end has cut is moved whole" {
+  expect drag(twelve_bars, :stall(0), [at(92, "G4"), at(64, "G4")]).stalls[0].notes == [g4(1, 8)]
+  expect drag(twelve_bars, :stall(0), [at(92, "G4"), at(62, "G4")]).stalls[0].notes == [g4(57, 64)]
+}
+
+test "a click in the cut repeat erases that very note, whatever order the loop's notes are in" {
+  var before = copy twelve_bars
+  before.stalls[0].notes = [g4(50, 50), g4(9, 9), g4(40, 40), g4(2, 2)]
+  expect drag(before, :stall(0), [at(65, "G4")]).stalls[0].notes == before.stalls[0].notes[..3]
+}
+
+test "a new note trims one at its pitch, though only one of them reaches the cut repeat" {
+  expect drag(twelve_bars, :stall(0), [at(39, "G4"), at(33, "G4")]).stalls[0].notes
+    == [g4(29, 33), g4(34, 40)]
 }

@@ -24,6 +24,12 @@ pub fn Part.notes(self, song: Song) -> List<Note> {
   if self is :stall(index) { song.stalls[index].notes } else { song.lead }
 }
 
+// Given a place among the notes that are drawn, returns that note's place among those written.
+pub fn Part.written_place(self, song: Song, place: Size) -> Size {
+  :stall(index) = self else return place
+  song.stalls[index].place_in_loop(place, song.progression)
+}
+
 // Returns the pitch that a note takes when it's put in this cell.
 pub fn Part.snap(self, song: Song, cell: Cell) -> Pitch {
   chord = chords.at(song.progression, cell.step)
@@ -65,9 +71,7 @@ pub fn Part.write(self, edit song: Song, note: Note) {
 // to different chords, and then each has its own place.
 fn Part.are_rivals(self, song: Song, a: Note, b: Note) -> Bool {
   :stall(index) = self else return true
-  stall = song.stalls[index]
-  a.pitch == b.pitch
-    and stall.pitches_of(a, song.progression) == stall.pitches_of(b, song.progression)
+  a.pitch == b.pitch and song.stalls[index].are_in_unison(a, b, song.progression)
 }
 
 fn make_room(note: Note, newcomer: Note) -> Note? {
