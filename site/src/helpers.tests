@@ -153,10 +153,11 @@ pub fn listen(time: Duration) {
   for _ in 0..time.ms() / 50 { wait(50ms) }
 }
 
-// Finds a place in the market, which is 64 steps wide, and 49 rows high with a row's margin.
+// Finds a place in the market, which has 8 steps to a sign, and 49 rows with a row's margin.
 pub fn spot(tab: BrowserTab, steps: F64, pitch: Str) -> (F64, F64) {
   market = tab.bounding_box(css("#market"))
-  (market.width * steps / 64.0, market.height * (85.5 - F64(notation.pitch(pitch))) / 51.0)
+  step_count = F64(8 * tab.count(css(".sign")))
+  (market.width * steps / step_count, market.height * (85.5 - F64(notation.pitch(pitch))) / 51.0)
 }
 
 pub fn point_at(tab: BrowserTab, steps: F64, pitch: Str) {

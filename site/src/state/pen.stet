@@ -11,7 +11,8 @@ import ./studio
 pub type Choice = look | lead | stall(Cloth)
 
 // A finger has to be able to scroll the market, so it doesn't write until a part is chosen.
-var chosen: Choice = if Window.matches_media("(pointer: coarse)") { :look } else { :lead }
+var has_finger = Window.matches_media("(pointer: coarse)")
+var chosen: Choice = if @has_finger { :look } else { :lead }
 pub var cursor: Cell? = none
 var is_at_edge = false
 
@@ -23,6 +24,9 @@ pub live part: Part? = match @chosen {
 }
 
 pub live choice: Choice = if @part is none { :look } else { @chosen }
+
+// A finger gives no warning of where it will land, so it's writing whenever a part is chosen.
+pub live is_writing = @part is not none and (@cursor is not none or @has_finger)
 
 // Once its stall has gone, the pen mustn't be taken up again by another of the same cloth.
 task put_down {

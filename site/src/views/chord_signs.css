@@ -1,4 +1,4 @@
-.signs { display: grid; grid-column: 2; grid-template-columns: repeat(8, minmax(0, 1fr)); }
+.signs { display: grid; grid-column: 2; grid-auto-flow: column; grid-auto-columns: minmax(0, 1fr); }
 
 .sign {
   display: flex;

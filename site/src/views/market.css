@@ -5,11 +5,16 @@
   background: linear-gradient(#1b1735, #221a38 60%, #2a1c36);
 }
 
-.street { display: grid; grid-template-columns: 28px 1fr; }
+.street {
+  --labels: 28px;
+  display: grid;
+  grid-template-columns: var(--labels) minmax(0, 1fr);
+  width: calc(var(--labels) + (max(100%, var(--least-width)) - var(--labels)) * var(--bars) / 8);
+}
 
 svg { display: block; width: 100%; }
 
-.pitch-labels { position: relative; font-size: 11px; color: var(--muted-foreground); }
+.pitch-labels { position: sticky; left: 0; z-index: 1; pointer-events: none; font-size: 11px; color: var(--muted-foreground); }
 .pitch-labels span { position: absolute; left: 6px; translate: 0 -50%; }
 
 .black-key { fill: rgb(0 0 0 / 0.16); }

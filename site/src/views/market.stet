@@ -1,5 +1,6 @@
 // The market is a piano roll, with the stalls' notes as awnings and the lead as a railway.
-import ../music/notes { steps_per_bar, steps_per_beat }
+import page
+import ../music/notes { min_bars, steps_per_bar, steps_per_beat }
 import ../music/pitches { highest, lowest, octave }
 import ../music/stalls { Stall }
 import ../state/pen
@@ -14,25 +15,23 @@ import ./route { Route }
 import ./surface { Surface }
 import ./train { Train }
 
-// On a narrower screen than this, the market scrolls sideways.
+// Eight bars fill the window, unless it's narrower than this. What doesn't fit scrolls sideways.
 const least_width = 1080
 
 pub view Market() {
   live rails = Route.through(studio.railway.lead, studio.step_count)
+  live bars = studio.song.bars()
 
   // The view doesn't move under someone who's writing.
   task follow_the_train {
-    run while player.is_playing and pen.part is none
+    run while player.is_playing and not pen.is_writing
     restart on player.position
 
-    (window_width, _) = Window.size()
-    train =
-      (player.position * F64(least_width) / F64(studio.step_count)).to_int_clamped(0, least_width)
-    if window_width < least_width { Window.scroll("scroller", train - window_width / 3, 0) }
+    if @bars > min_bars or Window.size().0 < least_width { scroll_to_train() }
   }
 
   <div id="scroller">
-    <div class="street" style.min-width="{least_width}px">
+    <div class="street" style.--least-width="{least_width}px" style.--bars={@bars}>
       <ChordSigns/>
       <PitchLabels/>
       <Surface>
@@ -48,6 +47,13 @@ pub view Market() {
       </Surface>
     </div>
   </div>
+}
+
+// Puts the train a third of the way across the view.
+fn scroll_to_train() {
+  (some(market), some(frame)) = (page.rect("#market"), page.rect("#scroller")) else return
+  train = market.width * player.position / F64(studio.step_count)
+  Window.scroll("scroller", (train - frame.width / 3.0).to_int() else return, 0)
 }
 
 view PitchLabels() {

@@ -1,0 +1,75 @@
+import test_tabs { BrowserTab, css, open_blank_tab }
+import ../helpers {
+  FakeSpeaker, drawn_awnings, drawn_lead, g4, listen, one_note_song, open_song, point_at,
+}
+import ../music/songs { Song }
+import ../sound/speaker { Speaker }
+
+with test_tabs, Speaker = FakeSpeaker {}
+
+fn song_of(bars: Int) -> Song {
+  Song { ..one_note_song(g4(29, 36), [], bars: bars), tempo: 180 }
+}
+
+fn scrolled(tab: BrowserTab) -> F64 {
+  tab.bounding_box(css("#scroller")).x + 1.0 - tab.bounding_box(css(".street")).x
+}
+
+test "bars are as wide at every length, and only the market scrolls" {
+  set_time_limit(120s)
+  (window, bar_width) = each((1440, 169.25), (390, 131.5))
+  for bars in [8, 13, 32] {
+    tab = open_song(song_of(bars))
+    tab.resize(window, 900)
+    market = tab.bounding_box(css("#market"))
+    last_sign = tab.bounding_box(css(".sign:nth-child({bars})"))
+    expect (market.width - F64(bars) * bar_width).abs() < 0.5
+    expect (market.height - 510.0 * bar_width / 160.0).abs() < 0.5
+    expect (last_sign.x - market.x - F64(bars - 1) * bar_width).abs() < 0.5
+    expect not tab.overflows_horizontally(css("html"))
+    tab.close()
+  }
+}
+
+test "the last bar of a longer song is drawn, and can be written in" {
+  tab = open_song(song_of(12))
+  expect drawn_awnings(tab, 0) == ["G4@28", "G4@92"]
+  tab.scroll_by(css("#scroller"), 2000.0, 0.0)
+  point_at(tab, 94.5, "G4")
+  tab.pointer_down()
+  point_at(tab, 95.5, "G4")
+  tab.pointer_up()
+  expect drawn_lead(tab) == ["G4@94+2"] and drawn_awnings(tab, 0) == ["G4@28", "G4@92×0.5"]
+  expect tab.texts(css(".caption"))[0].starts_with("Tea: G4 in bar 12 is right on the lead’s G4.")
+}
+
+test "the view follows the train, but not while the pen is in the market" {
+  set_time_limit(120s)
+  tab = open_song(song_of(32))
+  tab.resize(1440, 900)
+  tab.set_frame_rate(4)
+  tab.click("Play")
+  listen(5s)
+  expect scrolled(tab) > 100.0 and 500.0 < tab.bounding_box(css(".playhead")).x < 540.0
+  point_at(tab, 40.5, "C5")
+  held = scrolled(tab)
+  listen(1s)
+  expect scrolled(tab) == held
+  tab.hover("Stop")
+  listen(500ms)
+  expect scrolled(tab) > held + 100.0 and 500.0 < tab.bounding_box(css(".playhead")).x < 540.0
+}
+
+test "on a touch screen, the view stays still for as long as a part is chosen" {
+  set_time_limit(120s)
+  tab = open_blank_tab()
+  tab.add_touch_screen()
+  tab.resize(390, 800)
+  tab.visit("/")
+  tab.type("Tempo", "180")
+  tab.set_frame_rate(4)
+  for label in ["Write the lead", "Play"] { tab.click(label) }
+
+  listen(2500ms)
+  expect scrolled(tab) == 0.0
+}
