@@ -90,6 +90,11 @@ pub fn open_song(song: Song) -> BrowserTab {
   tab
 }
 
+pub fn set_length(tab: BrowserTab, bars: Int) {
+  tab.click("Length")
+  tab.click(css("[role=option]", text: "{bars} bars"))
+}
+
 // Gives the notes that crowd the lead, and then those that are untouched, shortened, moved an
 // octave, on another chord note and dropped.
 pub fn figures(tab: BrowserTab) -> Text { tab.texts(css(".tally dd")).join(" ") }

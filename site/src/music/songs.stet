@@ -109,6 +109,30 @@ pub fn Song.railway(self) -> Railway {
   Railway { lead: if @has_lead { @lead } else { [] }, clearance: @clearance }
 }
 
+// Added bars repeat the chords from the first bar, and have no lead. A shorter song is cut.
+pub fn Song.with_length(self, bars: Length) -> Song {
+  spec end = bars * steps_per_bar
+
+  claim never panics
+  claim result.progression.size == bars
+  claim every bar, chord in result.progression { chord == @progression[bar % @progression.size] }
+  claim result.lead
+    == @lead.filter(note => note.start < end).map(note => Note { ..note, end: min(note.end, end) })
+
+  // No loop is touched, and nor is any setting. A song that grows loses nothing.
+  claim result == Song { ..self, progression: result.progression, lead: result.lead }
+  claim if bars >= @progression.size {
+    result.lead == @lead and result.progression[..@progression.size] == @progression
+  }
+
+  steps = bars * steps_per_bar
+  Song {
+    ..self,
+    progression: List.filled_by(bars, bar => @progression[bar % @progression.size]),
+    lead: @lead.filter(it => it.start < steps).map(it => Note { ..it, end: min(it.end, steps) }),
+  }
+}
+
 // Adds an empty stall in a color that isn't in use, if there's room.
 pub fn Song.open_stall(edit self) {
   claim never panics

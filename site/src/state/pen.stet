@@ -13,8 +13,12 @@ pub type Choice = look | lead | stall(Cloth)
 // A finger has to be able to scroll the market, so it doesn't write until a part is chosen.
 var has_finger = Window.matches_media("(pointer: coarse)")
 var chosen: Choice = if @has_finger { :look } else { :lead }
-pub var cursor: Cell? = none
+var pointed_at: Cell? = none
 var is_at_edge = false
+
+// The song may have been shortened from under it.
+pub live cursor: Cell? =
+  if @pointed_at is some(cell) and cell.step < studio.step_count { cell } else { none }
 
 pub live part: Part? = match @chosen {
   :look => none
@@ -56,7 +60,7 @@ pub fn choose(next: Choice) {
 }
 
 pub fn point_at(cell: Cell, at_edge: Bool = false) {
-  @cursor = cell
+  @pointed_at = cell
   @is_at_edge = at_edge
   var gesture = copy studio.gesture else return
   before = gesture.pitch(studio.song)
@@ -81,7 +85,7 @@ pub fn press(at_edge: Bool) {
 
 pub fn leave() {
   studio.cancel_gesture()
-  @cursor = none
+  @pointed_at = none
 }
 
 fn audition(gesture: Gesture) {

@@ -23,6 +23,9 @@ pub live step: Step = @position.floor().to_int_clamped(0, studio.step_count - 1)
 
 var sounding: List<Tone> = []
 var steps_sent = 0
+
+// If this is past the song's end when it's due, the music goes back to the top.
+var next_step = 0
 var next_step_time = 0.0
 
 // All the tones that have been silenced have faded by this time.
@@ -60,6 +63,7 @@ fn play() {
   // A tone that's still dying away hasn't made way for the top of the song, so wait for it.
   @next_step_time = @quiet_time
   @steps_sent = 0
+  @next_step = 0
   @position = 0.0
   @is_playing = true
 }
@@ -87,13 +91,15 @@ task follow_the_music {
 
   loop {
     _ = await Window.next_frame()
-    steps_played = F64(@steps_sent) - (@next_step_time - Speaker.now()) / @step_seconds
-    @position = steps_played.clamp(0.0, F64(@steps_sent)) % F64(studio.step_count)
+    steps_to_come = (@next_step_time - Speaker.now()) / @step_seconds
+    (reached, end) =
+      (F64(@next_step) - steps_to_come.clamp(0.0, F64(@steps_sent)), F64(studio.step_count))
+    @position = if reached < 0.0 { reached + end } else { min(reached, end) }
   }
 }
 
 fn send_next_step() {
-  next = @steps_sent % studio.step_count
+  next = if @next_step < studio.step_count { @next_step } else { 0 }
   due = tones.at(studio.score, next)
 
   // A tone has to be let go before it's struck again.
@@ -102,6 +108,7 @@ fn send_next_step() {
   sound_only(held_over, @next_step_time)
   sound_only(due, @next_step_time)
   @steps_sent += 1
+  @next_step = next + 1
   @next_step_time += @step_seconds
 }
 

@@ -1,3 +1,4 @@
+import json
 import random
 import tasks
 import test_tabs { BrowserTab, css, open_blank_tab }
@@ -131,6 +132,23 @@ test "the tempo sets the length of a step" {
   tab.click("Play")
   listen(2s)
   expect tab.is_visible("60 bpm") and heard_at(0.99) == "1:C5" and heard_at(1.01) == "0:D5"
+}
+
+test "a song that's lengthened goes on from where it was, on any time round" {
+  set_time_limit(120s)
+  song = Song { ..small_song, tempo: 150, lead: line("C4 D4 E4 F4 G4"), stalls: [] }
+  tab = open_song(song)
+  tab.set_frame_rate(1)
+
+  // With the pen in the market, nothing scrolls, and the test needs no slow, real browser.
+  for key in ["up", "space"] { tab.press_in(css("#market"), key) }
+
+  listen(13s)
+  tab.store(:local, "song", json.encode(song.with_length(9)))
+  listen(14500ms)
+  expect [12.9, 13.1, 13.3, 13.5, 13.7].map(seconds => heard_at(seconds))
+    == ["0:C4", "0:D4", "0:E4", "0:F4", "0:G4"]
+  expect heard_at(25.7) == "" and heard_at(27.3) == "0:C4"
 }
 
 test "Stop leaves nothing sounding, and Play starts from the top" {

@@ -9,6 +9,9 @@
 .clearance { flex: 3 1 180px; }
 .clearance b { color: var(--gold); }
 
+.length { display: flex; gap: 8px; align-items: center; }
+.length label { color: var(--muted-foreground); }
+
 /* The comparison switch is a railway signal, with a red lamp and a green one. */
 .comparison {
   display: flex;

@@ -1,5 +1,8 @@
 // The controls above the market.
 import icons { Icon }
+import widgets/menus
+import widgets/toasts
+import ../music/notes { Length, max_bars, min_bars }
 import ../rules/arranging { Version }
 import ../rules/folding { max_clearance }
 import ../music/songs { max_tempo, min_tempo }
@@ -21,6 +24,7 @@ pub view SignalBox() {
     </div>
     <ClearanceSlider/>
     <TempoSlider/>
+    <LengthField/>
     <label>
       <input
         type="checkbox"
@@ -67,6 +71,30 @@ view TempoSlider() {
       on.input={studio.change(song => song.tempo = value, dial: :tempo)}
     />
   </label>
+}
+
+// A slider or a plain select would set each length on the way to the one that's wanted. That would
+// cut the lead too short, or repeat the wrong chords.
+view LengthField() {
+  <div class="length">
+    <label for="length">"Length"</label>
+    <menus.Select id="length" popup_label="Lengths">
+      view label() { "{studio.song.bars()} bars" }
+      for bars in min_bars..=max_bars {
+        <menus.Option selected={bars == studio.song.bars()} on.click={change_length(bars)}>
+          "{bars} bars"
+        </menus.Option>
+      }
+    </menus.Select>
+  </div>
+}
+
+fn change_length(bars: Length) {
+  if studio.song.with_length(bars).lead != studio.song.lead {
+    toasts.show("The shorter song cut notes from the lead. Undo brings them back.", kind: :warning)
+  }
+
+  studio.change(song => song = song.with_length(bars))
 }
 
 // A drag is one step to undo, from its press to its release. So is a run of arrow keys.

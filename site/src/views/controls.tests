@@ -1,5 +1,10 @@
-import test_tabs { BrowserTab }
-import ../helpers { number, open_song, small_song }
+import test_tabs { BrowserTab, css, open_tab }
+import ../helpers {
+  figures, g4, number, one_note_song, open_song, saved_song, set_length, small_song,
+}
+import ../music/examples { morning_market }
+import ../music/notation { chord }
+import ../music/notes { Note }
 import ../music/songs { Song }
 
 with test_tabs
@@ -87,4 +92,56 @@ test "however a slider is handled, each press is a step to undo, and so is each 
   }
 
   expect tab.is_disabled("Undo")
+}
+
+const cut_warning = "The shorter song cut notes from the lead. Undo brings them back."
+
+test "added bars repeat the chords and have no lead, and taking them off again costs nothing" {
+  tab = open_tab("/")
+  set_length(tab, 12)
+  chords = morning_market.progression + ["Cmaj", "Gmaj", "Amin", "Emin"].map(chord)
+  expect saved_song(tab) == Song { ..morning_market, progression: chords }
+  expect figures(tab) == "0 177 7 5 22 5" and tab.value("Chord of bar 12") == "minor"
+  tab.reload()
+  expect tab.texts("Length") == ["12 bars"]
+  set_length(tab, 8)
+  expect saved_song(tab) == morning_market and not tab.is_visible(cut_warning)
+}
+
+test "the keyboard sets only the length that's picked, and none of those on the way" {
+  tab = open_song(one_note_song(g4(1, 1), [g4(185, 192)], bars: 32))
+  tab.press_in("Length", "enter")
+  for key in ["home", "down", "2", "4", "enter"] { tab.press(key) }
+
+  expect saved_song(tab) == one_note_song(g4(1, 1), [g4(185, 192)], bars: 24)
+  tab.click("Undo")
+  expect tab.texts("Length") == ["32 bars"] and tab.is_disabled("Undo")
+}
+
+test "a person is warned just when a shorter song costs the lead a note, or part of one" {
+  (last, left) = each<(Note, List<Note>)>(
+    (g4(71, 72), [g4(71, 72)]),
+    (g4(71, 73), [g4(71, 72)]),
+    (g4(73, 73), []),
+  )
+  before = Song { ..one_note_song(g4(1, 64), [last], bars: 12), has_lead: each(true, false) }
+  tab = open_song(before)
+  set_length(tab, 9)
+  expect saved_song(tab) == Song { ..before, progression: before.progression[..9], lead: left }
+  expect tab.is_visible(cut_warning) == (left != [last])
+  tab.click("Undo")
+  expect saved_song(tab) == before
+}
+
+test "the pen's cursor goes when the song is shortened from under it" {
+  set_time_limit(120s)
+  tab = open_song(small_song)
+  set_length(tab, 9)
+  tab.focus(css("#market"))
+  for key in ("up up" + " right".repeat(80)).words() { tab.press(key) }
+
+  expect tab.texts(css(".caption")) == ["C♯5 in bar 9, eighth 8"]
+  for key in ["enter", "ctrl+z", "enter", "enter"] { tab.press(key) }
+
+  expect tab.count(css(".cursor")) == 0 and saved_song(tab) == small_song
 }

@@ -15,7 +15,7 @@
 svg { display: block; width: 100%; }
 
 .pitch-labels { position: sticky; left: 0; z-index: 1; pointer-events: none; font-size: 11px; color: var(--muted-foreground); }
-.pitch-labels span { position: absolute; left: 6px; translate: 0 -50%; }
+.pitch-labels span { position: absolute; left: 3px; padding: 0 3px; border-radius: 4px; background: #1f1937; translate: 0 -50%; }
 
 .black-key { fill: rgb(0 0 0 / 0.16); }
 .beat { stroke: rgb(255 255 255 / 0.035); }
