@@ -52,19 +52,20 @@ pub fn audition(instrument: Instrument, pitch: Pitch) {
 }
 
 pub fn play_or_stop() {
-  if @is_playing { stop() } else { play() }
+  if @is_playing { stop() } else { play_from(0) }
 }
 
-fn play() {
+pub fn play_from(first: Step) {
+  if @is_playing { stop() }
   if not Speaker.wake() {
     return toasts.show("This browser can’t make sound.", kind: :error)
   }
 
-  // A tone that's still dying away hasn't made way for the top of the song, so wait for it.
+  // A tone that's still dying away hasn't made way for the lead there, so wait for it.
   @next_step_time = @quiet_time
   @steps_sent = 0
-  @next_step = 0
-  @position = 0.0
+  @next_step = first
+  @position = F64(first)
   @is_playing = true
 }
 

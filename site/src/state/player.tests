@@ -3,7 +3,8 @@ import random
 import tasks
 import test_tabs { BrowserTab, css, open_blank_tab }
 import ../helpers {
-  FakeSpeaker, drawn_awnings, full_song, g4, listen, number, one_note_song, open_song, small_song,
+  FakeSpeaker, drawn_awnings, full_song, g4, listen, number, one_note_song, open_song, set_length,
+  small_song,
 }
 import ../music/notation { line }
 import ../music/notes { Note }
@@ -151,6 +152,42 @@ test "a song that's lengthened goes on from where it was, on any time round" {
   expect heard_at(25.7) == "" and heard_at(27.3) == "0:C4"
 }
 
+test "from bar 12, a cut note is heard making way, and then the top of the song" {
+  set_time_limit(120s)
+  tab = open_song(one_note_song(g4(29, 36), [g4(1, 1), g4(95, 96)], bars: 12))
+  tab.set_frame_rate(1)
+  tab.click("Play from bar 11")
+  tab.click("Play from bar 12")
+  listen(3s)
+
+  // The first sound is on the 93rd eighth.
+  expect [0.01, 0.49, 0.51, 0.99, 1.01, 1.26].map(seconds => heard_at(seconds))
+    == ["1:G4", "1:G4", "0:G4", "0:G4", "0:G4", ""]
+  expect Speaker.start.calls.size == 3
+}
+
+test "a note that's held into the chosen bar is heard as it folded, and Play is still the top" {
+  tab = open_song(one_note_song(g4(5, 16), [g4(1, 1), g4(6, 6), g4(16, 16)]))
+  tab.click("Play from bar 2")
+  listen(2s)
+  tab.click("Stop")
+  tab.click("Play")
+  listen(500ms)
+  expect [0.01, 1.8, 2.2].map(seconds => heard_at(seconds)) == ["1:G3", "0:G4 1:G3", "0:G4"]
+}
+
+test "a song that's shortened from under the train goes back to the top" {
+  set_time_limit(120s)
+  tab = open_song(one_note_song(g4(1, 1), [g4(73, 96)], bars: 12))
+  tab.set_frame_rate(4)
+  tab.click("Play from bar 10")
+  listen(550ms)
+  set_length(tab, 8)
+  listen(1s)
+  expect [0.74, 0.76, 1.01].map(seconds => heard_at(seconds)) == ["0:G4", "1:G4", ""]
+  expect tab.texts(css(".lit .lantern")) == ["1"]
+}
+
 test "Stop leaves nothing sounding, and Play starts from the top" {
   tab = open_song(small_song)
   tab.click("Play")
@@ -241,6 +278,26 @@ test "however playing, stopping and writing follow each other, the lead has its 
   on_c5 = Speaker.start.calls.map(call => call.args.tone).filter(tone => tone.pitch == 72)
   expect on_c5.count(tone => tone.instrument == :flute) >= 5
   expect on_c5.count(tone => tone.instrument == :keys) >= 5
+  expect clashes(2) == []
+}
+
+test "however quickly the music is sent from bar to bar, the lead has its clearance" {
+  set_time_limit(120s)
+
+  // Each odd bar's backing note would crowd the lead of each even bar.
+  stall = Stall { ..small_song.stalls[0], bars: 2, notes: line("C5 C5 C5 - - - - -") }
+  lead = line(". . . . . . . . C5 C5 C5 - - - - - ".repeat(4))
+  tab = open_song(Song { ..small_song, tempo: 180, lead, stalls: [stall] })
+  tab.set_frame_rate(1)
+  var dice = random.new(each(1, 2))
+  for _ in 0..30 {
+    tab.press_in("Play from bar {1 + dice.below(8)}", "enter")
+    listen(50ms * dice.below(6))
+  }
+
+  tab.click("Stop")
+  instruments = Speaker.start.calls.map(call => call.args.tone.instrument)
+  expect instruments.count(it => it == :flute) >= 5 and instruments.count(it => it == :keys) >= 5
   expect clashes(2) == []
 }
 

@@ -11,17 +11,20 @@
 
 .lantern {
   flex: none;
-  width: 20px;
-  margin-right: 2px;
+  width: 22px;
+  min-height: 0;
+  padding: 0;
   border-block: 2px solid #0b0918;
   border-radius: 9px;
   background: #7c2f38;
   font-size: 11px;
   line-height: 19px;
   text-align: center;
+  cursor: pointer;
   transition: background 0.3s, box-shadow 0.3s;
 }
 
+.lantern:hover { background: #a63f4a; }
 .lit .lantern { background: var(--gold); color: #2a1b00; box-shadow: 0 0 18px 4px rgb(255 170 60 / 0.6); }
 
 select {

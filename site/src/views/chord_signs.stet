@@ -1,15 +1,28 @@
-// A sign over each bar sets its chord.
+// A sign over each bar sets its chord, and the bar's number plays from there.
 import ../music/chords { Quality }
 import ../music/notes { steps_per_bar }
 import ../music/pitches { octave }
 import ../state/player
 import ../state/studio
 
-pub view ChordSigns() {
-  <div class="signs">
+// `is_aimed_at` lasts from when the pointer comes to the signs until it leaves or picks a bar.
+pub view ChordSigns(edit is_aimed_at: Bool) {
+  fn play_from(bar: Int) {
+    @is_aimed_at = false
+    player.play_from(bar * steps_per_bar)
+  }
+
+  <div class="signs" on.pointerenter={@is_aimed_at = true} on.pointerleave={@is_aimed_at = false}>
     for bar, chord in studio.song.progression key bar {
       <div class="sign" class.lit={player.is_playing and player.step / steps_per_bar == bar}>
-        <span class="lantern" aria-hidden="true">{bar + 1}</span>
+        <button
+          class="plain lantern"
+          aria-label="Play from bar {bar + 1}"
+          data-tip="Play from here"
+          on.click={play_from(bar)}
+        >
+          {bar + 1}
+        </button>
         <select
           aria-label="Root of bar {bar + 1}"
           value={chord.root}

@@ -23,7 +23,8 @@ pub view Guide() {
       <p>
         "Choose a part beside “Write”, and draw in the market. "
         "A stall is a loop, so a note that you draw in one repeat shows up in them all. "
-        "If it follows the chords, each note takes the nearest note of its bar’s chord."
+        "If it follows the chords, each note takes the nearest note of its bar’s chord. "
+        "Press a bar’s number to play from there."
       </p>
       <p>
         "A dotted outline is where a folded note was written. "

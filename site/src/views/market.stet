@@ -19,12 +19,14 @@ import ./train { Train }
 const least_width = 1080
 
 pub view Market() {
+  var is_at_signs = false
+
   live rails = Route.through(studio.railway.lead, studio.step_count)
   live bars = studio.song.bars()
 
-  // The view doesn't move under someone who's writing.
+  // The view doesn't move under someone who's writing, or reaching for a sign.
   task follow_the_train {
-    run while player.is_playing and not pen.is_writing
+    run while player.is_playing and not pen.is_writing and not @is_at_signs
     restart on player.position
 
     if @bars > min_bars or Window.size().0 < least_width { scroll_to_train() }
@@ -32,7 +34,7 @@ pub view Market() {
 
   <div id="scroller">
     <div class="street" style.--least-width="{least_width}px" style.--bars={@bars}>
-      <ChordSigns/>
+      <ChordSigns is_aimed_at={edit @is_at_signs}/>
       <PitchLabels/>
       <Surface>
         <svg viewBox="0 0 {plan.width(studio.step_count)} {plan.height}" aria-hidden="true">

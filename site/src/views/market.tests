@@ -1,6 +1,7 @@
-import test_tabs { BrowserTab, css, open_blank_tab }
+import test_tabs { BrowserTab, css, open_blank_tab, open_tab }
 import ../helpers {
   FakeSpeaker, drawn_awnings, drawn_lead, g4, listen, one_note_song, open_song, point_at,
+  set_length,
 }
 import ../music/songs { Song }
 import ../sound/speaker { Speaker }
@@ -72,4 +73,36 @@ test "on a touch screen, the view stays still for as long as a part is chosen" {
 
   listen(2500ms)
   expect scrolled(tab) == 0.0
+}
+
+test "a bar's number plays from there to the end and then from the top, with the train in view" {
+  set_time_limit(120s)
+  tab = open_tab("/")
+  set_length(tab, 12)
+  tab.type("Tempo", "180")
+  tab.set_frame_rate(4)
+  tab.click("Play from bar 10")
+  listen(650ms)
+  for bar in ["10", "11", "12", "1"] {
+    expect tab.texts(css(".lit .lantern")) == [bar]
+    (train, frame) = (tab.bounding_box(css(".playhead")), tab.bounding_box(css("#scroller")))
+    expect frame.x < train.x < frame.x + frame.width
+    if bar != "1" { listen(1350ms) }
+  }
+}
+
+test "the view waits for someone who reaches for a sign, and goes on once they pick a bar" {
+  set_time_limit(120s)
+  tab = open_song(song_of(32))
+  tab.set_frame_rate(4)
+  tab.click("Play")
+  tab.hover("Play from bar 20")
+  held = scrolled(tab)
+  listen(500ms)
+  expect held > 1000.0 and scrolled(tab) == held
+  tab.click("Play from bar 20")
+  listen(500ms)
+  moved_on = scrolled(tab)
+  listen(500ms)
+  expect scrolled(tab) > moved_on and tab.texts(css(".lit .lantern")) == ["20"]
 }
