@@ -20,9 +20,12 @@ const intervals = [-5, -3, -2, -2, 2, 2, 3, 4]
 pub fn tune(song: Song, seed: u64) -> Melody {
   var dice = random.new(seed)
   (call, answer) = (rhythms[dice.below(rhythms.size)], rhythms[dice.below(rhythms.size)])
-  phrase = "{call} {answer} {call} {endings[dice.below(endings.size)]} "
+  ending = endings[dice.below(endings.size)]
+  phrase = [call, answer, call, ending]
 
-  var notes = notation.line(phrase.repeat(2).replace("x", "C4")), pitch = opening
+  // The tune comes to rest in the last bar, even if that's partway through a phrase.
+  bars = List.filled_by(song.bars() - 1, bar => phrase[bar % phrase.size]).join(" ")
+  var notes = notation.line("{bars} {ending}".replace("x", "C4")), pitch = opening
   for edit note in notes {
     interval = intervals[dice.below(intervals.size)]
     aim = if lowest <= pitch + interval <= highest { pitch + interval } else { pitch - interval }
