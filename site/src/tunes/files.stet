@@ -1,0 +1,28 @@
+// What's taken from a MIDI file, and the reasons that one can be refused.
+import ../music/songs { Tempo }
+
+pub const max_file_size = 1024 * 1024
+
+// No file within that size can count this far, even if it's nothing but the longest delays.
+pub const max_tick = 1 << 48
+
+// Time in a file is counted in ticks from its start.
+pub type Tick = Int where 0 <= it <= max_tick
+pub type TicksPerQuarter = Int where 1 <= it < 0x8000
+
+// A note as the file has it. Its key may be outside the market.
+pub data Keystroke { key: Int where 0 <= it < 128, down: Tick, up: Tick }
+
+// One channel's notes in one track.
+pub data FilePart { name: Text, notes: List<Keystroke> }
+
+pub data MidiFile { ticks_per_quarter: TicksPerQuarter, tempo: Tempo?, parts: List<FilePart> }
+
+pub table Flaw | reason: Str {
+  too_large    | "It’s over 1 MB."
+  not_midi     | "It isn’t a Standard MIDI File."
+  other_format | "It isn’t a MIDI file of format 0 or 1."
+  damaged      | "It’s damaged, or has been cut short."
+  not_in_beats | "It’s timed in frames, and not in beats."
+  no_parts     | "It has no notes, apart from any drums."
+}
