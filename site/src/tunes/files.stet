@@ -16,7 +16,13 @@ pub data Keystroke { key: Int where 0 <= it < 128, down: Tick, up: Tick }
 // One channel's notes in one track.
 pub data FilePart { name: Text, notes: List<Keystroke> }
 
-pub data MidiFile { ticks_per_quarter: TicksPerQuarter, tempo: Tempo?, parts: List<FilePart> }
+pub data MidiFile {
+  ticks_per_quarter: TicksPerQuarter,
+  // The ticks that go in front of a pickup, to make it a whole bar.
+  padding: Tick,
+  tempo: Tempo?,
+  parts: List<FilePart>,
+}
 
 pub table Flaw | reason: Str {
   too_large    | "It’s over 1 MB."
@@ -24,5 +30,6 @@ pub table Flaw | reason: Str {
   other_format | "It isn’t a MIDI file of format 0 or 1."
   damaged      | "It’s damaged, or has been cut short."
   not_in_beats | "It’s timed in frames, and not in beats."
+  other_bars   | "Its bars aren’t all four quarter notes long. Only the first may be shorter."
   no_parts     | "It has no notes, apart from any drums."
 }

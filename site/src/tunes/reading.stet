@@ -2,6 +2,7 @@
 import unicode
 import ../music/songs { Tempo, max_tempo, min_tempo }
 import ./files { FilePart, Flaw, Keystroke, MidiFile, Tick, TicksPerQuarter, max_file_size }
+import ./meters { Meter }
 
 // Musicians count channels from 1, and know this one as 10.
 const drum_channel = 9
@@ -12,6 +13,7 @@ const max_name_size = 200
 const track_name = 0x03
 const end_of_track = 0x2f
 const set_tempo = 0x51
+const time_signature = 0x58
 
 pub fn read_file(bytes: [u8]) -> MidiFile fails Flaw {
   // Whatever the bytes are, they're either read or refused.
@@ -40,12 +42,25 @@ pub fn read_file(bytes: [u8]) -> MidiFile fails Flaw {
     if chunk.kind == "MTrk".bytes { tracks.push(read_track(chunk.body)) }
   }
 
+  padding = meters.padding(meters_of(tracks), ticks_per_quarter)
   var parts = List<FilePart>()
   for i, track in tracks { parts.append(track.parts(i + 1)) }
 
   if parts.is_empty() { fail Flaw.no_parts }
   tempo = tracks.filter_map(track => track.first_tempo).min_by(mark => mark.tick)?.tempo
-  MidiFile { ticks_per_quarter, tempo, parts }
+  MidiFile { ticks_per_quarter, padding, tempo, parts }
+}
+
+// Where two tracks disagree, the earlier is right, since the first is meant to hold the meter.
+fn meters_of(tracks: [Track]) -> List<Meter> {
+  var found = Map<Tick, Meter>()
+  for track in tracks {
+    for tick, meter in track.meters {
+      if not found.has(tick) { found[tick] = meter }
+    }
+  }
+
+  found.values().sorted_by(meter => meter.from)
 }
 
 // It holds the bytes that are still to be read.
@@ -90,6 +105,7 @@ data TempoMark { tick: Tick, tempo: Tempo }
 type Track {
   name: Text = "",
   first_tempo: TempoMark? = none,
+  meters: Map<Tick, Meter> = Map(),
   // Each channel's finished notes.
   notes: Map<Int, List<Keystroke>> = Map(),
   // When each channel's keys went down, oldest first, for those that haven't come up yet.
@@ -157,6 +173,7 @@ fn Track.note_meta(edit self, kind: Int, body: [u8], tick: Tick) fails Flaw {
       tempo = read_tempo(body)
       if @first_tempo is none { @first_tempo = TempoMark { tick, tempo } }
     }
+    reading.time_signature => @meters[tick] = read_meter(body, tick)
     else => {}
   }
 }
@@ -173,6 +190,12 @@ fn read_tempo(bytes: [u8]) -> Tempo fails Flaw {
   microseconds = Int(high) * 0x10000 + Int(middle) * 0x100 + Int(low)
   if microseconds == 0 { fail Flaw.damaged }
   ((60_000_000 + microseconds / 2) / microseconds).clamp(min_tempo, max_tempo)
+}
+
+fn read_meter(bytes: [u8], from: Tick) -> Meter fails Flaw {
+  [beats, power, ..] = bytes else fail Flaw.damaged
+  if power >= 32 { fail Flaw.damaged }
+  Meter { from, beats, unit: u32(1) << power }
 }
 
 // `number` is the track's place in the file, from 1.

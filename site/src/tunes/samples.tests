@@ -20,6 +20,16 @@ pub fn tempo(tick: Int, microseconds: Int) -> Event {
   meta(tick, 0x51, hex(microseconds.hex(6)))
 }
 
+// Each word is a time signature and its tick, as in "3/4@1920".
+pub fn meters(text: Str) -> List<Event> {
+  text.words().list().map(word => {
+    [beats, unit, tick] = word.replace("@", "/").split('/').list().filter_map(it => it.to_int())
+      else panic("it isn't a time signature")
+    power = [1, 2, 4, 8, 16].find(unit) else panic("unknown unit")
+    meta(tick, 0x58, [u8(beats), u8(power), 24, 8])
+  })
+}
+
 // The name can be of any key, and not just those of the market. Channels are counted from 1.
 pub fn note(name: Str, down: Int, up: Int, channel: Int = 1) -> List<Event> {
   keystroke(key_of(name), down, up, channel: channel)

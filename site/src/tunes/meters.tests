@@ -1,0 +1,55 @@
+import ./reading { read_file }
+import ./samples { meta, meters, notes, one_track, run, several_tracks }
+
+fn padding_for(signatures: Str) -> Int {
+  read_file(one_track(meters(signatures) + notes(run))).padding
+}
+
+test "bars of four quarters are taken as they are, however they're written or said again" {
+  expect padding_for(each("", "4/4@0", "2/2@0 8/8@1920 4/4@3840", "4/4@7", "4/4@0 4/4@2400")) == 0
+}
+
+test "a short first bar is padded to a whole one" {
+  (signatures, ticks) = each(
+    ("1/4@0 4/4@480", 1440),
+    ("3/4@0 4/4@1440", 480),
+    ("1/8@0 2/2@240 4/4@2160", 1680),
+    ("3/16@0 4/4@360", 1560),
+    ("3/4@0 4/4@480", 1440),
+  )
+  expect padding_for(signatures) == ticks
+}
+
+test "any other length of bar is refused" {
+  signatures = each(
+    "3/4@0",
+    "6/8@0",
+    "4/8@0",
+    "0/4@0 4/4@1",
+    "3/4@7680",
+    "4/4@0 3/4@7680",
+    "4/4@0 2/4@1920 4/4@2880",
+    "1/4@0 4/4@960",
+    "1/4@0 4/4@481",
+    "1/4@0 2/4@480 4/4@1440",
+    "1/4@0 4/4@480 3/4@2400",
+    "5/4@0 4/4@2400",
+  )
+  expect padding_for(signatures) fails :other_bars
+}
+
+test "of two signatures at one tick, a track's later one counts, and then the earlier track's" {
+  expect padding_for("4/4@0 1/4@0 4/4@480") == 1440 and padding_for("3/4@0 4/4@0") == 0
+  pickup = meters("1/4@0 4/4@480")
+  expect read_file(several_tracks([pickup, pickup + notes(run), meters("4/4@0")])).padding == 1440
+  expect read_file(several_tracks([
+    meters("3/4@0"),
+    meters("4/4@0") + notes(run),
+  ])) fails :other_bars
+  expect read_file(several_tracks([notes(run), meters("3/4@1920")])) fails :other_bars
+}
+
+test "a signature that makes no sense is damage" {
+  body = samples.hex(each("04", "04 ff 18 08"))
+  expect read_file(one_track([meta(0, 0x58, body)] + notes(run))) fails :damaged
+}
