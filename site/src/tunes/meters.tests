@@ -1,8 +1,8 @@
 import ./reading { read_file }
-import ./samples { meta, meters, notes, one_track, run, several_tracks }
+import ./samples { meta, meters, played, one_track, run, several_tracks }
 
 fn padding_for(signatures: Str) -> Int {
-  read_file(one_track(meters(signatures) + notes(run))).padding
+  read_file(one_track(meters(signatures) + played(run))).padding
 }
 
 test "bars of four quarters are taken as they are, however they're written or said again" {
@@ -41,15 +41,15 @@ test "any other length of bar is refused" {
 test "of two signatures at one tick, a track's later one counts, and then the earlier track's" {
   expect padding_for("4/4@0 1/4@0 4/4@480") == 1440 and padding_for("3/4@0 4/4@0") == 0
   pickup = meters("1/4@0 4/4@480")
-  expect read_file(several_tracks([pickup, pickup + notes(run), meters("4/4@0")])).padding == 1440
+  expect read_file(several_tracks([pickup, pickup + played(run), meters("4/4@0")])).padding == 1440
   expect read_file(several_tracks([
     meters("3/4@0"),
-    meters("4/4@0") + notes(run),
+    meters("4/4@0") + played(run),
   ])) fails :other_bars
-  expect read_file(several_tracks([notes(run), meters("3/4@1920")])) fails :other_bars
+  expect read_file(several_tracks([played(run), meters("3/4@1920")])) fails :other_bars
 }
 
 test "a signature that makes no sense is damage" {
   body = samples.hex(each("04", "04 ff 18 08"))
-  expect read_file(one_track([meta(0, 0x58, body)] + notes(run))) fails :damaged
+  expect read_file(one_track([meta(0, 0x58, body)] + played(run))) fails :damaged
 }

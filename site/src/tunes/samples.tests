@@ -49,7 +49,7 @@ fn key_of(name: Str) -> Int {
 }
 
 // Each word is a note, as in "C5:0-360".
-pub fn notes(text: Str) -> List<Event> {
+pub fn played(text: Str) -> List<Event> {
   text.words().list().flat_map(word => {
     (name, some(ticks)) = word.cut(':') else panic("there's no colon")
     [down, up] = ticks.split('-').list().filter_map(it => it.to_int()) else panic("bad ticks")
@@ -98,7 +98,7 @@ pub fn several_tracks(tracks: [List<Event>]) -> List<u8> {
 // These are the ticket's third case, with sixteenths and a note that's played loosely.
 pub const run = "C5:0-360 D5:360-480 E5:480-600 F5:600-720 G5:720-840 A5:840-960 B4:965-1900"
 
-pub fn plain_run() -> List<u8> { one_track(notes(run)) }
+pub fn plain_run() -> List<u8> { one_track(played(run)) }
 
 // It has the same notes, with every other kind of event between them.
 pub fn cluttered_run() -> List<u8> {
@@ -115,7 +115,7 @@ pub fn cluttered_run() -> List<u8> {
     event(850, "e0 00 40"),
     meta(1000, 0x7f, List.filled(200, u8(0x90))),
   ]
-  header(0, 1) + track(notes(run) + clutter, is_terse: true)
+  header(0, 1) + track(played(run) + clutter, is_terse: true)
 }
 
 // This is the ticket's fifth case, at 200 beats a minute.
