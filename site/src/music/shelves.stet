@@ -1,4 +1,4 @@
-// The shelf holds the earlier songs, which are those that Start from… has replaced.
+// The shelf holds the earlier songs, which are those that Start from… or a tune has replaced.
 import json { Json }
 import ./examples { Example }
 import ./songs { Song }

@@ -8,6 +8,7 @@ import ../music/stalls { Bars, Stall, max_stalls }
 import ../state/pen
 import ../state/studio
 import ../writing/improvising
+import ./tune_opener { TuneOpener }
 
 pub view Booths() {
   <div class="booths" tabindex="-1">
@@ -48,6 +49,7 @@ view LeadBooth() {
       </select>
     </label>
     <div class="actions">
+      <TuneOpener/>
       <button on.click={improvise()}><Icon name={icons.dices}/>"Make up a tune"</button>
       <button
         disabled={studio.song.lead.is_empty()}

@@ -27,6 +27,10 @@ pub view Guide() {
         "Press a bar’s number to play from there."
       </p>
       <p>
+        "“Open a tune…” takes the lead from a MIDI file. It goes onto eighths, one note at a time, "
+        "so it loses sixteenths and triplets, and needs a track or a channel to itself."
+      </p>
+      <p>
         "A dotted outline is where a folded note was written. "
         "Take the lead off the line, and every note goes back there. "
         "Your song is saved in this browser, and “Start from…” keeps the last ten that it replaced."

@@ -9,6 +9,8 @@ import ../music/songs { Song }
 import ../sound/midi
 import ../state/studio
 
+pub const no_room = "There’s no room in this browser to put your song away, so it stays open."
+
 pub view SongTools() {
   <div class="row" style.gap="4px">
     <Menu>
@@ -58,10 +60,7 @@ fn start_from(song: Song, title: Str) {
   if studio.start_from(song) {
     toasts.show("Opened “{title}”. Undo brings back what you had.")
   } else {
-    toasts.show(
-      "There’s no room in this browser to put your song away, so it stays open.",
-      kind: :error,
-    )
+    toasts.show(no_room, kind: :error)
   }
 }
 
