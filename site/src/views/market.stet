@@ -1,6 +1,6 @@
 // The market is a piano roll, with the stalls' notes as awnings and the lead as a railway.
 import page
-import ../music/notes { min_bars, steps_per_bar, steps_per_beat }
+import ../music/notes { Note, min_bars, steps_per_bar, steps_per_beat }
 import ../music/pitches { highest, lowest, octave }
 import ../music/stalls { Stall }
 import ../state/pen
@@ -18,6 +18,14 @@ import ./train { Train }
 // Eight bars fill the window, unless it's narrower than this. What doesn't fit scrolls sideways.
 const least_width = 1080
 
+// The bar at the view's left edge, counted from 0.
+var leftmost_bar = 0
+
+// Awnings are drawn only in these steps, which are those in view and a bar on each side. With all
+// of a long song's awnings, a frame can take so long that the music stumbles.
+live drawn_from = (min(@leftmost_bar, studio.song.bars() - min_bars) - 1) * steps_per_bar
+live drawn_until = @drawn_from + (min_bars + 3) * steps_per_bar
+
 pub view Market() {
   var is_at_signs = false
 
@@ -32,7 +40,15 @@ pub view Market() {
     if @bars > min_bars or Window.size().0 < least_width { scroll_to_train() }
   }
 
-  <div id="scroller">
+  // In another size of window, the same scrolling shows other bars.
+  task watch_the_window {
+    loop {
+      await Window.wait_for(["resize"])
+      find_leftmost_bar()
+    }
+  }
+
+  <div id="scroller" on.scroll={find_leftmost_bar()}>
     <div class="street" style.--least-width="{least_width}px" style.--bars={@bars}>
       <ChordSigns is_aimed_at={edit @is_at_signs}/>
       <PitchLabels/>
@@ -49,6 +65,12 @@ pub view Market() {
       </Surface>
     </div>
   </div>
+}
+
+fn find_leftmost_bar() {
+  (some(market), some(frame)) = (page.rect("#market"), page.rect("#scroller")) else return
+  bars = studio.song.bars()
+  @leftmost_bar = (F64(bars) * (frame.x - market.x) / market.width).to_int_clamped(0, bars)
 }
 
 // Puts the train a third of the way across the view.
@@ -85,12 +107,14 @@ view Ground() {
   }
 }
 
+fn is_drawn(note: Note) -> Bool { note.end > @drawn_from and note.start < @drawn_until }
+
 view StallAwnings(index: Size, stall: Stall) {
   live is_chosen = pen.choice == :stall(stall.cloth)
 
   if @is_chosen or not stall.is_muted {
     <g class="stall cloth-{stall.cloth}" class.faint={pen.choice is :stall(_) and not @is_chosen}>
-      for i, awning in studio.awnings[index] key i {
+      for i, awning in studio.awnings[index] if is_drawn(awning.written) key i {
         // The key stops the awnings from sliding into each other's places when one is added.
         <Canopy
           key={awning.written.start}

@@ -4,6 +4,7 @@ import ../helpers {
   set_length,
 }
 import ../music/songs { Song }
+import ../music/stalls { Stall }
 import ../sound/speaker { Speaker }
 
 with test_tabs, Speaker = FakeSpeaker {}
@@ -34,14 +35,42 @@ test "bars are as wide at every length, and only the market scrolls" {
 
 test "the last bar of a longer song is drawn, and can be written in" {
   tab = open_song(song_of(12))
-  expect drawn_awnings(tab, 0) == ["G4@28", "G4@92"]
   tab.scroll_by(css("#scroller"), 2000.0, 0.0)
+  expect drawn_awnings(tab, 0) == ["G4@28", "G4@92"]
   point_at(tab, 94.5, "G4")
   tab.pointer_down()
   point_at(tab, 95.5, "G4")
   tab.pointer_up()
   expect drawn_lead(tab) == ["G4@94+2"] and drawn_awnings(tab, 0) == ["G4@28", "G4@92×0.5"]
   expect tab.texts(css(".caption"))[0].starts_with("Tea: G4 in bar 12 is right on the lead’s G4.")
+}
+
+// The song has an awning to each bar, and every one that's in view has to be there.
+fn expect_awnings_in_view(tab: BrowserTab) {
+  frame = tab.bounding_box(css("#scroller"))
+  in_view = tab.bounding_boxes(css(".sign")).filter(sign => sign.overlaps(frame))
+  cloths = tab.bounding_boxes(css(".cloth"))
+  expect not in_view.is_empty() and cloths.size <= 11
+  for sign in in_view { expect cloths.any(cloth => (cloth.x - sign.x).abs() < 2.0) }
+}
+
+test "the awnings in view are drawn, however the view came there, and few others" {
+  set_time_limit(120s)
+  var song = song_of(32)
+  song.stalls[0] = Stall { ..song.stalls[0], bars: 1, notes: [g4(1, 8)] }
+  tab = open_song(song)
+  tab.resize(1440, 900)
+  for distance in [0.0, 190.0, 170.0, 1500.0, 9999.0, -1500.0] {
+    tab.scroll_by(css("#scroller"), distance, 0.0)
+    expect_awnings_in_view(tab)
+  }
+
+  tab.resize(1100, 900)
+  expect_awnings_in_view(tab)
+  set_length(tab, 9)
+  expect_awnings_in_view(tab)
+  tab.click("Undo")
+  expect_awnings_in_view(tab)
 }
 
 test "the view follows the train, but not while the pen is in the market" {
