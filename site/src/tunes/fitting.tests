@@ -1,3 +1,4 @@
+import random
 import ../music/examples { morning_market }
 import ../music/notation { line }
 import ../music/notes { Length }
@@ -100,4 +101,76 @@ test "a lead with a note on every eighth of 32 bars comes back, and so does one 
   lead = line(each("C2 C2 C6 C6 ".repeat(64), "C4" + " -".repeat(255)))
   song = Song { ..morning_market.with_length(32), lead }
   expect tune_of(midi.encode(arranging.score(song, :making_way), 104, 256)).lead == lead
+}
+
+// The ticket's five rules, one after another, with time in eighths. There's none if it's refused.
+fn by_the_ticket(file: MidiFile, first_bar: Int) -> List<Note>? {
+  in_eighths = file.parts[0].notes.map(note => Timed {
+    key: note.key,
+    began: F64(2 * (note.down + file.padding)) / F64(file.ticks_per_quarter),
+    ended: F64(2 * (note.up + file.padding)) / F64(file.ticks_per_quarter),
+  })
+
+  var kept = List<Timed>()
+  for note in in_eighths.sorted_by(it => (it.start(), it.miss(), -it.key, -it.end())) {
+    if kept.all(other => other.start() != note.start()) { kept.push(note) }
+  }
+
+  from = 8 * (first_bar - 1)
+  inside = kept.filter(note => from <= note.start() < from + 256)
+  shifts = List.filled_by(21, i => 12 * (i - 10)).sorted_by(it => it.abs())
+  shift = try shifts.first_where(it => inside.all(note => 36 <= note.key + it <= 84))
+  if inside.is_empty() { return none }
+
+  inside.map(note => {
+    next = kept.first_where(other => other.start() > note.start())?.start() else note.end()
+    end = min(min(note.end(), next) - from, 256)
+    Note { start: note.start() - from, end, pitch: note.key + shift }
+  })
+}
+
+data Timed { key: Int, began: F64, ended: F64 }
+
+fn rounded(eighths: F64) -> Int { (eighths - 0.5).ceil().to_int() else panic("it's too late") }
+
+fn Timed.start(self) -> Int { rounded(@began) }
+
+fn Timed.end(self) -> Int { max(rounded(@ended), @start() + 1) }
+
+// It's in millionths, so that equal misses on either side compare as equal.
+fn Timed.miss(self) -> Int { rounded(1_000_000.0 * (@began - F64(@start())).abs()) }
+
+test "crowded playing is fitted just as the ticket's rules say, at any number of ticks to a beat" {
+  var dice = random.new(u64(each(0..300)))
+  ticks_per_quarter = [1, 3, 8, 25, 96][dice.below(5)]
+  (low, spread) = (dice.below(68), 1 + dice.below(60))
+  var notes = List<Keystroke>()
+  for _ in 0..1 + dice.below(40) {
+    // They bunch around the song's start and its limit.
+    down = dice.below(12 * ticks_per_quarter) + 124 * ticks_per_quarter * dice.below(2)
+    up = down + dice.below(4 * ticks_per_quarter)
+    notes.push(Keystroke { key: low + dice.below(spread), down, up })
+  }
+
+  padding = dice.below(2) * dice.below(4 * ticks_per_quarter)
+  part = FilePart { name: "", notes }
+  file = MidiFile { ticks_per_quarter, padding, tempo: none, parts: [part] }
+  for first_bar in [1, 2, 3, 33, 35] {
+    lead: List<Note>? = some(fit(file, part, first_bar).lead) catch _ { none }
+    expect lead == by_the_ticket(file, first_bar)
+  }
+}
+
+test "however a file is damaged, it's refused or gives a song with the same stalls" (
+  damage: List<(u16, u8)>,
+) {
+  var bytes = each(cluttered_run(), band(), one_track(meters("1/4@0 4/4@480") + played("G4:0-480")))
+  for (place, byte) in damage[..min(damage.size, 6)] {
+    bytes[place % bytes.size] = byte
+    file = read_file(bytes) catch _ { continue }
+    for part in file.parts {
+      tune = fit(file, part, 1) catch _ { continue }
+      expect tune.laid_in(morning_market).stalls == morning_market.stalls
+    }
+  }
 }
