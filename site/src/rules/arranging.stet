@@ -39,6 +39,9 @@ fn folded_notes(song: Song, stall: Stall) -> List<Note> {
 
   claim if song.railway().lead.is_empty() { result == stall.lay_out(song.progression) }
   claim result == awnings(song, stall).filter_map(awning => awning.heard())
+  claim every note in stall.lay_out(song.progression) {
+    if gentleness.keeps_away(note, song.lead, song.clearance) { result.has(note) }
+  }
 
   folded = awnings(song, stall)
   var notes = List<Note>()

@@ -17,8 +17,11 @@ var pointed_at: Cell? = none
 var is_at_edge = false
 
 // The song may have been shortened from under it.
-pub live cursor: Cell? =
-  if @pointed_at is some(cell) and cell.step < studio.step_count { cell } else { none }
+pub live cursor: Cell? = if @pointed_at is some(cell) and cell.step < studio.step_count {
+  cell
+} else {
+  none
+}
 
 pub live part: Part? = match @chosen {
   :look => none

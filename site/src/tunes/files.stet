@@ -10,8 +10,10 @@ pub const max_tick = 1 << 48
 pub type Tick = Int where 0 <= it <= max_tick
 pub type TicksPerQuarter = Int where 1 <= it < 0x8000
 
-// A note as the file has it. Its key may be outside the market.
-pub data Keystroke { key: Int where 0 <= it < 128, down: Tick, up: Tick }
+// A pitch as a file gives it, which may be outside the market.
+pub type MidiKey = Int where 0 <= it < 128
+
+pub data Keystroke { key: MidiKey, down: Tick, up: Tick }
 
 // One channel's notes in one track.
 pub data FilePart { name: Text, notes: List<Keystroke> }

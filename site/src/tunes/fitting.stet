@@ -2,7 +2,7 @@
 import ../music/notes { Note, Step, max_steps, steps_per_bar }
 import ../music/pitches { highest, lowest, octave }
 import ../music/songs { Melody, Song, Tempo }
-import ./files { FilePart, Keystroke, MidiFile, Tick }
+import ./files { FilePart, Keystroke, MidiFile, MidiKey, Tick }
 
 // Bars are counted from 1, and a pickup is the first.
 pub type BarNumber = Int where it >= 1
@@ -16,28 +16,101 @@ pub table Misfit | reason: Str {
 }
 
 pub fn fit(file: MidiFile, part: FilePart, first_bar: BarNumber) -> Tune fails Misfit {
-  skipped = (first_bar - 1).checked_mul(steps_per_bar) else fail Misfit.no_notes
-  kept = one_to_a_step(part.notes.filter_map(note => place(file, note, skipped)))
-  keys = kept.map(note => note.key)
-  (some(low), some(high)) = (keys.min(), keys.max()) else fail Misfit.no_notes
-  octaves = fewest_octaves(low, high) else fail Misfit.too_wide
-  lead = List.filled_by(kept.size, i => {
-    limit = kept.get(i + 1)?.start else max_steps
-    Note {
-      start: kept[i].start,
-      end: min(kept[i].end, limit),
-      pitch: kept[i].key + octaves * octave,
-    }
-  })
+  claim never panics
+  claim terminates
 
+  // Every note is one of the part's. It starts within half an eighth of that, and has its pitch but
+  // for the one shift.
+  claim if succeeds {
+    every note in result.lead {
+      any source in part.notes {
+        goes_to(file, first_bar, source, note.start)
+          and note.pitch == source.key + 12 * result.octaves
+      }
+    }
+  }
+
+  // No eighth that one of the part's notes goes to is left without a note.
+  claim if succeeds {
+    every source in part.notes {
+      every step: Step {
+        if goes_to(file, first_bar, source, step) {
+          any note in result.lead { note.start == step }
+        }
+      }
+    }
+  }
+
+  // No smaller shift would fit.
+  claim if succeeds {
+    every octaves: Int {
+      if octaves.abs() < result.octaves.abs() {
+        any note in result.lead {
+          not (36 <= note.pitch + 12 * (octaves - result.octaves) <= 84)
+        }
+      }
+    }
+  }
+
+  // It's refused only if there are no notes to take, or no shift fits the part.
+  claim (fails :no_notes) == every source in part.notes {
+    every step: Step { not goes_to(file, first_bar, source, step) }
+  }
+
+  claim if fails :too_wide {
+    every octaves: Int {
+      any source in part.notes { not (36 <= source.key + 12 * octaves <= 84) }
+    }
+  }
+
+  kept = one_to_a_step(place_all(file, part, first_bar))
+  (some(low), some(high)) =
+    (kept.min_by(note => note.key), kept.max_by(note => note.key)) else fail Misfit.no_notes
+  octaves = fewest_octaves(low.key, high.key) else fail Misfit.too_wide
+  lead = as_melody(kept, octaves * octave)
   Tune { lead, tempo: file.tempo, octaves, left_out: part.notes.size - lead.size }
 }
 
-// A note that's been put on the eighths. `miss` is how far off it began, in halves of a tick.
-data Placed { start: Step, end: Int, key: Int where 0 <= it < 128, miss: Int } where start < end
+// Whether a note begins within half an eighth of a step, where halfway counts for the earlier.
+// Time is in quarters of a tick here, so half an eighth is as many as a quarter note has ticks.
+spec fn goes_to(file: MidiFile, first_bar: Int, note: Keystroke, step: Int) -> Bool {
+  half_eighth = file.ticks_per_quarter
+  due = (8 * (first_bar - 1) + step) * 2 * half_eighth
+  due - half_eighth < 4 * (file.padding + note.down) <= due + half_eighth
+}
 
-// Returns none for a note that starts outside the longest song, once some eighths are skipped.
-fn place(file: MidiFile, note: Keystroke, skipped: Int) -> Placed? {
+// A note that's been put on the eighths. `miss` is how far off it began, in halves of a tick.
+data Placed { start: Step, end: Int, key: MidiKey, miss: Int } where start < end
+
+fn place_all(file: MidiFile, part: FilePart, first_bar: BarNumber) -> List<Placed> {
+  claim every note in result {
+    any source in part.notes {
+      goes_to(file, first_bar, source, note.start) and note.key == source.key
+    }
+  }
+
+  claim every source in part.notes {
+    every step: Step {
+      if goes_to(file, first_bar, source, step) {
+        any note in result { note.start == step }
+      }
+    }
+  }
+
+  part.notes.filter_map(note => place(file, note, first_bar))
+}
+
+// Returns none for a note that starts before the first bar, or past the longest song's end.
+fn place(file: MidiFile, note: Keystroke, first_bar: BarNumber) -> Placed? {
+  claim if result is some(placed) {
+    goes_to(file, first_bar, note, placed.start) and placed.key == note.key
+  }
+
+  claim every step: Step {
+    if goes_to(file, first_bar, note, step) { result is some(placed) and placed.start == step }
+  }
+
+  skipped = try (first_bar - 1).checked_mul(steps_per_bar)
   eighth = nearest_eighth(file, note.down)
   start = try Step.of(eighth - skipped)
   Placed {
@@ -55,8 +128,20 @@ fn nearest_eighth(file: MidiFile, tick: Tick) -> Int {
 
 // Keeps the best of the notes that start on each step, in order.
 fn one_to_a_step(notes: [Placed]) -> List<Placed> {
+  claim every i in 1..result.size { result[i - 1].start < result[i].start }
+  claim every kept in result { notes.has(kept) }
+  claim every note in notes {
+    any kept in result { kept.start == note.start }
+  }
+
   var best: List<Placed?> = List.filled(max_steps, none)
-  for note in notes {
+  for at, note in notes {
+    invariant every step, slot in best {
+      if slot is some(kept) { kept.start == step and notes.has(kept) }
+    }
+
+    invariant every earlier in notes[..at] { best[earlier.start] is not none }
+
     if best[note.start] is some(rival) and not note.is_better_than(rival) { continue }
     best[note.start] = note
   }
@@ -64,12 +149,28 @@ fn one_to_a_step(notes: [Placed]) -> List<Placed> {
   best.filter_map(it => it)
 }
 
+// Shifts the notes, and cuts each where the next starts, or else at the longest song's end.
+fn as_melody(notes: [Placed], semitones: Int) -> Melody {
+  require every i in 1..notes.size { notes[i - 1].start < notes[i].start }
+  require every note in notes { lowest <= note.key + semitones <= highest }
+
+  claim result.size == notes.size
+  claim every i, note in notes {
+    result[i].start == note.start and result[i].pitch == note.key + semitones
+  }
+
+  List.filled_by(notes.size, i => {
+    limit = notes.get(i + 1)?.start else max_steps
+    Note { start: notes[i].start, end: min(notes[i].end, limit), pitch: notes[i].key + semitones }
+  })
+}
+
 // The nearer is better, and then the higher. If a note is doubled, so is the longer.
 fn Placed.is_better_than(self, rival: Placed) -> Bool {
   (@miss, rival.key, rival.end) < (rival.miss, @key, @end)
 }
 
-fn fewest_octaves(low: Int, high: Int) -> Int? {
+fn fewest_octaves(low: MidiKey, high: MidiKey) -> Int? {
   least = (lowest - low).ceil_div(octave)
   most = (highest - high).floor_div(octave)
   if least > most { none } else { 0.clamp(least, most) }

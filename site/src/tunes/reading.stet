@@ -1,8 +1,12 @@
 // Reads a Standard MIDI File. Any program may have written it, so nothing in it is trusted.
 import unicode
 import ../music/songs { Tempo, max_tempo, min_tempo }
-import ./files { FilePart, Flaw, Keystroke, MidiFile, Tick, TicksPerQuarter, max_file_size }
+import ./files {
+  FilePart, Flaw, Keystroke, MidiFile, MidiKey, Tick, TicksPerQuarter, max_file_size,
+}
 import ./meters { Meter }
+
+type Channel = Int where 0 <= it < 16
 
 // Musicians count channels from 1, and know this one as 10.
 const drum_channel = 9
@@ -107,9 +111,9 @@ type Track {
   first_tempo: TempoMark? = none,
   meters: Map<Tick, Meter> = Map(),
   // Each channel's finished notes.
-  notes: Map<Int, List<Keystroke>> = Map(),
+  notes: Map<Channel, List<Keystroke>> = Map(),
   // When each channel's keys went down, oldest first, for those that haven't come up yet.
-  held: Map<(Int, Int), Deque<Tick>> = Map(),
+  held: Map<(Channel, MidiKey), Deque<Tick>> = Map(),
 }
 
 fn read_track(bytes: [u8]) -> Track fails Flaw {
@@ -156,12 +160,12 @@ fn read_track(bytes: [u8]) -> Track fails Flaw {
   track
 }
 
-fn Track.press(edit self, channel: Int, key: Int, tick: Tick) {
+fn Track.press(edit self, channel: Channel, key: MidiKey, tick: Tick) {
   @held.get_or_insert((channel, key), Deque()).push_back(tick)
 }
 
 // If a key was struck again before it was let go, this ends the earlier note.
-fn Track.release(edit self, channel: Int, key: Int, tick: Tick) {
+fn Track.release(edit self, channel: Channel, key: MidiKey, tick: Tick) {
   down = @held.get_or_insert((channel, key), Deque()).pop_front() else return
   @notes.get_or_insert(channel, []).push(Keystroke { key, down, up: tick })
 }

@@ -16,9 +16,7 @@ pub fn meta(tick: Int, kind: u8, body: [u8]) -> Event {
 
 pub fn named(name: Str) -> Event { meta(0, 3, name.bytes) }
 
-pub fn tempo(tick: Int, microseconds: Int) -> Event {
-  meta(tick, 0x51, hex(microseconds.hex(6)))
-}
+pub fn tempo(tick: Int, microseconds: Int) -> Event { meta(tick, 0x51, hex(microseconds.hex(6))) }
 
 // Each word is a time signature and its tick, as in "3/4@1920".
 pub fn meters(text: Str) -> List<Event> {
@@ -123,7 +121,8 @@ pub fn band() -> List<u8> {
   several_tracks([
     [tempo(0, 300_000)],
     [named("Drums")] + note("C2", 0, 480, channel: 10),
-    [named("Voice")] + List.filled_by(40, bar => bar * 1920).flat_map(at => note("C5", at, at + 1920)),
+    [named("Voice")]
+      + List.filled_by(40, bar => bar * 1920).flat_map(at => note("C5", at, at + 1920)),
     [named("Piano")] + ["C4", "E4", "G4"].flat_map(name => note(name, 0, 960, channel: 2)),
   ])
 }

@@ -90,11 +90,12 @@ view LengthField() {
 }
 
 fn change_length(bars: Length) {
-  if studio.song.with_length(bars).lead != studio.song.lead {
+  resized = studio.song.with_length(bars)
+  if resized.lead != studio.song.lead {
     toasts.show("The shorter song cut notes from the lead. Undo brings them back.", kind: :warning)
   }
 
-  studio.change(song => song = song.with_length(bars))
+  studio.change(song => song = copy resized)
 }
 
 // A drag is one step to undo, from its press to its release. So is a run of arrow keys.
