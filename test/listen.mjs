@@ -83,6 +83,14 @@ test("a late note is heard from where the lead ends", async () => {
   assert.deepEqual(pitchesByBeat(await hear(late, 6), [C4, C5, E5]), [[E5], [C5], [C5]])
 })
 
+test("from the last bar of twelve, a cut note makes way, and then the top is heard", async () => {
+  const longer = song([note(E5, 92, 96)], [[note(C4, 0, 2), note(C5, 24, 36)]])
+  longer.progression = Array(12).fill(longer.progression[0])
+  const sound = await hear(longer, 12, [{ at: 0, label: "12" }])
+  assert.deepEqual(pitchesByBeat(sound, [C4, C5, E5]), [[C5], [C5], [E5]])
+  assert.deepEqual(pitchesByBeat(sound.between(6 * step), [C4, C5, E5]), [[E5], [C4], []])
+})
+
 test("as written, the crowding is heard", async () => {
   const sound = await hear(crowded, 6, [{ at: 0, label: "As written" }, play])
   assert.deepEqual(pitchesByBeat(sound, [C4, C5, E5]), [[C5], [C5, E5], [C5, E5]])
