@@ -21,6 +21,7 @@ pub fn at(score: Score, step: Step) -> List<Tone> {
 
   var tones = of_track(score.lead, lead_channel, step)
   for i, track in score.backing {
+    // Each stall's channel is a new one, so its tones can't double those before it.
     invariant are_undoubled(tones) and every tone in tones { tone.channel <= i }
 
     if not track.is_muted { tones.append(of_track(track, i + 1, step)) }
