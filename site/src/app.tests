@@ -246,5 +246,5 @@ test "the keys do what the guide says, except while a name is being typed" {
 
 test "random use never breaks the page" {
   set_time_limit(120s)
-  open_song(small_song).run_random_steps(120)
+  open_song(small_song.with_length(each(8, 13))).run_random_steps(120)
 }
