@@ -9,7 +9,7 @@ It's written in Stet, whose pages are experimental. It has been tried only in Ch
     stet run --watch      # serves the page, and prints its address
     stet prove            # proves the rules
     stet test             # runs the tests, some of which need Chromium
-    stet test --scripts   # also measures the real synthesizer's sound, and crashes the browser
+    stet test --scripts   # also measures the real sound, opens huge files and crashes the browser
 
 ## Using it
 
@@ -75,7 +75,12 @@ The first three hold in every bar, at every length, wherever playing starts.
   switched off. Neither changes a stall's loop.
 - Loops repeat to the song's end. The last repeat is cut there, and what's left counts as its
   original notes.
-- Bars are as wide at every length. The market scrolls, and follows the train.
+- Bars are as wide at every length. The market scrolls, and follows the train. It holds still under
+  someone who's writing: while a part is chosen and the pointer or the keyboard's cursor is in the
+  market, or on a touch screen whenever a part is chosen. It also waits while you reach for a sign.
+- Pressing a bar's number plays from there to the end, and then from bar 1. A note that's held into
+  that bar is heard from it. Play always starts at bar 1, and the music goes back there if the song
+  is shortened from under the train.
 - Writing, the figures, MIDI and Make up a tune cover the whole song.
 
 ### Opening a tune
@@ -108,6 +113,19 @@ melody's note short. Give the melody a track or a channel of its own first.
 - A file is refused, with the reason, if it's over 1 MB, damaged, not such MIDI, not timed in beats,
   or has other bar lengths. So is a choice that leaves no notes, or that no octave shift fits.
 
+Where a file leaves room for doubt:
+
+- 1 MB is 1,048,576 bytes. A file with nothing but drums is refused at once.
+- 2/2 and 8/8 are four quarter notes long too. A pickup is a short time signature at the very start,
+  which gives way to a whole one within a bar, and it counts as bar 1. A short bar anywhere else is
+  refused, even the last. A signature that only repeats the bar's length starts no new bar.
+- A note that's never let go ends with its track. If a key is struck twice before it's let go, the
+  earlier note ends first. Of two notes that tie under rule 3, the longer is kept. Pedals and pitch
+  bends are ignored.
+- A part has its track's name, or else its number, and its channel too if the track has several.
+- Unknown chunks, padding at the file's end and a track with no closing event aren't damage.
+- A tune that leaves the song just as it was makes no step to undo, and puts nothing away.
+
 ### Sound
 
 - A change is heard from the next eighth that's sent to the speaker, which is up to 0.76 s later at
@@ -128,8 +146,8 @@ melody's note short. Give the melody a track or a channel of its own first.
 
 ### Earlier songs
 
-- Whenever **Start from…** replaces a song, that song goes to the top of **Earlier songs**, in the
-  same menu, with its stalls' names and the date and time. An empty list isn't shown.
+- Whenever **Start from…** or a tune replaces a song, that song goes to the top of **Earlier songs**,
+  in that menu, with its stalls' names and the date and time. An empty list isn't shown.
 - The list keeps the ten newest, and outlasts a reload or a crash. A song that's just the same as one
   of the menu's built-in choices isn't listed. None is listed twice: it moves to the top.
 - Choosing an entry opens it exactly as it was, and it stays listed. That replaces the open song like
@@ -142,13 +160,14 @@ melody's note short. Give the melody a track or a channel of its own first.
 ## What's proved, and what's only tested
 
 A song is folded into a score, which goes to the synthesizer or into a MIDI file. These are
-**proved** for every song, and from the tones on, for any call that returns:
+**proved** for every song of any length, and from the tones on, for any call that returns:
 
 - It has a score. Working that out always ends, and never panics.
 - The first three rules hold of that score. What "gentlest" and "permitted" mean is in
   `rules/gentleness.stet`, apart from the code that chooses.
-- A stall's original notes are every note of its loop, in every repeat, and no others. Each has its
-  written pitch, or if the stall follows the chords, the nearest note of its chord.
+- A stall's original notes are every note of its loop, in every repeat, and no others. The last
+  repeat is cut at the song's end. Each note has its written pitch, or if the stall follows the
+  chords, the nearest note of its chord.
 - Making way never changes the lead or a note that's clear of it, lengthens a note, or moves one to
   anything but its own octave or a chord note. It changes just one of a note's start, end and pitch,
   and changes the start only in a stall that may come in late.
@@ -166,6 +185,21 @@ given, unless it's a built-in choice, which changes nothing. The list never has 
 or one twice. Every other entry is kept unaltered, and goes down a place only when a song from below
 it or from outside goes on top. It's lost only by going down from the tenth place.
 
+Of a new length and an opened tune, these are **proved**:
+
+- A new length repeats the chords from bar 1, cuts the lead at the end, and changes nothing else. A
+  song that grows loses nothing.
+- Any bytes at all are read or refused. That always ends and never panics. Nor does fitting a part,
+  or laying it in a song. Just those over 1 MB are refused for their size.
+- Of the time signatures that were found, those of four quarters are never refused. Any other is
+  allowed only at the very start, and is padded so that the next begins one whole bar in.
+- Every note of a tune is one that was read for the chosen part. It starts within half an eighth of
+  that note, and has its pitch but for the one shift, and no smaller shift would fit. No eighth that
+  one of the part's notes goes to is left without a note.
+- A choice is refused only if no note starts in its 32 bars, or no shift fits the whole part.
+- Laying a tune in a song changes only the lead, its switch, the tempo and the length. No stall or
+  existing chord changes, and the song grows just as far as the tune needs.
+
 The proofs stop there. These are **only tested**:
 
 - Which notes each chord has, which the proofs take as given.
@@ -175,28 +209,39 @@ The proofs stop there. These are **only tested**:
 - That the synthesizer plays what it's given. `test/listen.mjs` renders the built page's sound in
   Chromium, and measures it. Each instrument has to be within 15 cents at a low, a middle and a high
   pitch, and silent within 5 ms of a note's end. It also listens to a late note, the signal, taking
-  off the lead, and Stop. Nothing judges the timbres or the mix.
+  off the lead, the end of a longer song, and Stop. Nothing judges the timbres or the mix.
 - That the MIDI file's bytes hold the keys that were picked. A separate reader reads generated scores
   back, note for note.
 - That a song with no permit to come in late is exported as it was before there was one. The three
   examples are compared with that build's files, at every clearance.
-- That Start from… puts away the song that it replaces, that an entry opens as it was, and that Undo
-  and Redo leave the list alone.
+- That an eight-bar song is exported as it was before songs could be longer, in the same way.
+- That the notes, names, tempo and time signatures that are read are the ones in the file, and that
+  each bad file gets the right reason. The files are built by the tests, and none came from another
+  program. `test/largest.mjs` gives the built page the heaviest that fit in 1 MB.
+- Which of the notes that start together is kept, where each ends, and that notes which are left out
+  never stand in the way of a shift. Those are compared with a slow model of the five rules.
+- That an exported lead comes back note for note, and that a refused or cancelled file changes nothing.
+- That Start from… or a tune puts away the song that it replaces, that an entry opens as it was, and
+  that Undo and Redo leave the list alone.
+- Playing from a bar, the scrolling, and the warning that a shorter song cut the lead.
 - The drawing, the figures, the explanations, the controls, where a gesture puts its note and how it
   trims those that it meets, undo and saving. `test/crash.mjs` kills Chromium just after a change,
   and just after a song is put away.
 
 These are **checked at run time**, when a song is read or changed: each stall has its own cloth, its
-notes fit in its loop, and the lead plays one note at a time. A saved song that breaks one can't be
-read. The page then warns of that, and opens the first example, or any song that an earlier build
-left. If the list of earlier songs can't be read, it starts again empty.
+notes fit in its loop, and the lead plays one note at a time and ends within the song. A saved song
+that breaks one can't be read. The page then warns of that, and opens the first example, or any song
+that an earlier build left. If the list of earlier songs can't be read, it starts again empty. A
+build from before Length can't read a longer song, or a list that has one.
 
 ## The code
 
 It's in `site/src`. `music/` has notes, chords, stalls, songs and the shelf of earlier ones, `rules/`
-the folding and its proofs, and `writing/` the edits. None of those has a var or a view. `sound/`
-has the synthesizer and the MIDI writer, `state/` the vars, and `views/` the page.
+the folding and its proofs, `writing/` the edits, and `tunes/` the reading and fitting of a MIDI
+file. None of those has a var or a view. `sound/` has the synthesizer and the MIDI writer, `state/`
+the vars, and `views/` the page.
 
-It uses Stet's look, icons, menus, toasts, tooltips, shortcuts and undo. It leaves out tabs, since
-choosing a part changes the pen and not the panel, and zoomable, whose drag and arrow keys are needed
-here for writing notes. There's no table, and no dialog, since every change can be undone.
+It uses Stet's look, icons, menus, dialog, toasts, tooltips, shortcuts, undo and the file button of
+uploads. It leaves out tabs, since choosing a part changes the pen and not the panel, and zoomable,
+whose drag and arrow keys are needed here for writing notes. There's no table, and no upload queue,
+since a file never leaves the browser.
