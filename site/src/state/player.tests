@@ -1,4 +1,3 @@
-import json
 import random
 import tasks
 import test_tabs { BrowserTab, css, open_blank_tab }
@@ -137,19 +136,17 @@ test "the tempo sets the length of a step" {
 
 test "a song that's lengthened goes on from where it was, on any time round" {
   set_time_limit(120s)
-  song = Song { ..small_song, tempo: 150, lead: line("C4 D4 E4 F4 G4"), stalls: [] }
-  tab = open_song(song)
+  lead = line("C4 D4 E4 F4 G4" + " .".repeat(51) + " A4")
+  tab = open_song(Song { ..small_song, tempo: 150, lead, stalls: [] })
   tab.set_frame_rate(1)
-
-  // With the pen in the market, nothing scrolls, and the test needs no slow, real browser.
-  for key in ["up", "space"] { tab.press_in(css("#market"), key) }
-
-  listen(13s)
-  tab.store(:local, "song", json.encode(song.with_length(9)))
-  listen(14500ms)
-  expect [12.9, 13.1, 13.3, 13.5, 13.7].map(seconds => heard_at(seconds))
-    == ["0:C4", "0:D4", "0:E4", "0:F4", "0:G4"]
-  expect heard_at(25.7) == "" and heard_at(27.3) == "0:C4"
+  tab.click("Play from bar 8")
+  listen(500ms)
+  set_length(tab, 9)
+  listen(2900ms)
+  set_length(tab, 10)
+  listen(1s)
+  expect [0.1, 1.7, 3.3, 3.5, 3.7, 3.9, 4.1].map(seconds => heard_at(seconds))
+    == ["0:A4", "", "0:C4", "0:D4", "0:E4", "0:F4", "0:G4"]
 }
 
 test "from bar 12, a cut note is heard making way, and then the top of the song" {
