@@ -21,6 +21,7 @@ It's written in Stet, whose pages are experimental. It has been tried only in Ch
 - A song is 8 to 32 bars of eighth notes from C2 to C6, with a chord over each bar and up to six
   stalls. A stall's booth sets its sound, the length of its loop and the changes that it permits.
   A shorter loop loses its later bars, and the page warns if that costs any notes.
+- **Let ring**, in a stall's booth, works like a piano's pedal that's lifted at every bar line.
 - **Start from…** has three examples, an empty street and your earlier songs. **Make up a tune**
   lays a new lead, and **MIDI** downloads the version that you're hearing. The song is saved in the
   browser, where it outlasts a crash.
@@ -53,8 +54,10 @@ near the train, but the figures under the market still count the whole song.
    back note for note.
 6. **No file, however damaged, breaks the page or changes a stall.** One that's refused or cancelled
    changes nothing.
+7. **Let ring never changes a written note.** Switching it off gives back exactly the sound that
+   there was, and a song in which no stall rings sounds and exports as it did before the switch.
 
-The first three hold in every bar, at every length, wherever playing starts.
+The first three hold in every bar, at every length, wherever playing starts, and with Let ring on.
 
 ### Folding
 
@@ -66,6 +69,26 @@ The first three hold in every bar, at every length, wherever playing starts.
 - That permit is off in new stalls, and in songs that were saved before there was one. In the
   examples it's on for Silk, Lanterns and Umbrellas alone.
 - Overtones don't count. Only a note's own pitch has to keep the clearance.
+
+### Let ring
+
+- A note rings on past its end to the next bar line, or until its stall strikes that pitch again, if
+  that's sooner. One that ends on a bar line doesn't ring on, so nothing rings round into bar 1. In
+  a stall that follows the chords, the pitches are those fitted to each chord.
+- **In Making way, the ringing also stops where it would come within the clearance of the lead,**
+  since rule 1 comes first. That needs no permit, and it doesn't start again once the lead has gone.
+  As written, it rings on through the lead.
+- A note folds by its written length, just as it would with the switch off, and then what's left of
+  it rings. So a moved note rings at its new pitch, and a shortened or dropped one doesn't ring.
+  Only a strike that's heard stops the ringing, so a note may ring for longer once the next on its
+  pitch has moved away.
+- The ringing is heard, and is in the MIDI file, as the same note held longer.
+- It's drawn as a paler tail on the awning, which is red if it crowds the lead. A tail can't be
+  grabbed: writing treats its cells as empty.
+- The figures count each note once, by its fold, so one that only loses its tail is untouched. As
+  written, a note counts as crowding the lead if it or its tail does.
+- The switch is off in new stalls, the examples and songs that were saved before there was one. It's
+  saved with the song, and flipping it is one step to undo. The lead has none.
 
 ### Length
 
@@ -88,8 +111,9 @@ The first three hold in every bar, at every length, wherever playing starts.
 It reads a Standard MIDI File of format 0 or 1. A part is one channel's notes in one track, apart
 from drums (channel 10). You choose a part, and the bar to start from, which becomes bar 1.
 
-1. Bars must be four quarter notes long, as they are if the file doesn't say. Only the first may be
-   shorter: it's a pickup, and is padded in front to a whole bar.
+1. Bars must be four quarter notes long, as they are if the file doesn't say. Only the first and the
+   last may be shorter. A short first bar is a pickup, and is padded in front to a whole bar. A short
+   last bar moves no note.
 2. Each start and end goes to the nearest eighth, or the earlier of two. A note keeps at least one
    eighth.
 3. Of notes that then start together, the one that began nearest that eighth is kept, and of those
@@ -117,8 +141,12 @@ Where a file leaves room for doubt:
 
 - 1 MB is 1,048,576 bytes. A file with nothing but drums is refused at once.
 - 2/2 and 8/8 are four quarter notes long too. A pickup is a short time signature at the very start,
-  which gives way to a whole one within a bar, and it counts as bar 1. A short bar anywhere else is
-  refused, even the last. A signature that only repeats the bar's length starts no new bar.
+  which gives way to a whole one within a bar, and it counts as bar 1. A signature that only repeats
+  the bar's length starts no new bar.
+- A short last bar is a short time signature that begins on a bar line after at least one whole bar,
+  if no other signature follows it and no note of any part starts after that one bar. Drums aren't a
+  part, a note may be held past the bar, and there needn't be a pickup. Any other short bar is
+  refused, and so is a bar of no beats.
 - A note that's never let go ends with its track. If a key is struck twice before it's let go, the
   earlier note ends first. Of two notes that tie under rule 3, the longer is kept. Pedals and pitch
   bends are ignored.
