@@ -32,6 +32,6 @@ pub table Flaw | reason: Str {
   other_format | "It isn’t a MIDI file of format 0 or 1."
   damaged      | "It’s damaged, or has been cut short."
   not_in_beats | "It’s timed in frames, and not in beats."
-  other_bars   | "Its bars aren’t all four quarter notes long. Only the first may be shorter."
+  other_bars   | "Its bars aren’t all four quarter notes long. Only the first and last may be shorter."
   no_parts     | "It has no notes, apart from any drums."
 }

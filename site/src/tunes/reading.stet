@@ -46,10 +46,10 @@ pub fn read_file(bytes: [u8]) -> MidiFile fails Flaw {
     if chunk.kind == "MTrk".bytes { tracks.push(read_track(chunk.body)) }
   }
 
-  padding = meters.padding(meters_of(tracks), ticks_per_quarter)
   var parts = List<FilePart>()
   for i, track in tracks { parts.append(track.parts(i + 1)) }
 
+  padding = meters.padding(meters_of(tracks), ticks_per_quarter, parts)
   if parts.is_empty() { fail Flaw.no_parts }
   tempo = tracks.filter_map(track => track.first_tempo).min_by(mark => mark.tick)?.tempo
   MidiFile { ticks_per_quarter, padding, tempo, parts }

@@ -52,6 +52,14 @@ test "an opened tune becomes the lead, and the page says what it took" {
   expect tab.count(css("dialog")) == 0 and earlier_songs(tab) == []
 }
 
+const hymn = "G4:0-480 C5:480-2400 E5:2400-3840"
+
+test "a hymn that closes its pickup with a short last bar opens" {
+  tab = open_tab("/")
+  open_tune(tab, one_track(meters("1/4@0 4/4@480 3/4@2400") + played(hymn)))
+  expect drawn_lead(tab) == ["G4@6+2", "C5@8+8", "E5@16+6"]
+}
+
 test "the page says how far a tune was moved" {
   (notes, notice) = each(
     ("C5:0-480 E6:480-960", "2 notes from Track 1, and left out 0. The tune went down an octave"),
@@ -113,10 +121,13 @@ test "opening the same tune again replaces nothing" {
 }
 
 test "a refused file says why, and changes nothing" {
-  other_bars = "Its bars aren’t all four quarter notes long. Only the first may be shorter."
+  other_bars =
+    "Its bars aren’t all four quarter notes long. Only the first and last may be shorter."
   (bytes, reason) = each<(List<u8>, Text)>(
     (one_track(meters("3/4@0") + played(run)), other_bars),
-    (one_track(meters("4/4@0 3/4@7680") + played(run + " C5:7680-9120")), other_bars),
+    (one_track(meters("4/4@0 3/4@7680") + played(run + " C5:9120-10560")), other_bars),
+    (one_track(meters("1/4@0 4/4@480 3/4@2400") + played(hymn + " C5:3840-4320")), other_bars),
+    (one_track(meters("1/4@0 4/4@480 3/4@2880") + played(hymn)), other_bars),
     (plain_run()[..plain_run().size - 10], "It’s damaged, or has been cut short."),
     ("Twinkle, twinkle, little star".bytes, "It isn’t a Standard MIDI File."),
     (one_track(note("C2", 0, 480, channel: 10)), "It has no notes, apart from any drums."),
