@@ -7,6 +7,7 @@ import ./helpers {
 import ./music/songs { Song }
 import ./rules/arranging
 import ./sound/midi
+import ./sound/sequencer { Press }
 
 with test_tabs
 
@@ -228,6 +229,13 @@ test "the MIDI file has all of the song as it is now" {
   tab.click("Download MIDI")
   score = arranging.score(Song { ..full_song, clearance: 1 }, :making_way)
   expect tab.downloads().map(file => file.body) == [midi.encode(score, 150, 64)]
+}
+
+test "the MIDI file of a longer song goes on to its last bar" {
+  tab = open_song(one_note_song(g4(29, 36), [], bars: 12))
+  tab.click("Download MIDI")
+  expect sequencer.read_parts(tab.downloads()[0].body, 12)
+    == [[], [Press { key: 67, down: 28, up: 36 }, Press { key: 67, down: 92, up: 96 }]]
 }
 
 test "the keys do what the guide says, except while a name is being typed" {

@@ -6,6 +6,7 @@ import ../music/notation { line }
 import ../music/songs { Song }
 import ../music/stalls { max_stalls }
 import ../rules/arranging { Version }
+import ./sequencer { Press, Reader }
 
 test "a small file has the bytes that the standard asks for" {
   lead = Track { name: "L", instrument: :flute, notes: line("C4 - - D4") }
@@ -23,62 +24,6 @@ test "a note inside a longer one of the same pitch doesn't cut it short" {
   notes = line("C4 - - -") + line(". C4")
   expect [0, 1, 2, 4].map(step => events_at(notes, step).map(event => event.0))
     == [[note_on], [note_off, note_on], [], [note_off]]
-}
-
-// Reads a file as a sequencer would, by the standard, and with none of the writer's constants.
-type Reader { bytes: [u8], at: Int = 0 }
-
-// A key, and the ticks at which it goes down and comes up.
-data Press { key: Int, down: Int, up: Int }
-
-fn Reader.next(edit self, count: Int) -> List<u8> {
-  @at += count
-  @bytes[@at - count..@at]
-}
-
-fn Reader.number(edit self, size: Int) -> Int {
-  var number = 0
-  for byte in @next(size) { number = number * 256 + byte }
-
-  number
-}
-
-fn Reader.quantity(edit self) -> Int {
-  var quantity = 0
-  loop {
-    byte = @number(1)
-    quantity = quantity * 128 + byte % 128
-    if byte < 128 { return quantity }
-  }
-}
-
-// Reads a track, which has to keep to its channel, last this many ticks and leave no key down.
-fn Reader.presses(edit self, channel: Int, ticks: Int) -> List<Press> {
-  expect @next(4) == "MTrk".bytes
-  size = @number(4)
-  end = @at + size
-  var presses = List<Press>(), held = Map<Int, Int>(), tick = 0
-  loop {
-    tick += @quantity()
-    status = @number(1)
-    key = @number(1)
-    if status == 0xff {
-      _ = @next(@quantity())
-      if key == 0x2f { break }
-    } else if status == 0x90 + channel {
-      expect 0 < @number(1) < 128 and not held.has(key)
-      held[key] = tick
-    } else if status == 0x80 + channel {
-      expect @number(1) < 128
-      down = held.swap_remove(key) else panic("the key isn't down")
-      presses.push(Press { key, down, up: tick })
-    } else {
-      expect status == 0xc0 + channel
-    }
-  }
-
-  expect @at == end and tick == ticks and held.is_empty()
-  presses
 }
 
 // Each note presses its key, which stays down until it's struck again or no note needs it.
