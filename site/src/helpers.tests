@@ -6,7 +6,7 @@ import ./music/notation { line, progression }
 import ./music/notes { Note }
 import ./music/pitches
 import ./music/songs { Song }
-import ./music/stalls { Stall }
+import ./music/stalls { Bars, Stall }
 import ./rules/folding { Permits }
 import ./sound/speaker { Speaker }
 import ./sound/tones { Tone }
@@ -76,6 +76,22 @@ pub fn one_note_song(
     clearance: 3,
     stalls: [Stall { ..small_song.stalls[0], notes: [note], follows_chords: false, permits }],
   }
+}
+
+// It has no lead, and its one stall lets ring and doesn't follow the chords, which are C major.
+pub fn ringing_song(notes: List<Note>, loop_bars: Bars = 1) -> Song {
+  tea = small_song.stalls[0]
+  Song {
+    ..one_note_song(g4(1, 1), []),
+    stalls: [Stall { ..tea, bars: loop_bars, notes, follows_chords: false, lets_ring: true }],
+  }
+}
+
+pub const broken_chord = ringing_song(line("C3 . E3 . G3 - C3"))
+
+// Names each note with its first and last eighths, counted from 1, as in "C3:1-6".
+pub fn spans(notes: [Note]) -> Text {
+  notes.map(note => "{pitches.name(note.pitch)}:{note.start + 1}-{note.end}").join(" ")
 }
 
 pub fn saved_song(tab: BrowserTab) -> Song {

@@ -20,6 +20,7 @@ pub data Stall {
   bars: Bars,
   notes: List<Note>,
   follows_chords: Bool = true,
+  lets_ring: Bool = false,
   is_muted: Bool = false,
   permits: Permits = Permits {},
 } where notes.all(note => note.end <= bars * steps_per_bar)

@@ -4,8 +4,9 @@ import ../music/instruments { Instrument }
 import ../music/notes { Note }
 import ../music/songs { Song }
 import ../music/stalls { Stall }
-import ./folding { Fold }
+import ./folding { Fold, Railway }
 import ./gentleness
+import ./ringing
 
 // The two sides of the comparison switch.
 pub type Version = as_written | making_way
@@ -59,12 +60,18 @@ fn folded_notes(song: Song, stall: Stall) -> List<Note> {
 }
 
 fn backing_track(song: Song, stall: Stall, version: Version) -> Track {
-  notes = match version {
-    :as_written => stall.lay_out(song.progression)
-    :making_way => folded_notes(song, stall)
+  (struck, railway) = match version {
+    :as_written => (stall.lay_out(song.progression), folding.no_railway)
+    :making_way => (folded_notes(song, stall), song.railway())
   }
 
+  notes = if stall.lets_ring { ringing.ring(struck, railway) } else { struck }
   Track { name: stall.title(), instrument: stall.instrument, notes, is_muted: stall.is_muted }
+}
+
+// A stall plays just the notes that it strikes, and holds them longer only if it lets them ring.
+spec fn plays(stall: Stall, heard: [Note], struck: [Note], railway: Railway) -> Bool {
+  if stall.lets_ring { ringing.are_rung(heard, struck, railway) } else { heard == struck }
 }
 
 pub fn score(song: Song, version: Version) -> Score {
@@ -84,14 +91,16 @@ pub fn score(song: Song, version: Version) -> Score {
   // Removing the lead restores every stall's original notes, and so does the comparison switch.
   claim result.backing.size == song.stalls.size
   claim if not song.has_lead or song.lead.is_empty() or version == :as_written {
-    every i, stall in song.stalls { result.backing[i].notes == stall.lay_out(song.progression) }
+    every i, stall in song.stalls {
+      plays(stall, result.backing[i].notes, stall.lay_out(song.progression), folding.no_railway)
+    }
   }
 
   // What's heard is just what each note's gentlest fold leaves of it.
   claim if version == :making_way {
     every i, stall in song.stalls {
-      result.backing[i].notes
-        == awnings(song, stall).filter_map(awning => awning.fold.apply(awning.written))
+      folded = awnings(song, stall).filter_map(awning => awning.fold.apply(awning.written))
+      plays(stall, result.backing[i].notes, folded, song.railway())
     }
   }
 
@@ -116,5 +125,10 @@ pub proof fn a_clear_note_is_heard_as_written(song: Song, index: Size, note: Not
   require index < song.stalls.size and song.stalls[index].lay_out(song.progression).has(note)
   require gentleness.keeps_away(note, song.lead, song.clearance)
 
-  claim score(song, :making_way).backing[index].notes.has(note)
+  claim any heard in score(song, :making_way).backing[index].notes {
+    heard == note
+      or song.stalls[index].lets_ring
+        and heard.end > note.end
+        and heard == Note { ..note, end: heard.end }
+  }
 }

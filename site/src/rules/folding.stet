@@ -32,10 +32,13 @@ pub type Fold =
 // The lead, and the room that it needs on each side.
 pub data Railway { lead: List<Note>, clearance: Clearance }
 
+// With no lead, nothing is in the way.
+pub const no_railway = Railway { lead: [], clearance: 0 }
+
 pub fn Railway.is_crowded_by(self, note: Note) -> Bool { @clear_until(note) < note.end }
 
 // Returns the step at which the note first gets in the way, or its end if it never does.
-fn Railway.clear_until(self, note: Note) -> Int {
+pub fn Railway.clear_until(self, note: Note) -> Int {
   claim note.start <= result <= note.end
   claim every step in note.start..result { gentleness.is_free(self, step, note.pitch) }
   claim result == note.end or not gentleness.is_free(self, result, note.pitch)
