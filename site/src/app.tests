@@ -2,7 +2,7 @@ import json
 import test_tabs { BrowserTab, TabStorageArea, css, open_blank_tab, open_tab, wait }
 import ./helpers {
   drawn_awnings, drawn_lead, figures, full_song, g4, late_stalls, number, one_note_song, open_song,
-  small_song,
+  small_song, stalls_with,
 }
 import ./music/songs { Song }
 import ./rules/arranging
@@ -163,6 +163,13 @@ test "Morning Market comes in late if it's opened afresh, but not if it was save
   tab.click("Morning Market")
   expect late_stalls(tab) == ["Silk"] and figures(tab) == "0 105 7 5 22 5"
   expect drawn_awnings(tab, 0).has("E4@28×0.5") and drawn_awnings(tab, 0).has("E4@44×0.5")
+}
+
+test "no stall rings in a song that was saved before there was a switch" {
+  tab = open_tab("/")
+  tab.store(:unsent, "song", old_morning_market.utf8())
+  tab.reload()
+  expect stalls_with(tab, "Let ring") == [] and not tab.has_text(css("main"), unreadable_warning)
 }
 
 test "old stalls that shared a cloth each get their own, so the pen writes in the chosen one" {

@@ -115,10 +115,12 @@ pub fn set_length(tab: BrowserTab, bars: Int) {
 // octave, on another chord note and dropped.
 pub fn figures(tab: BrowserTab) -> Text { tab.texts(css(".tally dd")).join(" ") }
 
-// Names the stalls whose booths have "Come in late" ticked.
-pub fn late_stalls(tab: BrowserTab) -> List<Text> {
+pub fn late_stalls(tab: BrowserTab) -> List<Text> { stalls_with(tab, "Come in late") }
+
+// Names the stalls whose booths have this ticked.
+pub fn stalls_with(tab: BrowserTab, label: Str) -> List<Text> {
   tab.texts(css(".pen"))[2..].filter(title => {
-    tab.texts(css("[aria-label='{title}'] label:has(:checked)")).has("Come in late")
+    tab.texts(css("[aria-label='{title}'] label:has(:checked)")).has(label)
   })
 }
 

@@ -102,6 +102,12 @@ view StallBooth(index: Size, stall: Stall) {
       checked={stall.follows_chords}
       on.tick={change(index, it => it.follows_chords = value)}
     />
+    <Tick
+      label="Let ring"
+      role="switch"
+      checked={stall.lets_ring}
+      on.tick={change(index, it => it.lets_ring = value)}
+    />
     <fieldset>
       <legend>"To make way, it may"</legend>
       <Tick

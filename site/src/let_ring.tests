@@ -1,0 +1,177 @@
+// Let ring, as a person meets it on the page.
+import test_tabs { BrowserTab, css, open_tab }
+import ./helpers {
+  FakeSpeaker, broken_chord, figures, listen, open_song, point_at, ringing_song, saved_song,
+  set_length, spans, stalls_with,
+}
+import ./music/examples { Example }
+import ./music/notation { chord, line }
+import ./music/notes { Note }
+import ./music/songs { Song }
+import ./sound/sequencer
+import ./sound/speaker { Speaker }
+
+with test_tabs, Speaker = FakeSpeaker {}
+
+fn flip(tab: BrowserTab, stall: Str) {
+  tab.click(css("[aria-label={stall}] label", text: "Let ring"))
+}
+
+fn download(tab: BrowserTab) -> List<u8> {
+  tab.click("Download MIDI")
+  tab.downloads().last()?.body else panic("nothing was downloaded")
+}
+
+// These two give the lead's notes, and then the stall's.
+fn exported(tab: BrowserTab, bars: Int) -> List<Text> {
+  sequencer.read_parts(download(tab), bars).map(presses => {
+    spans(presses.map(press => Note { start: press.down, end: press.up, pitch: press.key }))
+  })
+}
+
+fn heard(tab: BrowserTab, first_bar: Int, last_bar: Int) -> List<Text> {
+  tab.type("Tempo", "180")
+  tab.set_frame_rate(1)
+
+  // Play would wait for a note that was sounded as it was written.
+  listen(300ms)
+  before = Speaker.start.calls.size
+  top = Speaker.now() - F64(first_bar - 1) * 8.0 / 6.0
+  tab.click(if first_bar == 1 { "Play" } else { "Play from bar {first_bar}" })
+  listen(1334ms * (last_bar - first_bar + 1) + 200ms)
+  tab.click("Stop")
+
+  var parts: List<List<Note>> = [[], []]
+  for call in Speaker.start.calls[before..] {
+    (tone, time) = (call.args.tone, call.args.time)
+    start = eighths(time - top)
+    if start >= 8 * last_bar { continue }
+    ending = Speaker.silence.calls.first_where(it => it.args.tone == tone and it.args.time > time)
+      else panic("it never ended")
+    parts[tone.channel].push(Note {
+      start,
+      end: eighths(ending.args.time - top),
+      pitch: tone.pitch,
+    })
+  }
+
+  parts.map(part => spans(part.sorted_by(note => (note.start, note.pitch))))
+}
+
+// At that tempo there are six to a second.
+fn eighths(seconds: F64) -> Int { (6.0 * seconds).round().to_int() else panic("it's too late") }
+
+fn expect_to_play(tab: BrowserTab, stall: Str, lead: Str = "") {
+  expect exported(tab, 8) == [lead, stall]
+  expect heard(tab, 1, 8) == [lead, stall]
+}
+
+// Gives the same spans again and again, through eight bars.
+fn repeated(notes: Str, loop_bars: Int = 1) -> Text {
+  List
+    .filled_by(8 / loop_bars, i => 8 * loop_bars * i)
+    .flat_map(offset => {
+      notes.words().list().map(word => {
+        [name, first, last] = word.replace(":", "-").split('-').list() else panic("it's no span")
+        (some(from), some(to)) = (first.to_int(), last.to_int()) else panic("it's no span")
+        "{name}:{from + offset}-{to + offset}"
+      })
+    })
+    .join(" ")
+}
+
+const rung_chord = "C3:1-6 E3:3-8 G3:5-8 C3:7-8"
+
+test "a broken chord rings to each bar line, and plays as it was written with the switch off" {
+  set_time_limit(120s)
+  tab = open_song(broken_chord)
+  expect_to_play(tab, repeated(rung_chord))
+  expect figures(tab) == "0 32 0 0 0 0"
+  flip(tab, "Tea")
+  expect_to_play(tab, repeated("C3:1-1 E3:3-3 G3:5-6 C3:7-7"))
+}
+
+test "it rings the same under a lead that's far away, and the lead doesn't ring" {
+  set_time_limit(120s)
+  tab = open_song(Song { ..broken_chord, lead: line("G5" + " -".repeat(63)) })
+  tab.click(each("As written", "Making way"))
+  expect_to_play(tab, repeated(rung_chord), lead: "G5:1-64")
+}
+
+test "ringing makes way for the lead, and crowds it only as written" {
+  set_time_limit(120s)
+  (version, first_bar, counts) = each(
+    ("Making way", "C3:1-6 E3:3-5 G3:5-8 C3:7-8", "0 32 0 0 0 0"),
+    ("As written", rung_chord, "1 32 0 0 0 0"),
+  )
+  tab = open_song(Song { ..broken_chord, lead: line(". . . . . E3"), clearance: 2 })
+  tab.click(version)
+  expect figures(tab) == counts
+  expect_to_play(tab, repeated(rung_chord).replace(rung_chord, first_bar), lead: "E3:6-6")
+}
+
+const across_the_bar = line(". . . . C3 - - -") + line(". . . . . . G3 - | - -")
+const eight_bars = repeated("C3:5-8 G3:7-16", loop_bars: 2)
+
+test "a note that crosses a bar line rings to the next" {
+  set_time_limit(120s)
+  expect_to_play(open_song(ringing_song(across_the_bar, loop_bars: 2)), eight_bars)
+}
+
+test "a last repeat that's cut rings no further than the song's end" {
+  set_time_limit(120s)
+  tab = open_song(ringing_song(across_the_bar, loop_bars: 2))
+  set_length(tab, 9)
+  last_bar = "C3:69-72 G3:71-72"
+  expect exported(tab, 9) == ["", "{eight_bars} {last_bar}"] and heard(tab, 9, 9) == ["", last_bar]
+}
+
+test "in a stall that follows the chords, it's the fitted pitch that's struck again" {
+  set_time_limit(120s)
+  var song = ringing_song(line("E3 . . . G3"))
+  song.progression[1] = chord("Dmaj")
+  song.stalls[0].follows_chords = true
+  in_c_major = repeated("E3:1-8 G3:5-8")
+  expect_to_play(open_song(song), in_c_major.replace("E3:9-16 G3:13-16", "F♯3:9-12 F♯3:13-16"))
+}
+
+test "a drag on a tail writes a new note, and leaves the old one as it was written" {
+  set_time_limit(120s)
+  tab = open_song(broken_chord)
+  tab.click("Write Tea")
+  point_at(tab, 5.5, "E3")
+  tab.pointer_down()
+  point_at(tab, 6.5, "E3")
+  tab.pointer_up()
+  expect spans(saved_song(tab).stalls[0].notes) == "C3:1-1 E3:3-3 G3:5-6 E3:6-7 C3:7-7"
+  bar = "C3:1-6 E3:3-5 G3:5-8 E3:6-8 C3:7-8"
+  expect exported(tab, 8) == ["", repeated(bar)] and heard(tab, 1, 1) == ["", bar]
+}
+
+test "the switch is one step to undo, is saved with the song, and gives back the same file" {
+  set_time_limit(120s)
+  tab = open_tab("/")
+  tab.click("Lead on the line")
+  dry = download(tab)
+  flip(tab, "Mangoes")
+  tab.click("Undo")
+  expect stalls_with(tab, "Let ring") == [] and not tab.is_checked("Lead on the line")
+  tab.click("Redo")
+  expect stalls_with(tab, "Let ring") == ["Mangoes"]
+  tab.reload()
+  expect stalls_with(tab, "Let ring") == ["Mangoes"]
+  for label in ["Start from…", "Night Train", "Start from…"] { tab.click(label) }
+
+  tab.click(css(".earlier [role=menuitem]"))
+  expect stalls_with(tab, "Let ring") == ["Mangoes"] and download(tab) != dry
+  flip(tab, "Mangoes")
+  expect download(tab) == dry
+}
+
+test "each stall has the switch and the lead doesn't, and it's off in the examples and new stalls" {
+  tab = open_song(broken_chord)
+  for label in ["Start from…", each(Example.all).title, "Open a stall"] { tab.click(label) }
+
+  expect tab.count(css("label", text: "Let ring")) == saved_song(tab).stalls.size
+  expect stalls_with(tab, "Let ring") == []
+}
