@@ -83,10 +83,10 @@ The first three hold in every bar, at every length, wherever playing starts, and
   Only a strike that's heard stops the ringing, so a note may ring for longer once the next on its
   pitch has moved away.
 - The ringing is heard, and is in the MIDI file, as the same note held longer.
-- It's drawn as a paler tail on the awning, which is red if it crowds the lead. A tail can't be
-  grabbed: writing treats its cells as empty.
+- It's drawn as a paler tail on the awning. A tail can't be grabbed: writing treats its cells as
+  empty.
 - The figures count each note once, by its fold, so one that only loses its tail is untouched. As
-  written, a note counts as crowding the lead if it or its tail does.
+  written, a note is red, and counts as crowding the lead, if it or its tail does.
 - The switch is off in new stalls, the examples and songs that were saved before there was one. It's
   saved with the song, and flipping it is one step to undo. The lead has none.
 

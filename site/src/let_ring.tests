@@ -1,13 +1,14 @@
 // Let ring, as a person meets it on the page.
 import test_tabs { BrowserTab, css, open_tab }
 import ./helpers {
-  FakeSpeaker, broken_chord, figures, listen, open_song, point_at, ringing_song, saved_song,
-  set_length, spans, stalls_with,
+  FakeSpeaker, broken_chord, drawn_awnings, drawn_tails, figures, listen, open_song, point_at,
+  ringing_song, saved_song, set_length, spans, stalls_with,
 }
 import ./music/examples { Example }
 import ./music/notation { chord, line }
 import ./music/notes { Note }
 import ./music/songs { Song }
+import ./rules/folding { Permits }
 import ./sound/sequencer
 import ./sound/speaker { Speaker }
 
@@ -174,4 +175,60 @@ test "each stall has the switch and the lead doesn't, and it's off in the exampl
 
   expect tab.count(css("label", text: "Let ring")) == saved_song(tab).stalls.size
   expect stalls_with(tab, "Let ring") == []
+}
+
+test "the ringing is drawn as a tail after each awning, and pointing at it finds an empty cell" {
+  tab = open_song(ringing_song(broken_chord.stalls[0].notes, loop_bars: 8))
+  expect drawn_awnings(tab, 0) == ["C3@0", "E3@2", "G3@4", "C3@6"]
+  expect drawn_tails(tab) == ["C3@1+5", "E3@3+5", "G3@6+2", "C3@7+1"]
+  tab.click("Write Tea")
+  point_at(tab, 7.9, "E3")
+  expect tab.attribute(css("#market"), "data-grip") == "draw"
+  expect tab.texts(css(".caption")) == ["E3 in bar 1, eighth 8"]
+  flip(tab, "Tea")
+  expect drawn_awnings(tab, 0) == ["C3@0", "E3@2", "G3@4", "C3@6"] and drawn_tails(tab) == []
+}
+
+test "a tail folds with its awning" {
+  (lead, permits, tails) = each<(Text, Permits, List<Text>)>(
+    (". C4", Permits {}, []),
+    ("C4", Permits { late: true }, ["C4@2+6"]),
+    ("C4 . . . . D3", Permits {}, ["C3@2+3"]),
+    ("C4", Permits { octave: false, chord_note: false }, []),
+  )
+  var song = Song { ..ringing_song(line("C4 - . G5"), loop_bars: 8), lead: line(lead) }
+  song.stalls[0].permits = permits
+  tab = open_song(song)
+  expect drawn_tails(tab) == tails + ["G5@4+4"]
+  tab.click(each("As written", "Lead on the line"))
+  expect drawn_tails(tab) == ["C4@2+6", "G5@4+4"]
+}
+
+const tail_on_the_line = Song {
+  ..ringing_song(line("C4+G5"), loop_bars: 8),
+  lead: line(". . . . . . D4"),
+}
+
+test "a tail that's in the lead's way is drawn short, or marked as written, and is explained" {
+  tab = open_song(tail_on_the_line)
+  expect drawn_tails(tab) == ["C4@1+5", "G5@1+7"] and tab.count(css(".crowding")) == 0
+  point_at(tab, 0.5, "C4")
+  expect tab.texts(css(".caption"))[0]
+    == "Tea: C4 in bar 1 is clear of the lead, and plays as written."
+      + " Its tail would crowd the lead. To make way, it stops ringing early."
+  point_at(tab, 0.5, "G5")
+  expect tab.texts(css(".caption"))[0].ends_with("plays as written.")
+  tab.click("As written")
+  expect drawn_tails(tab) == ["C4@1+7", "G5@1+7"] and tab.count(css(".crowding")) == 1
+}
+
+test "a tail doesn't spread out again until the train is past all of it" {
+  set_time_limit(120s)
+  tab = open_song(tail_on_the_line)
+  tab.set_frame_rate(4)
+  tab.click("Play")
+  listen(3s)
+  expect drawn_tails(tab)[0] == "C4@1+5"
+  listen(1500ms)
+  expect drawn_tails(tab)[0] == "C4@1+7"
 }

@@ -5,6 +5,7 @@ import ../music/songs { Song }
 import ../music/stalls { Stall }
 import ./arranging { Version }
 import ./folding { Permits }
+import ./tails
 
 fn played(song: Song, version: Version = :making_way) -> List<Note> {
   arranging.score(song, version).backing[0].notes
@@ -115,4 +116,19 @@ test "the switch does what a pedal would to the dry sound, in its stall alone" (
   lead: List<Note> = if version == :making_way { song.lead } else { [] }
   expected.backing[index].notes = on_a_piano(expected.backing[index].notes, lead, song.clearance)
   expect arranging.score(song, version) == expected
+}
+
+test "the tails that are drawn are the ringing that's heard" (seed: u64) {
+  var song = crowded_song(seed)
+  song.stalls[0].lets_ring = true
+  awnings = arranging.awnings(song, song.stalls[0])
+  var spread = List<Note>(), folded = List<Note>()
+  for i, tail in tails.of(song.stalls[0], awnings, song.railway()) {
+    written = awnings[i].written
+    spread.push(Note { ..written, end: tail.spread })
+    heard = awnings[i].heard() else continue
+    folded.push(Note { ..heard, end: heard.end + tail.folded - written.end })
+  }
+
+  expect spread == played(song, version: :as_written) and folded == played(song)
 }

@@ -52,8 +52,9 @@ pub live ready: Gesture? = if @part is some(part) and @cursor is some(cell) {
 // Returns a part's notes as they look just now.
 pub fn drawn(of: Part) -> List<Awning> {
   :stall(index) = of else return studio.railway.lead.map(written => Awning { written, fold: :keep })
-  studio.awnings[index].map(awning => {
-    if player.is_folded(awning.written) { awning } else { Awning { ..awning, fold: :keep } }
+  List.filled_by(studio.awnings[index].size, i => {
+    (awning, tail) = (studio.awnings[index][i], studio.awning_tails[index][i])
+    if player.is_folded(awning.written, tail) { awning } else { Awning { ..awning, fold: :keep } }
   })
 }
 

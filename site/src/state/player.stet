@@ -5,6 +5,7 @@ import ../music/instruments { Instrument }
 import ../music/notes { Note, Step, steps_per_beat }
 import ../music/pitches { Pitch }
 import ../rules/passing
+import ../rules/tails { Tail }
 import ../sound/speaker { Speaker }
 import ../sound/tones { Tone }
 import ./studio
@@ -36,8 +37,10 @@ var music_end_time = 0.0
 
 live step_seconds = 60.0 / F64(studio.song.tempo * steps_per_beat)
 
-// While the music is stopped, every fold shows at once.
-pub fn is_folded(note: Note) -> Bool {
+// While the music is stopped, every fold shows at once. While it plays, the train has to get past
+// an awning's tail too.
+pub fn is_folded(written: Note, tail: Tail) -> Bool {
+  note = Note { ..written, end: max(tail.spread, tail.folded) }
   studio.version == :making_way
     and (not @is_playing or passing.is_near(note, @step, studio.step_count))
 }

@@ -5,6 +5,7 @@ import ../music/examples
 import ../music/shelves { Shelf }
 import ../music/songs { Song }
 import ../rules/arranging { Version }
+import ../rules/tails
 import ../writing/gestures { Gesture }
 
 // A control that makes a burst of changes, which are undone together.
@@ -41,6 +42,8 @@ pub live can_redo = @history.can_redo()
 
 // There's a list for each stall.
 pub live awnings = @song.stalls.map(stall => arranging.awnings(@song, stall))
+pub live awning_tails =
+  List.filled_by(@song.stalls.size, i => tails.of(@song.stalls[i], @awnings[i], @railway))
 
 pub fn compare(chosen: Version) { @version = chosen }
 

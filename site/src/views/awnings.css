@@ -1,6 +1,7 @@
 .cloth { transition: transform 0.4s cubic-bezier(0.3, 1.25, 0.5, 1); }
 .dyed { fill: var(--cloth); }
 .pale { fill: color-mix(in srgb, var(--cloth) 50%, white); }
+.tail { fill: color-mix(in srgb, var(--cloth) 70%, white); opacity: 0.45; transition: transform 0.4s; }
 .pole { fill: color-mix(in srgb, var(--cloth) 15%, black); }
 
 .outline, .rope, .cross { fill: none; stroke: var(--cloth); opacity: 0; transition: opacity 0.4s; }
@@ -13,5 +14,5 @@
 .crowding .outline { opacity: 1; stroke-width: 3; stroke-dasharray: none; }
 
 @media (prefers-reduced-motion: reduce) {
-  .cloth, .outline, .rope, .cross { transition: none; }
+  .cloth, .tail, .outline, .rope, .cross { transition: none; }
 }

@@ -1,9 +1,13 @@
 // Draws a backing note as a striped awning. A folded one leaves an outline where it was written.
 import ../music/notes { Note }
 import ../rules/arranging { Awning }
+import ../rules/tails { Tail }
 import ./plan
 
 const stripe_width = 5
+
+// How far the cloth hangs, above its scallops.
+const hem = 7.5
 
 // Where the cloth hangs, and how far it's squeezed across and rolled up.
 data Pose { x: Int, y: Int, across: F64 = 1.0, down: F64 = 1.0 }
@@ -30,16 +34,17 @@ fn pose(awning: Awning, is_folded: Bool) -> Pose {
 fn stripes(note: Note, first: Int) -> Text {
   var path = ""
   for x in first * stripe_width..note.length() * plan.step_width by 2 * stripe_width {
-    path.add("M{x} 0 v7.5 a2.5 2.5 0 0 0 {stripe_width} 0 v-7.5 z")
+    path.add("M{x} 0 v{hem} a2.5 2.5 0 0 0 {stripe_width} 0 v-{hem} z")
   }
 
   path
 }
 
-pub view Canopy(awning: Awning, is_folded: Bool, is_crowding: Bool) {
+pub view Canopy(awning: Awning, tail: Tail, is_folded: Bool, is_crowding: Bool) {
   live note = awning.written
   live x = plan.left(@note.start)
   live hung = pose(awning, is_folded)
+  live tail_steps = (if is_folded { tail.folded } else { tail.spread }) - @note.end
 
   <g class="awning" class.folded={is_folded} class.crowding={is_crowding}>
     if awning.fold != :keep {
@@ -57,6 +62,14 @@ pub view Canopy(awning: Awning, is_folded: Bool, is_crowding: Bool) {
     }
     if awning.fold == :drop {
       <path class="cross" d="M{@x + 7} {plan.top(@note.pitch) + 2} l6 6 m0 -6 l-6 6"/>
+    }
+    if max(tail.spread, tail.folded) > @note.end {
+      <rect
+        class="tail"
+        width={plan.step_width}
+        height={hem}
+        style.transform="translate({plan.left(@note.end)}px, {@hung.y}px) scale({@tail_steps}, 1)"
+      />
     }
     <g
       class="cloth"

@@ -23,7 +23,11 @@ view Story(cell: Cell) {
   if awning_at(cell) is some((index, found)) {
     stall = studio.song.stalls[index]
     <b class="cloth-{stall.cloth}">"{stall.title()}: "</b>
-    {explaining.explain(studio.awnings[index][found], stall.permits, studio.railway)}
+    awning = studio.awnings[index][found]
+    {explaining.explain(awning, stall.permits, studio.railway)}
+    if awning.fold == :keep and studio.awning_tails[index][found].is_in_the_way {
+      " Its tail would crowd the lead. To make way, it stops ringing early."
+    }
   } else {
     if studio.railway.lead.any(note => cell.is_on(note)) { <b>"Lead: "</b> }
     "{pitches.name(cell.pitch)} in bar {cell.step / steps_per_bar + 1}, eighth {cell.step % steps_per_bar + 1}"

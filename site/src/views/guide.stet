@@ -27,6 +27,11 @@ pub view Guide() {
         "Press a bar’s number to play from there."
       </p>
       <p>
+        "“Let ring” is a stall’s pedal, which is lifted at every bar line. A note rings on until "
+        "then, or until its pitch is struck again, and stops early to make way for the lead. "
+        "The ringing is a paler tail, which can’t be grabbed. Your notes stay as you wrote them."
+      </p>
+      <p>
         "“Open a tune…” takes the lead from a MIDI file. It goes onto eighths, one note at a time, "
         "so it loses sixteenths and triplets, and needs a track or a channel to itself."
       </p>

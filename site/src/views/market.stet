@@ -115,12 +115,15 @@ view StallAwnings(index: Size, stall: Stall) {
   if @is_chosen or not stall.is_muted {
     <g class="stall cloth-{stall.cloth}" class.faint={pen.choice is :stall(_) and not @is_chosen}>
       for i, awning in studio.awnings[index] if is_drawn(awning.written) key i {
+        tail = studio.awning_tails[index][i]
+
         // The key stops the awnings from sliding into each other's places when one is added.
         <Canopy
           key={awning.written.start}
           awning={awning}
-          is_folded={player.is_folded(awning.written)}
-          is_crowding={studio.version == :as_written and awning.fold != :keep}
+          tail={tail}
+          is_folded={player.is_folded(awning.written, tail)}
+          is_crowding={studio.version == :as_written and (awning.fold != :keep or tail.is_in_the_way)}
         />
       }
     </g>
