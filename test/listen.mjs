@@ -91,6 +91,14 @@ test("from the last bar of twelve, a cut note makes way, and then the top is hea
   assert.deepEqual(pitchesByBeat(sound.between(6 * step), [C4, C5, E5]), [[E5], [C4], []])
 })
 
+test("a note rings on until the lead comes near, or else until the bar line", async () => {
+  const pedalled = song([note(E5, 4, 6)], [[note(C4, 0, 1)], [note(C5, 0, 1)]])
+  for (const stall of pedalled.stalls) stall.lets_ring = true
+  const sound = await hear(pedalled, 10)
+  assert.deepEqual(pitchesByBeat(sound, [C4, C5, E5]), [[C4, C5], [C4, C5], [C4, E5]])
+  assert(!during(sound, 7.9, 8).isSilent && during(sound, 8, 10).isSilent)
+})
+
 test("as written, the crowding is heard", async () => {
   const sound = await hear(crowded, 6, [{ at: 0, label: "As written" }, play])
   assert.deepEqual(pitchesByBeat(sound, [C4, C5, E5]), [[C5], [C5, E5], [C5, E5]])
