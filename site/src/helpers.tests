@@ -138,11 +138,12 @@ pub fn drawn_awnings(tab: BrowserTab, cloth: Int) -> List<Text> {
 
 // Reads each tail that shows as its pitch, step and length, as in "C3@1+5".
 pub fn drawn_tails(tab: BrowserTab) -> List<Text> {
-  List.filled_by(tab.count(css(".awning")), i => css(".awning:nth-child({i + 1}) .tail"))
+  List
+    .filled_by(tab.count(css(".awning")), i => css(".awning:nth-child({i + 1}) .tail"))
     .filter(tail => tab.count(tail) > 0)
     .filter_map(tail => {
-      [x, y, steps, _] = numbers_in(tab.attribute(tail, "style") else "")
-        else panic("the tail has no transform")
+      [x, y, steps, _] =
+        numbers_in(tab.attribute(tail, "style") else "") else panic("the tail has no transform")
       expect number(tab, tail, "width") == 20.0
       if steps == 0.0 { none } else { some("{place(x, y)}+{whole(steps)}") }
     })

@@ -9,11 +9,13 @@ import ./ringing
 // `is_in_the_way` is whether it crowds the lead when it's spread out.
 pub data Tail { spread: End, folded: End, is_in_the_way: Bool = false }
 
-// There's one for each awning, which has no length if the note doesn't ring on.
-pub fn of(stall: Stall, awnings: [Awning], railway: Railway) -> List<Tail> {
-  var tails = awnings.map(it => Tail { spread: it.written.end, folded: it.written.end })
-  if not stall.lets_ring { return tails }
+pub fn Tail.reach(self) -> End { max(@spread, @folded) }
 
+// A stall that lets ring has one for each awning, even if it has no length. Any other has none.
+pub fn of(stall: Stall, awnings: [Awning], railway: Railway) -> List<Tail> {
+  if not stall.lets_ring { return [] }
+
+  var tails = awnings.map(it => Tail { spread: it.written.end, folded: it.written.end })
   as_written = ringing.ring(awnings.map(it => it.written), no_railway)
   making_way = ringing.ring(awnings.filter_map(it => it.heard()), railway)
   var heard_count = 0

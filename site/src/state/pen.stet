@@ -53,7 +53,7 @@ pub live ready: Gesture? = if @part is some(part) and @cursor is some(cell) {
 pub fn drawn(of: Part) -> List<Awning> {
   :stall(index) = of else return studio.railway.lead.map(written => Awning { written, fold: :keep })
   List.filled_by(studio.awnings[index].size, i => {
-    (awning, tail) = (studio.awnings[index][i], studio.awning_tails[index][i])
+    (awning, tail) = (studio.awnings[index][i], studio.awning_tails[index].get(i))
     if player.is_folded(awning.written, tail) { awning } else { Awning { ..awning, fold: :keep } }
   })
 }

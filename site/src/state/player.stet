@@ -39,8 +39,8 @@ live step_seconds = 60.0 / F64(studio.song.tempo * steps_per_beat)
 
 // While the music is stopped, every fold shows at once. While it plays, the train has to get past
 // an awning's tail too.
-pub fn is_folded(written: Note, tail: Tail) -> Bool {
-  note = Note { ..written, end: max(tail.spread, tail.folded) }
+pub fn is_folded(written: Note, tail: Tail?) -> Bool {
+  note = if tail is some(it) { Note { ..written, end: it.reach() } } else { written }
   studio.version == :making_way
     and (not @is_playing or passing.is_near(note, @step, studio.step_count))
 }

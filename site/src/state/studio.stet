@@ -42,6 +42,7 @@ pub live can_redo = @history.can_redo()
 
 // There's a list for each stall.
 pub live awnings = @song.stalls.map(stall => arranging.awnings(@song, stall))
+
 pub live awning_tails =
   List.filled_by(@song.stalls.size, i => tails.of(@song.stalls[i], @awnings[i], @railway))
 

@@ -40,11 +40,10 @@ fn stripes(note: Note, first: Int) -> Text {
   path
 }
 
-pub view Canopy(awning: Awning, tail: Tail, is_folded: Bool, is_crowding: Bool) {
+pub view Canopy(awning: Awning, tail: Tail?, is_folded: Bool, is_crowding: Bool) {
   live note = awning.written
   live x = plan.left(@note.start)
   live hung = pose(awning, is_folded)
-  live tail_steps = (if is_folded { tail.folded } else { tail.spread }) - @note.end
 
   <g class="awning" class.folded={is_folded} class.crowding={is_crowding}>
     if awning.fold != :keep {
@@ -63,12 +62,13 @@ pub view Canopy(awning: Awning, tail: Tail, is_folded: Bool, is_crowding: Bool) 
     if awning.fold == :drop {
       <path class="cross" d="M{@x + 7} {plan.top(@note.pitch) + 2} l6 6 m0 -6 l-6 6"/>
     }
-    if max(tail.spread, tail.folded) > @note.end {
+    if tail is some(ringing) and ringing.reach() > @note.end {
+      steps = (if is_folded { ringing.folded } else { ringing.spread }) - @note.end
       <rect
         class="tail"
         width={plan.step_width}
         height={hem}
-        style.transform="translate({plan.left(@note.end)}px, {@hung.y}px) scale({@tail_steps}, 1)"
+        style.transform="translate({plan.left(@note.end)}px, {@hung.y}px) scale({steps}, 1)"
       />
     }
     <g

@@ -25,7 +25,7 @@ view Story(cell: Cell) {
     <b class="cloth-{stall.cloth}">"{stall.title()}: "</b>
     awning = studio.awnings[index][found]
     {explaining.explain(awning, stall.permits, studio.railway)}
-    if awning.fold == :keep and studio.awning_tails[index][found].is_in_the_way {
+    if awning.fold == :keep and studio.awning_tails[index].get(found)?.is_in_the_way == true {
       " Its tail would crowd the lead. To make way, it stops ringing early."
     }
   } else {

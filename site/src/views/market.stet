@@ -115,7 +115,7 @@ view StallAwnings(index: Size, stall: Stall) {
   if @is_chosen or not stall.is_muted {
     <g class="stall cloth-{stall.cloth}" class.faint={pen.choice is :stall(_) and not @is_chosen}>
       for i, awning in studio.awnings[index] if is_drawn(awning.written) key i {
-        tail = studio.awning_tails[index][i]
+        tail = studio.awning_tails[index].get(i)
 
         // The key stops the awnings from sliding into each other's places when one is added.
         <Canopy
@@ -123,7 +123,9 @@ view StallAwnings(index: Size, stall: Stall) {
           awning={awning}
           tail={tail}
           is_folded={player.is_folded(awning.written, tail)}
-          is_crowding={studio.version == :as_written and (awning.fold != :keep or tail.is_in_the_way)}
+          is_crowding={
+            studio.version == :as_written and (awning.fold != :keep or tail?.is_in_the_way == true)
+          }
         />
       }
     </g>
