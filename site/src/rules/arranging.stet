@@ -60,6 +60,21 @@ fn folded_notes(song: Song, stall: Stall) -> List<Note> {
 }
 
 fn backing_track(song: Song, stall: Stall, version: Version) -> Track {
+  claim result.instrument == stall.instrument and result.is_muted == stall.is_muted
+  claim if version == :making_way {
+    every note in result.notes {
+      gentleness.keeps_away(note, song.railway().lead, song.clearance)
+    }
+  }
+
+  claim if song.railway().lead.is_empty() or version == :as_written {
+    plays(stall, result.notes, stall.lay_out(song.progression), folding.no_railway)
+  }
+
+  claim if version == :making_way {
+    plays(stall, result.notes, folded_notes(song, stall), song.railway())
+  }
+
   (struck, railway) = match version {
     :as_written => (stall.lay_out(song.progression), folding.no_railway)
     :making_way => (folded_notes(song, stall), song.railway())

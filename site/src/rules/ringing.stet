@@ -1,5 +1,6 @@
 // Lets a stall's notes ring on, as a piano's pedal does if it's lifted at every bar line.
 import ../music/notes { End, Note, steps_per_bar }
+import ../music/pitches { Pitch }
 import ./folding { Railway }
 import ./gentleness
 
@@ -7,17 +8,49 @@ import ./gentleness
 pub fn ring(struck: [Note], railway: Railway) -> List<Note> {
   claim are_rung(result, struck, railway)
 
-  strikes = Set.of(struck.map(note => (Int(note.start), note.pitch)))
-  struck.map(note => {
-    var end: End = note.end
-    while end % steps_per_bar != 0 and not strikes.has((end, note.pitch)) { end += 1 }
-
-    if end > note.end {
-      end = railway.clear_until(Note { ..note, start: note.end, end })
+  // No note rings into another bar, or into the lead's way.
+  claim every i, note in struck { (result[i].end - 1) / 8 == (note.end - 1) / 8 }
+  claim every i, note in struck {
+    if gentleness.keeps_away(note, railway.lead, railway.clearance) {
+      gentleness.keeps_away(result[i], railway.lead, railway.clearance)
     }
+  }
 
-    Note { ..note, end }
-  })
+  strikes = Set.of(struck.map(note => (Int(note.start), note.pitch)))
+  struck.map(note => Note { ..note, end: ringing_end(note, strikes, railway) })
+}
+
+fn ringing_end(note: Note, strikes: Set<(Int, Pitch)>, railway: Railway) -> End {
+  claim note.end <= result and (result - 1) / 8 == (note.end - 1) / 8
+  claim every step in note.end..result {
+    step % 8 != 0
+      and not strikes.has((step, note.pitch))
+      and gentleness.is_free(railway, step, note.pitch)
+  }
+
+  claim result % 8 == 0
+    or strikes.has((result, note.pitch))
+    or not gentleness.is_free(railway, result, note.pitch)
+  claim if gentleness.keeps_away(note, railway.lead, railway.clearance) {
+    gentleness.keeps_away(Note { ..note, end: result }, railway.lead, railway.clearance)
+  }
+
+  var end: End = note.end
+  while end % steps_per_bar != 0 and not strikes.has((end, note.pitch)) {
+    invariant note.end <= end and (end - 1) / 8 == (note.end - 1) / 8
+    invariant every step in note.end..end { not strikes.has((step, note.pitch)) }
+
+    end += 1
+  }
+
+  if end == note.end { return end }
+  tail = Note { ..note, start: note.end, end }
+  cut = railway.clear_until(tail)
+  if cut > note.end {
+    proof gentleness.free_notes_keep_away(Note { ..tail, end: cut }, railway)
+  }
+
+  cut
 }
 
 // Each note is the same one, held from its end until the first step that damps it.
