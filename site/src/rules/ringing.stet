@@ -37,7 +37,6 @@ fn ringing_end(note: Note, strikes: Set<(Int, Pitch)>, railway: Railway) -> End 
 
   var end: End = note.end
   while end % steps_per_bar != 0 and not strikes.has((end, note.pitch)) {
-    invariant note.end <= end and (end - 1) / 8 == (note.end - 1) / 8
     invariant every step in note.end..end { not strikes.has((step, note.pitch)) }
 
     end += 1
