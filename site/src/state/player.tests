@@ -332,6 +332,24 @@ test "whatever is changed while the music plays, the lead has its clearance" {
   expect clashes(3) == []
 }
 
+test "whenever Let ring is flipped while the music plays, the lead has its clearance" {
+  set_time_limit(120s)
+  stall = Stall { ..small_song.stalls[0], bars: 1, notes: line("C5 . . E5") }
+  lead = line(". . D5 . . . F5 . ".repeat(8))
+  tab = open_song(Song { ..small_song, tempo: 180, lead, stalls: [stall] })
+  tab.set_frame_rate(1)
+  tab.click("Play")
+  var dice = random.new(1)
+  for _ in 0..20 {
+    listen(50ms * (1 + dice.below(8)))
+    tab.click(css("label", text: "Let ring"))
+  }
+
+  tab.click("Stop")
+  expect Speaker.start.calls.count(call => call.args.tone.instrument == :flute) >= 5
+  expect clashes(2) == []
+}
+
 test "two notes that fold onto each other sound as one" {
   stall = Stall { ..small_song.stalls[0], notes: line("C4+C5") }
   open_song(Song { ..small_song, lead: line("C5"), stalls: [stall] }).click("Play")
