@@ -46,7 +46,8 @@ near the train, but the figures under the market still count the whole song.
    - dropped, which is always permitted.
 3. **Removing the lead restores every stall's original notes exactly,** whether it's switched off or
    erased. For a stall that follows the chords, those are its loop's notes as fitted to each chord.
-   A note takes the nearest note of the chord that it starts under, or the higher of two.
+   A note takes the nearest note of the chord that it starts under, or the higher of two. With Let
+   ring on, they ring in full again.
 4. **A song that Start from… replaced can be opened again exactly,** until ten others have been put
    away after it.
 5. **Every note of an opened tune is a note of the chosen part.** It starts within half an eighth of
@@ -157,7 +158,8 @@ Where a file leaves room for doubt:
 ### Sound
 
 - A change is heard from the next eighth that's sent to the speaker, which is up to 0.76 s later at
-  the slowest tempo. Until then the old notes go on.
+  the slowest tempo. Until then the old notes go on. A note that should then be sounding is struck
+  there, even if all that's left of it is its ringing.
 - If two notes of a stall overlap on one pitch, they sound as one, which is struck again where the
   later begins.
 - There's no reverb, since a tail would linger in the lead's way. For the same reason, Play waits a
@@ -198,7 +200,11 @@ A song is folded into a score, which goes to the synthesizer or into a MIDI file
   chords, the nearest note of its chord.
 - Making way never changes the lead or a note that's clear of it, lengthens a note, or moves one to
   anything but its own octave or a chord note. It changes just one of a note's start, end and pitch,
-  and changes the start only in a stall that may come in late.
+  and changes the start only in a stall that may come in late. That's all before any ringing.
+- A stall that doesn't ring plays just those notes. One that does plays the same notes, with the same
+  starts and pitches, and holds each from its end to the first bar line, the first strike of its
+  pitch in that stall or, in Making way, the first eighth at which it would crowd the lead. No note
+  rings into another bar.
 - The tones that are picked to sound at a step are just the pitches of the notes that are due then,
   of the lead and of each stall that isn't muted. Each has its part's instrument, and no part has a
   pitch twice. In Making way, the backing's keep the clearance from the lead's.
@@ -219,8 +225,9 @@ Of a new length and an opened tune, these are **proved**:
   song that grows loses nothing.
 - Any bytes at all are read or refused. That always ends and never panics. Nor does fitting a part,
   or laying it in a song. Just those over 1 MB are refused for their size.
-- Of the time signatures that were found, those of four quarters are never refused. Any other is
-  allowed only at the very start, and is padded so that the next begins one whole bar in.
+- Of the time signatures that were found, those of four quarters are never refused, and nor is a
+  short last bar after nothing but those. Any other is allowed only as a short last bar, or at the
+  very start, where it's padded so that the next begins one whole bar in. Only that moves the notes.
 - Every note of a tune is one that was read for the chosen part. It starts within half an eighth of
   that note, and has its pitch but for the one shift, and no smaller shift would fit. No eighth that
   one of the part's notes goes to is left without a note.
@@ -237,12 +244,17 @@ The proofs stop there. These are **only tested**:
 - That the synthesizer plays what it's given. `test/listen.mjs` renders the built page's sound in
   Chromium, and measures it. Each instrument has to be within 15 cents at a low, a middle and a high
   pitch, and silent within 5 ms of a note's end. It also listens to a late note, the signal, taking
-  off the lead, the end of a longer song, and Stop. Nothing judges the timbres or the mix.
+  off the lead, the end of a longer song, a ringing note, and Stop. Nothing judges the timbres or
+  the mix.
 - That the MIDI file's bytes hold the keys that were picked. A separate reader reads generated scores
   back, note for note.
 - That a song with no permit to come in late is exported as it was before there was one. The three
   examples are compared with that build's files, at every clearance.
-- That an eight-bar song is exported as it was before songs could be longer, in the same way.
+- That an eight-bar song in which no stall rings is exported as it was before songs could be longer,
+  or could ring, in the same way.
+- That the Let ring switch changes nothing else, that the tails which are drawn are the ringing
+  that's heard, and that they can't be grabbed.
+- That a pickup is accepted, with or without a short last bar.
 - That the notes, names, tempo and time signatures that are read are the ones in the file, and that
   each bad file gets the right reason. The files are built by the tests, and none came from another
   program. `test/largest.mjs` gives the built page the heaviest that fit in 1 MB.
@@ -260,14 +272,15 @@ These are **checked at run time**, when a song is read or changed: each stall ha
 notes fit in its loop, and the lead plays one note at a time and ends within the song. A saved song
 that breaks one can't be read. The page then warns of that, and opens the first example, or any song
 that an earlier build left. If the list of earlier songs can't be read, it starts again empty. A
-build from before Length can't read a longer song, or a list that has one.
+build from before Length can't read a longer song, or a list that has one. One from before Let ring
+plays every stall dry, and forgets the switches when it saves.
 
 ## The code
 
 It's in `site/src`. `music/` has notes, chords, stalls, songs and the shelf of earlier ones, `rules/`
-the folding and its proofs, `writing/` the edits, and `tunes/` the reading and fitting of a MIDI
-file. None of those has a var or a view. `sound/` has the synthesizer and the MIDI writer, `state/`
-the vars, and `views/` the page.
+the folding, the ringing and their proofs, `writing/` the edits, and `tunes/` the reading and fitting
+of a MIDI file. None of those has a var or a view. `sound/` has the synthesizer and the MIDI writer,
+`state/` the vars, and `views/` the page.
 
 It uses Stet's look, icons, menus, dialog, toasts, tooltips, shortcuts, undo and the file button of
 uploads. It leaves out tabs, since choosing a part changes the pen and not the panel, and zoomable,
