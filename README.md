@@ -189,35 +189,43 @@ Where a file leaves room for doubt:
 
 ## What's proved, and what's only tested
 
-A song is folded into a score, which goes to the synthesizer or into a MIDI file. These are
-**proved** for every song of any length, and from the tones on, for any call that returns:
+No proof covers how the page handles the pointer, the screen, the speaker or the browser's storage.
+And except where a line says "never panics", the proofs don't rule out a panic, which stops what you
+were doing with "Something went wrong."
+
+A song is folded into a *score*, the notes to be heard, which goes to the synthesizer or into a MIDI
+file. These are **proved** for every song of any length:
 
 - It has a score. Working that out always ends, and never panics.
 - The first three rules hold of that score. What "gentlest" and "permitted" mean is in
-  `rules/gentleness.stet`, apart from the code that chooses.
+  `rules/gentleness.stet`, which is written separately from the code that folds.
 - A stall's original notes are every note of its loop, in every repeat, and no others. The last
   repeat is cut at the song's end. Each note has its written pitch, or if the stall follows the
   chords, the nearest note of its chord.
 - Making way never changes the lead or a note that's clear of it, lengthens a note, or moves one to
   anything but its own octave or a chord note. It changes just one of a note's start, end and pitch,
-  and changes the start only in a stall that may come in late. That's all before any ringing.
+  and changes the start only in a stall that may come in late. That's all before any ringing. A clear
+  note can still be struck again, or have its ringing stopped, if another note of its stall moves
+  onto its pitch.
 - A stall that doesn't ring plays just those notes. One that does plays the same notes, with the same
   starts and pitches, and holds each from its end to the first bar line, the first strike of its
   pitch in that stall or, in Making way, the first eighth at which it would crowd the lead. No note
   rings into another bar.
-- The tones that are picked to sound at a step are just the pitches of the notes that are due then,
-  of the lead and of each stall that isn't muted. Each has its part's instrument, and no part has a
-  pitch twice. In Making way, the backing's keep the clearance from the lead's.
-- The keys that are picked for a MIDI track at a step are just those of its notes. Each is struck as
-  a note starts, and let go when its last note ends or it has to be struck again.
+- The pitches that are picked to sound at each eighth are just those that the score has then, for the
+  lead and each stall that isn't muted. Each has its part's instrument, and no part has a pitch
+  twice. In Making way, the backing's pitches keep the clearance from the lead's.
+- The keys that are picked for a MIDI track at each eighth are just those of its notes. Each is struck
+  as a note starts, and let go when its last note ends or it has to be struck again.
 - Drawing, moving, stretching or erasing a note of the lead changes no stall, and doing so in a stall
-  changes nothing outside it. Within the part, the note that's put down goes in, and every other
-  that doesn't sound at the same time is kept.
+  changes nothing outside it. The note that's put down goes in. No note is lost or changed but the
+  one that was picked up, and those that sound at the same time as the one put down. Which note a
+  press picks up, and that it follows the drag to where it's let go, are only tested.
 
-It's also **proved** that putting a song away lists it first, exactly and with the time that was
-given, unless it's a built-in choice, which changes nothing. The list never has more than ten songs,
-or one twice. Every other entry is kept unaltered, and goes down a place only when a song from below
-it or from outside goes on top. It's lost only by going down from the tenth place.
+Of Earlier songs (rule 4), it's **proved** that a song which is put away goes to the top, unaltered
+and with the time that was given. A built-in choice changes nothing. The list never has more than ten
+songs, or one twice. No other entry is altered, and each goes down a place only when a song that
+wasn't above it goes on top. It's dropped only by going down from the tenth place. That the browser
+keeps the list is only tested.
 
 Of a new length and an opened tune, these are **proved**:
 
@@ -225,12 +233,13 @@ Of a new length and an opened tune, these are **proved**:
   song that grows loses nothing.
 - Any bytes at all are read or refused. That always ends and never panics. Nor does fitting a part,
   or laying it in a song. Just those over 1 MB are refused for their size.
-- Of the time signatures that were found, those of four quarters are never refused, and nor is a
-  short last bar after nothing but those. Any other is allowed only as a short last bar, or at the
-  very start, where it's padded so that the next begins one whole bar in. Only that moves the notes.
+- Going by the time signatures that were read, a file isn't refused for its bars if they're all four
+  quarters long, or all but a short last one. A signature of any other length is allowed only as a
+  short last bar, or at the very start. There it's padded so that the next signature begins at bar 2,
+  and only that padding moves the notes.
 - Every note of a tune is one that was read for the chosen part. It starts within half an eighth of
-  that note, and has its pitch but for the one shift, and no smaller shift would fit. No eighth that
-  one of the part's notes goes to is left without a note.
+  that note, and has its pitch but for the one shift, and no smaller shift would fit. Wherever one of
+  the part's notes starts in the 32 bars, the tune starts a note on the nearest eighth.
 - A choice is refused only if no note starts in its 32 bars, or no shift fits the whole part.
 - Laying a tune in a song changes only the lead, its switch, the tempo and the length. No stall or
   existing chord changes, and the song grows just as far as the tune needs.
@@ -238,7 +247,7 @@ Of a new length and an opened tune, these are **proved**:
 The proofs stop there. These are **only tested**:
 
 - Which notes each chord has, which the proofs take as given.
-- That the player gives the speaker each step's tones on time, and strikes a held pitch again just
+- That the player gives the speaker each eighth's pitches on time, and strikes a held one again just
   where a note begins. With a fake speaker, every note of a six-stall song is checked twice round,
   and the clearance is checked while the song is being changed.
 - That the synthesizer plays what it's given. `test/listen.mjs` renders the built page's sound in
@@ -246,27 +255,27 @@ The proofs stop there. These are **only tested**:
   pitch, and silent within 5 ms of a note's end. It also listens to a late note, the signal, taking
   off the lead, the end of a longer song, a ringing note, and Stop. Nothing judges the timbres or
   the mix.
-- That the MIDI file's bytes hold the keys that were picked. A separate reader reads generated scores
-  back, note for note.
+- That the MIDI file holds the keys that were picked, for the version that's heard, every part that
+  isn't muted and every bar. A separate reader reads generated scores back, note for note.
 - That a song with no permit to come in late is exported as it was before there was one. The three
   examples are compared with that build's files, at every clearance.
 - That an eight-bar song in which no stall rings is exported as it was before songs could be longer,
   or could ring, in the same way.
 - That the Let ring switch changes nothing else, that the tails which are drawn are the ringing
   that's heard, and that they can't be grabbed.
-- That a pickup is accepted, with or without a short last bar.
-- That the notes, names, tempo and time signatures that are read are the ones in the file, and that
-  each bad file gets the right reason. The files are built by the tests, and none came from another
-  program. `test/largest.mjs` gives the built page the heaviest that fit in 1 MB.
+- That a pickup is accepted, with or without a short last bar, and only if it's a single short bar.
+- That a good file is read at all, with its own notes, names, tempo and time signatures, and that each
+  bad file is refused for the right reason. The files are built by the tests, and none came from
+  another program. `test/largest.mjs` gives the built page the heaviest that fit in 1 MB.
 - Which of the notes that start together is kept, where each ends, and that notes which are left out
   never stand in the way of a shift. Those are compared with a slow model of the five rules.
 - That an exported lead comes back note for note, and that a refused or cancelled file changes nothing.
 - That Start from… or a tune puts away the song that it replaces, that an entry opens as it was, and
   that Undo and Redo leave the list alone.
 - Playing from a bar, the scrolling, and the warning that a shorter song cut the lead.
-- The drawing, the figures, the explanations, the controls, where a gesture puts its note and how it
-  trims those that it meets, undo and saving. `test/crash.mjs` kills Chromium just after a change,
-  and just after a song is put away.
+- The drawing, the figures, the explanations, the controls, how a note trims those that it lands on,
+  undo and saving. `test/crash.mjs` kills Chromium just after a change, and just after a song is put
+  away.
 
 These are **checked at run time**, when a song is read or changed: each stall has its own cloth, its
 notes fit in its loop, and the lead plays one note at a time and ends within the song. A saved song
