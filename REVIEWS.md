@@ -62,3 +62,52 @@ The built page was driven in Chromium. These showed nothing else:
 - Playing 32 bars at 180 bpm, with every stall ringing, while the clearance and the signal changed.
   No tone was sent late, though a few eighths were stretched by up to 0.11 s. Nothing was heard by
   ear, and no MIDI file came from a music program.
+
+## 2027-01-08, of c09aa43
+
+A second look at the same code, where the review above didn't look. **No new bug was found. The one
+above is still open:** its keys still panic and erase the E4.
+
+### For the owner to decide
+
+These were all seen, and go on from the list above. Undo mends each, but not after a reload.
+
+9. **A double click in a menu or the dialog goes through, and writes in the lead.** The first click
+   closes it, and the second lands in the market. At 1400 × 1000, a double click on Length's "16 bars"
+   turned Morning Market's B4 on 57–58 into A4 and B4. One on an earlier song opened it, and then
+   replaced its E5 on 52 with B5. The dialog's Open does it too, when the market is behind it.
+10. **A finger that means to scroll or zoom writes a note.** Where the main pointer is a mouse, as on
+    a laptop with a touch screen, the lead is chosen at first. A swipe up from A2 on eighth 2 scrolled
+    nothing, and cut Morning Market's E5 from 1–3 to 1. On a phone, a pinch writes once a part is chosen.
+11. **A drag that seems to do nothing can change other bars.** In Morning Market with the lead off,
+    drag Silk's D4 in bar 2 up one row. It snaps back to D4, but Silk's F4 becomes C4 in bar 5 and D4
+    in bar 7. Nothing says so.
+12. **Make up a tune doesn't keep the lead that it replaces,** and gives no notice. Open a tune…, just
+    above it, puts the song into Earlier songs. One press and a reload lose a lead written by hand.
+13. **One doubled strike in a file lengthens every later note of that pitch.** A file of five quarter
+    notes, whose first C4 is struck twice and let go once, gave C4 on 1–4, 9–16 and 25–160 for 1–2,
+    9–10 and 25–26. The song grew to the track's 20 bars. That follows from README.md's rules.
+14. **A waltz opens as 4/4 if an earlier track says 4/4.** With 4/4 in track 1, and 3/4 and the notes
+    in track 2, both at tick 0, it opens with no warning. README.md doesn't say that the earlier wins.
+
+### What was tried
+
+The built page was driven in Chromium, with its own mouse, key and touch events.
+
+- 150 random songs, at three widths and scrolled at random. The cloths and tails that were drawn, 841
+  captions, and where 1,347 drags and clicks left a note all matched a separate model. The exception
+  was one panic, on a stall's last note, which is the bug above.
+- 120 good MIDI files of both formats and eight resolutions, with loose timing, triplets, chords,
+  lyrics, controllers, pickups and short last bars. The lead, tempo, length and counts matched a model.
+- A phone, upright and on its side: taps, drags, a cancelled touch, ten earlier songs and long part
+  names. Forty parts by keyboard, Japanese typed into a name, and all 200 steps of Undo.
+- Going Back to the page, or waking a frozen tab, after another tab had changed the song. Closing a
+  tab just after a change, two crashes running, and a browser that blocks storage. Nothing was lost.
+- Eight minutes of Rush Hour, three of them in a hidden tab. It kept time, and stayed under 440 MB.
+  Six ringing stalls of four-note chords didn't clip.
+- Following the train round the song's end. At 1,100 pixels wide, an 8-bar song's last few eighths
+  are out of view and aren't followed. Drawing while 32 bars played stretched an eighth from 0.22 s
+  to 0.26 s, and to 0.54 s with the processor slowed four times.
+
+Still not tried: listening by ear, a file from a music program, a real phone, a screen reader, and
+any browser but Chromium.
