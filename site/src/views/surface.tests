@@ -1,11 +1,14 @@
 import json
-import test_tabs { BrowserTab, css }
+import test_tabs { BrowserTab, css, open_tab }
 import ../helpers {
   FakeSpeaker, drawn_awnings, drawn_lead, figures, g4, one_note_song, open_song, point_at,
-  saved_song, small_song, spot,
+  saved_song, small_song, spans, spot,
 }
+import ../music/examples { Example, morning_market }
+import ../music/notation { line, pitch }
+import ../music/pitches
 import ../sound/speaker { Speaker }
-import ../music/songs
+import ../music/songs { Song }
 
 with test_tabs, Speaker = FakeSpeaker {}
 
@@ -120,7 +123,7 @@ test "a shortened awning is stretched by its cloth's end, with the pointer or th
 test "a gesture ends when another tab changes the song under it" {
   tab = open_song(small_song)
   press_keys(tab, "up right right right right enter")
-  tab.store(each(:local, :unsent), "song", json.encode(songs.Song { ..small_song, lead: [] }))
+  tab.store(each(:local, :unsent), "song", json.encode(Song { ..small_song, lead: [] }))
   press_keys(tab, "right")
   expect drawn_lead(tab) == []
 }
@@ -130,4 +133,48 @@ test "writing in a lead that's switched off puts it back" {
   tab.click("Lead on the line")
   press_keys(tab, "up enter enter")
   expect tab.is_checked("Lead on the line") and drawn_lead(tab) == ["C5@0+1", "D5@2+2", "C5@4+3"]
+}
+
+// Drags in a straight line from each corner to the next, through every row and eighth on the way.
+// A corner is an eighth, counted from 1, and a pitch.
+fn glide(tab: BrowserTab, corners: [(Int, Str)]) {
+  point_at(tab, F64(corners[0].0) - 0.7, corners[0].1)
+  tab.pointer_down()
+  for i in 1..corners.size {
+    (from, to) = (corners[i - 1], corners[i])
+    (across, up) = (to.0 - from.0, pitch(to.1) - pitch(from.1))
+    moves = max(across.abs(), up.abs())
+    for move in 1..=moves {
+      eighth = from.0 + across * move / moves
+      point_at(tab, F64(eighth) - 0.7, pitches.name(pitch(from.1) + up * move / moves))
+    }
+  }
+
+  tab.pointer_up()
+}
+
+test "a part's last note is dragged across others, and harms none of them" {
+  set_time_limit(120s)
+  tab = open_tab("/")
+  glide(tab, [(59, "D5"), (29, "G4")])
+  others = morning_market.lead[..morning_market.lead.size - 1]
+  expect saved_song(tab).lead == (others + [g4(29, 32)]).sorted_by(note => note.start)
+  for label in ["As written", "Write Mangoes"] { tab.click(label) }
+
+  glide(tab, [(8, "C5"), (2, "G5")])
+  expect saved_song(tab).stalls[1].notes == line("G4 C5+G5 E5 G5 E5 C5 E5")
+}
+
+test "the keyboard takes a note across another, and leaves that one alone" {
+  tab = open_song(Example.empty.song())
+  for place in [(0.5, "C4"), (2.5, "E4"), (4.5, "G4")] { drag(tab, place, place) }
+
+  press_keys(tab, "enter up up left left left enter")
+  expect spans(saved_song(tab).lead) == "C4:1-1 A4:2-2 E4:3-3"
+}
+
+test "a note that covers two others on its way leaves them both" {
+  tab = open_song(Song { ..Example.empty.song(), lead: line("C4 . . . D4 E4 . . | G4 - . . C5") })
+  glide(tab, [(9, "G4"), (9, "A4"), (2, "A4")])
+  expect spans(saved_song(tab).lead) == "C4:1-1 A4:2-3 D4:5-5 E4:6-6 C5:13-13"
 }
