@@ -1,4 +1,5 @@
 import json
+import random
 import test_tabs { BrowserTab, css, open_tab }
 import ../helpers {
   FakeSpeaker, drawn_awnings, drawn_lead, figures, g4, one_note_song, open_song, point_at,
@@ -9,6 +10,7 @@ import ../music/notation { line, pitch }
 import ../music/pitches
 import ../sound/speaker { Speaker }
 import ../music/songs { Song }
+import ../music/stalls { Stall }
 
 with test_tabs, Speaker = FakeSpeaker {}
 
@@ -177,4 +179,36 @@ test "a note that covers two others on its way leaves them both" {
   tab = open_song(Song { ..Example.empty.song(), lead: line("C4 . . . D4 E4 . . | G4 - . . C5") })
   glide(tab, [(9, "G4"), (9, "A4"), (2, "A4")])
   expect spans(saved_song(tab).lead) == "C4:1-1 A4:2-3 D4:5-5 E4:6-6 C5:13-13"
+}
+
+// Drags by way of these places, and returns what that saved before it's undone.
+fn try_drag(tab: BrowserTab, from: (F64, Str), way: [(F64, Text)]) -> Song {
+  point_at(tab, from.0, from.1)
+  tab.pointer_down()
+  for (steps, name) in way { point_at(tab, steps, name) }
+
+  tab.pointer_up()
+  after = saved_song(tab)
+  tab.press("ctrl+z")
+  after
+}
+
+test "where a note is let go settles the result, whatever it passed on the way" {
+  set_time_limit(120s)
+  notes = line("E4 G4 E4 G4 . C4 - D4")
+  stall = Stall { ..small_song.stalls[0], bars: 1, notes, follows_chords: false }
+  before = Song { ..small_song, lead: notes, stalls: [stall] }
+  tab = open_tab("/")
+  tab.store(:unsent, "song", json.encode(before))
+  for label in ["As written", each("Write the lead", "Write Tea")] { tab.click(label) }
+
+  // They're the last note, the body and the end of the one before it, and an empty cell.
+  grips = [(7.3, "D4"), (5.3, "C4"), (6.8, "C4"), (4.5, "A4")]
+  var dice = random.new(1)
+  for turn in 0..12 {
+    way = List.filled_by(4, _ => (F64(dice.below(8)) + 0.5, pitches.name(64 + dice.below(4))))
+    from = grips[turn % grips.size]
+    expect try_drag(tab, from, way) == try_drag(tab, from, way[3..])
+    expect saved_song(tab) == before
+  }
 }
