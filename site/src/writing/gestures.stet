@@ -6,8 +6,9 @@ import ../music/songs { Song }
 import ../rules/arranging { Awning }
 import ./parts { Cell, Part }
 
-// `index` is the note's place in its loop, and `laid_out` is the repeat of it that was pressed.
-pub data Held { index: Size, laid_out: Note }
+// The note in hand, as it's written in its loop, and the repeat of it that was pressed. `index` is
+// its place in the loop at the press. It has another in a preview, so that's only used to erase it.
+pub data Held { index: Size, written: Note, laid_out: Note }
 
 pub type Grip = empty_cell | body(Held) | end(Held)
 
@@ -39,7 +40,8 @@ pub fn Gesture.new(
     else return Gesture { part, grip: :empty_cell, from: cell, to: cell }
 
   awning = drawn[found]
-  held = Held { index: part.written_place(song, found), laid_out: awning.written }
+  index = part.written_place(song, found)
+  held = Held { index, written: part.notes(song)[index], laid_out: awning.written }
   cloth = awning.heard() else awning.written
   is_at_end = is_at_edge and (cell.step == awning.written.end - 1 or cell.step == cloth.end - 1)
   Gesture { part, grip: if is_at_end { :end(held) } else { :body(held) }, from: cell, to: cell }
@@ -102,7 +104,7 @@ fn Gesture.drawn_note(self, song: Song) -> Note {
 }
 
 fn Gesture.moved_note(self, song: Song, held: Held) -> Note {
-  note = @part.notes(song)[held.index]
+  note = held.written
   start = @moved_start(song, held).step % @part.loop_steps(song)
 
   // A sideways move keeps the pitch as it was written, even if that's out of the key or the chord.
@@ -112,7 +114,7 @@ fn Gesture.moved_note(self, song: Song, held: Held) -> Note {
 
 // The note ends where it's let go, whether it was taken by its outline's end or by its cloth's.
 fn Gesture.stretched_note(self, song: Song, held: Held) -> Note {
-  note = @part.notes(song)[held.index]
+  note = held.written
   repeat_start = held.laid_out.start - note.start
   end = @to.step + 1 - repeat_start
   Note { ..note, end: end.clamp(note.start + 1, @part.loop_steps(song)) }
@@ -125,7 +127,7 @@ fn Gesture.moved_start(self, song: Song, held: Held) -> Cell {
   step = (held.laid_out.start + @to.step - @from.step).clamp(0, song.step_count() - 1)
   repeat_end = step - step % loop_steps + loop_steps
   Cell {
-    step: min(step, repeat_end - @part.notes(song)[held.index].length()),
+    step: min(step, repeat_end - held.written.length()),
     pitch: (held.laid_out.pitch + @to.pitch - @from.pitch).clamp(lowest, highest),
   }
 }
