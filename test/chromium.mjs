@@ -126,3 +126,26 @@ export async function openSite(site) {
 
   return start()
 }
+
+// The rest are run in the page.
+
+export function setSlider(label, value) {
+  const slider = document.querySelector(`[aria-label=${label}]`)
+  slider.value = value
+  slider.dispatchEvent(new Event("input", { bubbles: true }))
+}
+
+// Picks the first item of Start from… that begins with these words, and says whether there was one.
+export async function startFrom(words) {
+  const find = (selector, text) =>
+    [...document.querySelectorAll(selector)].find(it => it.textContent.trim().startsWith(text))
+
+  find("button", "Start from…").click()
+  for (let tries = 0; tries < 100 && !find("[role=menuitem]", words); tries++) {
+    await new Promise(resolve => setTimeout(resolve, 100))
+  }
+
+  const item = find("[role=menuitem]", words)
+  item?.click()
+  return item !== undefined
+}

@@ -3,18 +3,12 @@
 import assert from "node:assert/strict"
 import { after, test } from "node:test"
 import { setTimeout as sleep } from "node:timers/promises"
-import { openSite } from "./chromium.mjs"
+import { openSite, setSlider, startFrom } from "./chromium.mjs"
 
 const tab = await openSite(process.env.SITE)
 after(tab.close)
 
 const clearance = () => tab.run(() => document.querySelector("[aria-label=Clearance]").value)
-
-function setClearance(semitones) {
-  const slider = document.querySelector("[aria-label=Clearance]")
-  slider.value = semitones
-  slider.dispatchEvent(new Event("input", { bubbles: true }))
-}
 
 // What a crash took comes back a moment after the page opens.
 async function expectClearance(semitones) {
@@ -23,7 +17,7 @@ async function expectClearance(semitones) {
 }
 
 test("a change outlasts a browser that's killed a moment later", async () => {
-  await tab.run(setClearance, "11")
+  await tab.run(setSlider, "Clearance", "11")
 
   // Chromium waits at least five seconds before it puts local storage on disk.
   await sleep(3000)
@@ -31,23 +25,8 @@ test("a change outlasts a browser that's killed a moment later", async () => {
   await expectClearance("11")
 })
 
-// Picks the first item of Start from… that begins with these words, and says whether there was one.
-async function startFrom(words) {
-  const find = (selector, text) =>
-    [...document.querySelectorAll(selector)].find(it => it.textContent.trim().startsWith(text))
-
-  find("button", "Start from…").click()
-  for (let tries = 0; tries < 100 && !find("[role=menuitem]", words); tries++) {
-    await new Promise(resolve => setTimeout(resolve, 100))
-  }
-
-  const item = find("[role=menuitem]", words)
-  item?.click()
-  return item !== undefined
-}
-
 test("a song that was put away outlasts a browser that's killed a moment later", async () => {
-  await tab.run(setClearance, "9")
+  await tab.run(setSlider, "Clearance", "9")
   assert(await tab.run(startFrom, "Night Train"))
   await sleep(3000)
   await tab.crash()

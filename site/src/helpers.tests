@@ -5,6 +5,7 @@ import ./music/examples { Example }
 import ./music/notation { line, progression }
 import ./music/notes { Note }
 import ./music/pitches
+import ./music/shelves { Shelf }
 import ./music/songs { Song }
 import ./music/stalls { Bars, Stall }
 import ./rules/folding { Permits }
@@ -106,6 +107,27 @@ pub fn open_song(song: Song) -> BrowserTab {
   tab
 }
 
+pub fn choose(tab: BrowserTab, target: Str) {
+  tab.click("Start from…")
+  tab.click(target)
+}
+
+pub fn offer(tab: BrowserTab, bytes: [u8]) {
+  tab.add_file("tune.mid", "audio/midi", bytes)
+  tab.type(css("input[type=file]"), "tune.mid")
+}
+
+pub fn open_tune(tab: BrowserTab, bytes: [u8], first_bar: Str = "1") {
+  offer(tab, bytes)
+  tab.type("Start from bar", first_bar)
+  tab.click("Open")
+}
+
+pub fn earlier_songs(tab: BrowserTab) -> List<Song> {
+  saved = tab.stored(:unsent, "earlier_songs") else return []
+  json.decode_saved<Shelf>(saved).entries.map(entry => entry.song)
+}
+
 pub fn set_length(tab: BrowserTab, bars: Int) {
   tab.click("Length")
   tab.click(css("[role=option]", text: "{bars} bars"))
@@ -199,4 +221,10 @@ pub fn spot(tab: BrowserTab, steps: F64, pitch: Str) -> (F64, F64) {
 pub fn point_at(tab: BrowserTab, steps: F64, pitch: Str) {
   (x, y) = spot(tab, steps, pitch)
   tab.point_at(css("#market"), x, y)
+}
+
+pub fn click_at(tab: BrowserTab, steps: F64, pitch: Str) {
+  point_at(tab, steps, pitch)
+  tab.pointer_down()
+  tab.pointer_up()
 }

@@ -2,7 +2,7 @@ import json
 import random
 import test_tabs { BrowserTab, css, open_tab }
 import ../helpers {
-  FakeSpeaker, drawn_awnings, drawn_lead, figures, g4, one_note_song, open_song, point_at,
+  FakeSpeaker, click_at, drawn_awnings, drawn_lead, figures, g4, one_note_song, open_song, point_at,
   saved_song, small_song, spans, spot,
 }
 import ../music/examples { Example, morning_market }
@@ -169,7 +169,7 @@ test "a part's last note is dragged across others, and harms none of them" {
 
 test "the keyboard takes a note across another, and leaves that one alone" {
   tab = open_song(Example.empty.song())
-  for place in [(0.5, "C4"), (2.5, "E4"), (4.5, "G4")] { drag(tab, place, place) }
+  for (steps, name) in [(0.5, "C4"), (2.5, "E4"), (4.5, "G4")] { click_at(tab, steps, name) }
 
   press_keys(tab, "enter up up left left left enter")
   expect spans(saved_song(tab).lead) == "C4:1-1 A4:2-2 E4:3-3"

@@ -1,17 +1,12 @@
 import json
 import test_tabs { BrowserTab, css, open_blank_tab, open_tab, wait }
-import ../helpers { full_song, open_song, saved_song, small_song }
+import ../helpers { choose, full_song, open_song, saved_song, small_song }
 import ../music/examples { Example }
 import ../music/shelves { Shelf }
 
 with test_tabs
 
 const entry = ".earlier [role=menuitem]"
-
-fn choose(tab: BrowserTab, target: Str) {
-  tab.click("Start from…")
-  tab.click(target)
-}
 
 // The top entry is at place 1.
 fn choose_entry(tab: BrowserTab, place: Int) { choose(tab, css("{entry}:nth-of-type({place})")) }

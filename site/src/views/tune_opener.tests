@@ -1,29 +1,11 @@
-import json
 import test_tabs { BrowserTab, css, open_tab }
-import ../helpers { drawn_lead, figures, saved_song }
+import ../helpers { drawn_lead, earlier_songs, figures, offer, open_tune, saved_song }
 import ../music/examples { Example, morning_market }
 import ../music/notation { line }
-import ../music/shelves { Shelf }
 import ../music/songs { Song }
 import ../tunes/samples { band, cluttered_run, meters, note, one_track, plain_run, played, run }
 
 with test_tabs
-
-fn offer(tab: BrowserTab, bytes: [u8]) {
-  tab.add_file("tune.mid", "audio/midi", bytes)
-  tab.type(css("input[type=file]"), "tune.mid")
-}
-
-fn open_tune(tab: BrowserTab, bytes: [u8], first_bar: Str = "1") {
-  offer(tab, bytes)
-  tab.type("Start from bar", first_bar)
-  tab.click("Open")
-}
-
-fn earlier_songs(tab: BrowserTab) -> List<Song> {
-  saved = tab.stored(:unsent, "earlier_songs") else return []
-  json.decode_saved<Shelf>(saved).entries.map(entry => entry.song)
-}
 
 // Its song is one that would be put away, and it has a step to undo and one to redo.
 fn open_worked_song() -> BrowserTab {
