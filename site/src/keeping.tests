@@ -1,10 +1,15 @@
 // Start from… and opening a tune replace the song, and mustn't cost anyone their saved work.
+import json
+import random
 import test_tabs { BrowserTab, css, open_tab }
-import ./helpers { FakeSpeaker, choose, click_at, drawn_lead, earlier_songs, open_tune, saved_song }
-import ./music/examples { morning_market }
+import ./helpers {
+  FakeSpeaker, choose, click_at, drawn_lead, earlier_songs, open_song, open_tune, saved_song,
+  small_song,
+}
+import ./music/examples { Example, morning_market }
 import ./music/songs { Song }
 import ./sound/speaker { Speaker }
-import ./tunes/samples { plain_run }
+import ./tunes/samples { note, one_track, plain_run }
 import ./views/tools { no_room }
 
 with test_tabs, Speaker = FakeSpeaker {}
@@ -30,5 +35,64 @@ test "with no room, a change that couldn't be saved doesn't let the saved song b
 
   expect saved_song(tab) == at_91 and earlier_songs(tab) == [] and drawn_lead(tab) == lead
   tab.reload()
-  expect tab.value("Tempo") == "91" and drawn_lead(tab) == lead.filter(note => note != "G4@28+1")
+  expect tab.value("Tempo") == "91" and drawn_lead(tab) == lead.filter(it => it != "G4@28+1")
+}
+
+// This is the song that a reload would open.
+fn stored_song(tab: BrowserTab) -> Song {
+  text = tab.stored(:unsent, "song") else tab.stored(:local, "song") else return morning_market
+  json.decode_saved<Song>(text)
+}
+
+// The songs below are told apart by their tempo and the number of notes in their lead.
+fn mark(song: Song) -> (Text, Int) { ("{song.tempo}", song.lead.size) }
+
+fn mark_on_screen(tab: BrowserTab) -> (Text, Int) {
+  (tab.value("Tempo"), tab.count(css(".lead-note")))
+}
+
+type Replacement = example | earlier_song | tune
+
+fn replace_song(tab: BrowserTab, replacement: Replacement, variety: Size) {
+  match replacement {
+    :example => choose(tab, Example.all[variety].title)
+    :earlier_song => {
+      tab.click("Start from…")
+      last = css(".earlier [role=menuitem]:last-child")
+      if tab.count(last) > 0 { tab.click(last) } else { tab.press("escape") }
+    }
+    :tune => {
+      notes = List.filled_by(3 + variety, beat => note("C4", 480 * beat, 480 * beat + 240))
+      open_tune(tab, one_track(notes.flat_map(events => events)))
+      if tab.is_visible("Cancel") { tab.click("Cancel") }
+    }
+  }
+}
+
+test "whenever the storage fills or empties, no saved song is replaced without being kept" {
+  set_time_limit(120s)
+  tab = open_song(small_song)
+  var dice = random.new(each(1, 2, 3)), is_full = true
+  for turn in 0..30 {
+    tab.set_storage_full(is_full)
+    match dice.below(6) {
+      0 | 1 | 2 => tab.type("Tempo", "{140 + turn}")
+      3 => for _ in 0..=dice.below(2) { tab.press("ctrl+z") }
+      4 => tab.reload()
+      else => {}
+    }
+
+    if dice.below(3) == 0 { is_full = not is_full }
+    tab.set_storage_full(is_full)
+    (open, saved, listed) = (mark_on_screen(tab), stored_song(tab), earlier_songs(tab))
+    replace_song(tab, Replacement.all[dice.below(3)], dice.below(4))
+    if mark_on_screen(tab) == open {
+      expect stored_song(tab) == saved and earlier_songs(tab) == listed
+      continue
+    }
+
+    // If the open song had changes that weren't saved, it's enough to keep it with those.
+    is_kept = earlier_songs(tab).any(song => song == saved or mark(song) == open)
+    expect is_kept or Example.all.any(example => example.song() == saved)
+  }
 }
