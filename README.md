@@ -184,8 +184,11 @@ Where a file leaves room for doubt:
   any other choice, and can be undone. Undo and Redo never change the list.
 - The ten newest come first. If you choose the oldest of ten, and the song that it replaces is new to
   the list, the oldest opens but leaves the list. It goes back on when it's next replaced.
-- If the browser has no room to put a saved song away, **Start from…** says so and leaves it open.
-  Where even the open song can't be saved, the page warns of that, and the list lasts until a reload.
+- If the browser has no room to put a song away, **Start from…** says so, and leaves both the open
+  song and the saved one alone. Those two differ once a change couldn't be saved. Then the open one
+  is put away, or the saved one if the open one wouldn't be.
+- A browser that has saved no song, or only a built-in one, is never refused. If it can't save, the
+  page warns of that, and the list lasts until a reload.
 
 ## What's proved, and what's only tested
 

@@ -30,7 +30,7 @@ test "with no room, a change that couldn't be saved doesn't let the saved song b
     choose(tab, "An empty street")
   } else {
     open_tune(tab, plain_run())
-    expect tab.texts(css("dialog [role=alert]")) == [no_room]
+    expect tab.texts(css("dialog .alert")) == [no_room]
   }
 
   expect saved_song(tab) == at_91 and earlier_songs(tab) == [] and drawn_lead(tab) == lead

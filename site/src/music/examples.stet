@@ -20,6 +20,8 @@ pub fn Example.song(self) -> Song {
   }
 }
 
+pub fn is_built_in(song: Song) -> Bool { Example.all.any(example => example.song() == song) }
+
 pub const morning_market = Song {
   tempo: 104,
   progression: progression("Cmaj Gmaj Amin Emin Fmaj Cmaj Dmin7 Gmaj"),

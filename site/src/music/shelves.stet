@@ -45,7 +45,7 @@ pub fn Shelf.put_away(edit self, song: Song, now: Moment) -> ignorable Bool {
     }
   }
 
-  if Example.all.any(example => example.song() == song) { return false }
+  if examples.is_built_in(song) { return false }
   if @entries.find_where(entry => entry.song == song) is some(place) { _ = @entries.remove(place) }
   @entries.truncate(max_entries - 1)
   @entries.insert(0, Entry { song, put_away_at: now })

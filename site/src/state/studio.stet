@@ -1,4 +1,6 @@
 // The song that's open, and all that follows from it. Each change is saved, and can be undone.
+import json
+import page
 import storage
 import extra/undo { History }
 import ../music/examples
@@ -11,12 +13,14 @@ import ../writing/gestures { Gesture }
 // A control that makes a burst of changes, which are undone together.
 pub type Dial = clearance | tempo | name(stall: Size)
 
+const song_key = "song"
+
 // Earlier builds saved the song here, where a crash could take it. It's only ever read.
 live saved_earlier =
-  storage.slot("song", examples.morning_market, on.outside_change: forget_history())
+  storage.slot(song_key, examples.morning_market, on.outside_change: forget_history())
 
 live saved =
-  storage.slot("song", @saved_earlier.value, area: :unsent, on.outside_change: forget_history())
+  storage.slot(song_key, @saved_earlier.value, area: :unsent, on.outside_change: forget_history())
 
 pub live is_unreadable =
   @saved.is_unreadable or @saved.found is none and @saved_earlier.is_unreadable
@@ -61,17 +65,29 @@ pub fn change(make_change: fn(edit Song), dial: Dial? = none) {
 // Opens another song, and puts away the one that it replaces. Returns false, and changes nothing,
 // if there's no room to. Otherwise a smaller song could still be saved over the only copy.
 pub fn start_from(next: Song) -> Bool {
-  (replaced, now) = (copy @saved.value, Clock.now())
+  (open, stored, now) = (copy @saved.value, stored_song(), Clock.now())
+
+  // After a failed save the two differ, and the stored one may need keeping if the open one won't.
+  replaced = if examples.is_built_in(open) { stored } else { open }
   (before, needs_keeping) = @shelf.change(it => (copy it, it.put_away(replaced, now)))
 
-  // A browser that can't save even the open song goes on without saving.
-  if needs_keeping and @shelf.has_failed and not @saved.has_failed {
+  // A browser that has saved nobody's work has none to lose, and goes on without saving.
+  if needs_keeping and @shelf.has_failed and not examples.is_built_in(stored) {
     @shelf.set(before)
     return false
   }
 
   change(it => it = copy next)
   true
+}
+
+// Returns the song that a reload would open. A slot can't say, as it holds what it failed to save.
+fn stored_song() -> Song {
+  stored_in(:unsent) else stored_in(:local) else examples.morning_market
+}
+
+fn stored_in(area: page.StorageArea) -> Song? {
+  json.try_decode<Song>(try Storage.get(area, song_key))
 }
 
 // The next change is a step of its own, even if it's made with the same dial.
