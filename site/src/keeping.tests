@@ -4,12 +4,13 @@ import random
 import test_tabs { BrowserTab, css, open_tab }
 import ./helpers {
   FakeSpeaker, choose, click_at, drawn_lead, earlier_songs, open_song, open_tune, saved_song,
-  small_song,
+  small_song, spans,
 }
 import ./music/examples { Example, morning_market }
+import ./music/notation { line }
 import ./music/songs { Song }
 import ./sound/speaker { Speaker }
-import ./tunes/samples { note, one_track, plain_run }
+import ./tunes/samples { keystroke, note, one_track, plain_run }
 import ./views/tools { no_room }
 
 with test_tabs, Speaker = FakeSpeaker {}
@@ -95,4 +96,56 @@ test "whenever the storage fills or empties, no saved song is replaced without b
     is_kept = earlier_songs(tab).any(song => song == saved or mark(song) == open)
     expect is_kept or Example.all.any(example => example.song() == saved)
   }
+}
+
+// Each of its twelve bars starts with a half note, and they rise by semitones from C4.
+fn rising_file() -> List<u8> {
+  notes = List.filled_by(12, bar => keystroke(60 + bar, 1920 * bar, 1920 * bar + 960))
+  one_track(notes.flat_map(events => events))
+}
+
+test "tries at a tune take no place in Earlier songs, until one is changed or started from" {
+  set_time_limit(120s)
+  tab = open_tab("/")
+  tab.type("Tempo", "91")
+  choose(tab, "Night Train")
+  for bar in 1..=12 { open_tune(tab, rising_file(), first_bar: "{bar}") }
+
+  expect spans(saved_song(tab).lead) == "B4:1-4" and earlier_songs(tab) == [at_91]
+  tab.click("Undo")
+  expect spans(saved_song(tab).lead) == "B♭4:1-4 B4:9-12"
+  tab.click("Redo")
+  expect spans(saved_song(tab).lead) == "B4:1-4"
+
+  tab.type("Tempo", "90")
+  changed = saved_song(tab)
+  open_tune(tab, rising_file())
+  expect earlier_songs(tab) == [changed, at_91] and changed.tempo == 90
+  tried = saved_song(tab)
+  choose(tab, "An empty street")
+  expect earlier_songs(tab) == [tried, changed, at_91] and tried.lead.size == 12
+}
+
+test "a song of one's own is put away, though the last tune happened to leave it as it was" {
+  mine = Song { ..small_song, lead: line("B4 - - -") }
+  tab = open_song(mine)
+  for bar in ["12", "1"] { open_tune(tab, rising_file(), first_bar: bar) }
+
+  expect earlier_songs(tab) == [mine]
+}
+
+test "tries at a tune need no room, but work that was saved after one does" {
+  set_time_limit(120s)
+  tab = open_song(small_song)
+  open_tune(tab, rising_file())
+  tab.set_storage_full(true)
+  for bar in ["10", "11", "12"] { open_tune(tab, rising_file(), first_bar: bar) }
+
+  expect drawn_lead(tab) == ["B4@0+4"] and earlier_songs(tab) == [small_song]
+  tab.set_storage_full(false)
+  tab.type("Tempo", "90")
+  tab.set_storage_full(true)
+  tab.press("ctrl+z")
+  open_tune(tab, rising_file())
+  expect tab.texts(css("dialog .alert")) == [no_room] and saved_song(tab).tempo == 90
 }
