@@ -149,3 +149,36 @@ test "tries at a tune need no room, but work that was saved after one does" {
   open_tune(tab, rising_file())
   expect tab.texts(css("dialog .alert")) == [no_room] and saved_song(tab).tempo == 90
 }
+
+type Move = tune | tempo | undo | redo | example
+
+test "Earlier songs has all that was replaced, but for a try that another tune replaced" {
+  set_time_limit(120s)
+  tab = open_song(small_song)
+  tab.type("Tempo", "60")
+  var dice = random.new(1), listed = List<Song>(), last_try: Song? = none
+  for turn in 0..40 {
+    before = saved_song(tab)
+    move = if dice.below(3) == 0 { Move.tune } else { Move.all[dice.below(Move.all.size)] }
+    match move {
+      :tune => replace_song(tab, :tune, dice.below(3))
+      :tempo => tab.type("Tempo", "{140 + turn}")
+      :undo => tab.press("ctrl+z")
+      :redo => tab.press("ctrl+shift+z")
+      :example => replace_song(tab, :example, turn % 4)
+    }
+
+    is_tune = move == :tune
+    if (is_tune or move == :example) and saved_song(tab) != before {
+      is_try = is_tune and before == last_try
+      if not is_try and Example.all.all(example => example.song() != before) {
+        listed = [before] + listed.filter(song => song != before)
+        listed.truncate(10)
+      }
+
+      if is_tune { last_try = saved_song(tab) }
+    }
+
+    expect earlier_songs(tab) == listed
+  }
+}
