@@ -134,7 +134,8 @@ melody's note short. Give the melody a track or a channel of its own first.
   chords and the clearance stay.
 - The page says how many of the part's notes it took, how many it left out, and any octave shift.
 - It's one step to undo. The song as it was goes into Earlier songs, just as with Start from…,
-  including when there's no room.
+  including when there's no room. But a song that's exactly as the last opened tune left it is only
+  a *try*, and another tune replaces it without putting it away. A reload forgets which that was.
 - A file is refused, with the reason, if it's over 1 MB, damaged, not such MIDI, not timed in beats,
   or has other bar lengths. So is a choice that leaves no notes, or that no octave shift fits.
 
@@ -153,7 +154,8 @@ Where a file leaves room for doubt:
   bends are ignored.
 - A part has its track's name, or else its number, and its channel too if the track has several.
 - Unknown chunks, padding at the file's end and a track with no closing event aren't damage.
-- A tune that leaves the song just as it was makes no step to undo, and puts nothing away.
+- A tune that leaves the song just as it was makes no step to undo, and puts nothing away. So it
+  doesn't count as the last tune, or a song of your own could be taken for a try, and lost.
 
 ### Sound
 
@@ -177,7 +179,8 @@ Where a file leaves room for doubt:
 ### Earlier songs
 
 - Whenever **Start from…** or a tune replaces a song, that song goes to the top of **Earlier songs**,
-  in that menu, with its stalls' names and the date and time. An empty list isn't shown.
+  in that menu, with its stalls' names and the date and time. The exception is a try that another
+  tune replaces. An empty list isn't shown.
 - The list keeps the ten newest, and outlasts a reload or a crash. A song that's just the same as one
   of the menu's built-in choices isn't listed. None is listed twice: it moves to the top.
 - Choosing an entry opens it exactly as it was, and it stays listed. That replaces the open song like

@@ -73,7 +73,7 @@ fn replace_song(tab: BrowserTab, replacement: Replacement, variety: Size) {
 test "whenever the storage fills or empties, no saved song is replaced without being kept" {
   set_time_limit(120s)
   tab = open_song(small_song)
-  var dice = random.new(each(1, 2, 3)), is_full = true
+  var dice = random.new(each(1, 2, 3)), is_full = true, tries = List<(Text, Int)>()
   for turn in 0..30 {
     tab.set_storage_full(is_full)
     match dice.below(6) {
@@ -86,7 +86,8 @@ test "whenever the storage fills or empties, no saved song is replaced without b
     if dice.below(3) == 0 { is_full = not is_full }
     tab.set_storage_full(is_full)
     (open, saved, listed) = (mark_on_screen(tab), stored_song(tab), earlier_songs(tab))
-    replace_song(tab, Replacement.all[dice.below(3)], dice.below(4))
+    replacement = Replacement.all[dice.below(3)]
+    replace_song(tab, replacement, dice.below(4))
     if mark_on_screen(tab) == open {
       expect stored_song(tab) == saved and earlier_songs(tab) == listed
       continue
@@ -94,7 +95,9 @@ test "whenever the storage fills or empties, no saved song is replaced without b
 
     // If the open song had changes that weren't saved, it's enough to keep it with those.
     is_kept = earlier_songs(tab).any(song => song == saved or mark(song) == open)
-    expect is_kept or Example.all.any(example => example.song() == saved)
+    is_only_a_try = replacement == :tune and tries.has(mark(saved))
+    expect is_kept or is_only_a_try or Example.all.any(example => example.song() == saved)
+    if replacement == :tune { tries.push(mark_on_screen(tab)) }
   }
 }
 

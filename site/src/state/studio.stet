@@ -13,6 +13,10 @@ import ../writing/gestures { Gesture }
 // A control that makes a burst of changes, which are undone together.
 pub type Dial = clearance | tempo | name(stall: Size)
 
+// The song as a tune left it. If that couldn't be saved, the storage still has the one from before,
+// which was put away then if it needed to be.
+data Try { song: Song, stored_before: Song }
+
 const song_key = "song"
 
 // Earlier builds saved the song here, where a crash could take it. It's only ever read.
@@ -31,6 +35,7 @@ pub live earlier_songs = @shelf.value.entries
 
 var history = History<Song>.new(max_steps: 200)
 var last_dial: Dial? = none
+var last_try: Try? = none
 
 pub var version = Version.making_way
 
@@ -65,10 +70,30 @@ pub fn change(make_change: fn(edit Song), dial: Dial? = none) {
 // Opens another song, and puts away the one that it replaces. Returns false, and changes nothing,
 // if there's no room to. Otherwise a smaller song could still be saved over the only copy.
 pub fn start_from(next: Song) -> Bool {
-  (open, stored, now) = (copy @saved.value, stored_song(), Clock.now())
+  if not put_song_away(none) { return false }
+  change(it => it = copy next)
+  true
+}
 
+// Does the same for a song that has had a tune laid in it, but doesn't put away the last try.
+pub fn try_tune(next: Song) -> Bool {
+  // Nothing is put away here, so this may be the only copy of someone's work, and isn't a try.
+  if next == @saved.value { return true }
+
+  if not put_song_away(@last_try) { return false }
+  @last_try = Try { song: next, stored_before: stored_song() }
+  change(it => it = copy next)
+  true
+}
+
+// Returns false if there's no room, and the song has to stay open.
+fn put_song_away(spare: Try?) -> Bool {
   // After a failed save the two differ, and the stored one may need keeping if the open one won't.
-  replaced = if examples.is_built_in(open) { stored } else { open }
+  (open, stored) = (copy @saved.value, stored_song())
+  is_open_spare = examples.is_built_in(open) or open == spare?.song
+  if is_open_spare and (stored == spare?.song or stored == spare?.stored_before) { return true }
+
+  (replaced, now) = (if is_open_spare { stored } else { open }, Clock.now())
   (before, needs_keeping) = @shelf.change(it => (copy it, it.put_away(replaced, now)))
 
   // A browser that has saved nobody's work has none to lose, and goes on without saving.
@@ -77,7 +102,6 @@ pub fn start_from(next: Song) -> Bool {
     return false
   }
 
-  change(it => it = copy next)
   true
 }
 

@@ -59,8 +59,7 @@ view PartDialog(file: MidiFile) {
       return
     }
 
-    song = tune.laid_in(studio.song)
-    if song != studio.song and not studio.start_from(song) {
+    if not studio.try_tune(tune.laid_in(studio.song)) {
       @problem = no_room
       return
     }
