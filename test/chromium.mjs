@@ -94,8 +94,19 @@ async function openTab({ messages, send }, url) {
     await load()
   }
 
+  // `count` is 2 for the second half of a double click.
+  async function click({ x, y }, count = 1) {
+    for (const type of ["mouseMoved", "mousePressed", "mouseReleased"]) {
+      const press = type === "mouseMoved" ? {} : { button: "left", clickCount: count }
+      await send("Input.dispatchMouseEvent", { type, x, y, ...press }, sessionId)
+    }
+  }
+
+  const resize = (width, height) =>
+    send("Emulation.setDeviceMetricsOverride", { width, height, deviceScaleFactor: 1, mobile: false }, sessionId)
+
   await load()
-  return { forget, load, run }
+  return { click, forget, load, resize, run }
 }
 
 export async function openSite(site) {

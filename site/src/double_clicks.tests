@@ -1,7 +1,7 @@
 // When a click closes a menu, a list or the dialog, a second one does nothing to what lay behind.
 import test_tabs { BrowserTab, css, open_tab, wait }
 import ./helpers { FakeSpeaker, choose, click_at, g4, offer, point_at, saved_song, spans }
-import ./music/examples { morning_market }
+import ./music/examples { Example, morning_market }
 import ./music/songs { Song }
 import ./sound/speaker { Speaker }
 import ./tunes/samples { one_track, played }
@@ -48,4 +48,25 @@ test "clicks that begin in the market all count, however soon after a menu has c
   expect saved_song(tab).lead == [g4(29, 29)]
   tab.click("Undo")
   expect saved_song(tab).lead == [g4(29, 29), g4(31, 31)]
+}
+
+test "a double tap on a choice does only what one tap does, though the finger strays a little" {
+  set_time_limit(120s)
+  (menu, choice, expected) = each(
+    ("Start from…", "Night Train", Example.night.song()),
+    ("Length", "16 bars", morning_market.with_length(16)),
+  )
+  tab = open_window()
+  tab.tap(menu)
+  (item, main) = (tab.bounding_box(css("button", text: choice)), tab.bounding_box(css("main")))
+
+  // The Tempo slider is behind the first of them there, and the market is behind the second.
+  (x, y) = (item.x - main.x + 10.0, item.y - main.y + item.height / 2.0)
+  for stray in [0.0, 10.0] {
+    tab.finger_down(css("main"), x + stray, y)
+    tab.finger_up()
+    wait(100ms)
+  }
+
+  expect saved_song(tab) == expected
 }
