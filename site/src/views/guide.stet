@@ -34,7 +34,7 @@ pub view Guide() {
       <p>
         "“Open a tune…” takes the lead from a MIDI file. It goes onto eighths, one note at a time, "
         "so it loses sixteenths and triplets, and needs a track or a channel to itself. "
-        "Your song goes into Earlier songs, unless it’s just as the last tune left it."
+        "The song that it replaces is kept, unless that’s just as the last tune left it."
       </p>
       <p>
         "A dotted outline is where a folded note was written. "
