@@ -172,6 +172,11 @@ Where a file leaves room for doubt:
 
 - A note that's drawn inside a longer one takes its tail. That goes for a lead that's switched off
   too, whose notes can't be seen until the press puts it back.
+- When a click or a tap closes **Start from…**, **Length** or the tune's dialog, by a choice or from
+  outside, the second half of a double click does nothing to what lay behind. That's a press on the
+  same spot within half a second, or a later one that the system still counts as double, which may
+  sound a note but writes none. The browser's own drop-down lists, such as a bar's chord, aren't
+  covered, since the page isn't told where those were clicked.
 - Undo is forgotten at a reload, and when another tab changes the song.
 - A saved song in which two stalls share a cloth can't be read, unless it was saved before cloths
   were checked. Then its stalls are dyed afresh.

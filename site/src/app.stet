@@ -11,6 +11,7 @@ import ./views/controls { SignalBox }
 import ./views/guide { Guide }
 import ./views/market { Market }
 import ./views/pens { PenRack }
+import ./views/shield { Shield }
 import ./views/tally { TallyBoard }
 import ./views/tools { SongTools }
 import ./views/train { Siding }
@@ -22,7 +23,7 @@ claim never uses Speaker.start except [player.sound_only, player.audition]
 claim never uses Speaker.silence except [player.silence]
 
 view Page() {
-  <main class="dark" on.keydown={commands.press(event)}>
+  <main class="dark" on.keydown={commands.press(event)} on.mousedown={shield.press(event)} on.pointerup={shield.release(event)}>
     <header class="masthead">
       <hgroup>
         <h1>"Make Way for the " <em>"Melody"</em></h1>
@@ -44,6 +45,7 @@ view Page() {
     <TallyBoard/>
     <Booths/>
     <Guide/>
+    <Shield/>
     <ToastList/>
     <Tooltips/>
   </main>
