@@ -212,3 +212,29 @@ test "where a note is let go settles the result, whatever it passed on the way" 
     expect saved_song(tab) == before
   }
 }
+
+test "a note that's nudged, and snaps back, changes no bar and leaves no step to undo" {
+  tab = open_tab("/")
+  for label in ["Lead on the line", "Write Silk"] { tab.click(label) }
+
+  if each(true, false) {
+    glide(tab, [(12, "D4"), (12, "E♭4")])
+  } else {
+    press_keys(tab, "up" + " down".repeat(10) + " right".repeat(8) + " enter up enter")
+  }
+
+  expect saved_song(tab) == Song { ..morning_market, has_lead: false }
+  tab.click("Undo")
+  expect tab.is_checked("Lead on the line") and tab.is_disabled("Undo")
+}
+
+test "a note that snaps back to its pitch, but later in its bar, moves as if it were dragged level" {
+  tab = open_tab("/")
+  for label in ["Lead on the line", "Write Mangoes"] { tab.click(label) }
+
+  glide(tab, [(11, "D5"), (12, "E♭5")])
+  song = saved_song(tab)
+  expect song.stalls[1].notes == line("G4 C5 . E5+G5 E5 C5 E5 C5")
+  played = spans(song.stalls[1].lay_out(song.progression))
+  expect ["E5:4-4", "D5:12-12", "F5:36-36", "F5:52-52"].all(note => played.contains(note))
+}

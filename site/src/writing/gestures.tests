@@ -186,3 +186,8 @@ test "a new note trims one at its pitch, though only one of them reaches the cut
   expect drag(twelve_bars, :stall(0), [at(39, "G4"), at(33, "G4")]).stalls[0].notes
     == [g4(29, 33), g4(34, 40)]
 }
+
+test "a shortened awning that's nudged by its cloth's end is shortened in no other bar" {
+  before = one_note_song(g4(9, 16), [g4(15, 16)], bars: 16)
+  expect drag(before, :stall(0), [at(13, "G4"), at(13, "A♭4")], is_at_edge: true) == before
+}
