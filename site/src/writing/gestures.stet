@@ -69,10 +69,24 @@ pub fn Gesture.apply(self, song: Song) -> Song {
 
   claim if @note(song) is some(note) { @part.notes(result).has(note) }
 
+  // A note that's let go on the eighth where it was taken, at the pitch that it had, changes
+  // nothing.
+  claim if @grip is :body(held) | :end(held) and is_note_of(held, @part, song) {
+    is_put_back = @has_moved and @to.step == @from.step and @pitch(song) == held.laid_out.pitch
+    if is_put_back { result == song }
+  }
+
   var changed = copy song
   if @grip is :body(held) | :end(held) { @part.erase(edit changed, held.index) }
   if @note(song) is some(note) { @part.write(edit changed, note) }
   changed
+}
+
+// It's one of the part's notes, and was pressed in one of its repeats.
+spec fn is_note_of(held: Held, part: Part, song: Song) -> Bool {
+  part.notes(song).get(held.index) == held.written
+    and held.laid_out.start < song.step_count()
+    and held.laid_out.start % part.loop_steps(song) == held.written.start
 }
 
 // Writing the lead leaves every stall's loop as it was, to be restored when the lead goes. Writing

@@ -191,3 +191,61 @@ test "a shortened awning that's nudged by its cloth's end is shortened in no oth
   before = one_note_song(g4(9, 16), [g4(15, 16)], bars: 16)
   expect drag(before, :stall(0), [at(13, "G4"), at(13, "A♭4")], is_at_edge: true) == before
 }
+
+// These fit in a loop of one bar, and are so close that they often overlap, in any order.
+data Scribble {
+  start: Int where 0 <= it < 8,
+  end: Int where 0 < it <= 8,
+  pitch: Int where 60 <= it <= 65,
+} where start < end
+
+type Scribbles = List<Scribble> where 1 <= it.size <= 4
+type Nudge = Int where -2 <= it <= 2
+
+fn Scribble.note(self) -> Note { Note { start: @start, end: @end, pitch: @pitch } }
+
+test "a note that's put back where it was changes nothing, however it's held or folded" (
+  progression: Progression,
+  bars: Bars,
+  scribbles: Scribbles,
+  crowding: Scribble,
+  pressed: u8,
+  is_at_edge: Bool,
+  rows: Nudge,
+) {
+  stall = Stall { ..song.stalls[0], bars, notes: scribbles.map(it => it.note()) }
+  before = Song { ..song, progression, lead: [crowding.note()], stalls: [stall] }
+  awnings = arranging.awnings(before, stall)
+  aimed_at = awnings[pressed % awnings.size]
+  cloth = aimed_at.heard() else aimed_at.written
+  from = Cell { step: cloth.end - 1, pitch: cloth.pitch }
+  taken = awnings[find_awning(awnings, from) else panic("it's on an awning")].written
+  snaps_back = chords.at(progression, taken.start).nearest(taken.pitch + rows) == taken.pitch
+  to = if snaps_back { Cell { ..from, pitch: from.pitch + rows } } else { from }
+  expect drag(before, :stall(0), [from, at(0, "C2"), to], is_at_edge: is_at_edge) == before
+}
+
+test "a note that lands in its own bar on the pitch that it had there keeps its pitch in every bar" (
+  progression: Progression,
+  bars: Bars,
+  scribble: Scribble,
+  pressed: u8,
+  eighth: u8,
+  rows: Nudge,
+) {
+  stall = Stall { ..song.stalls[0], bars, notes: [scribble.note()] }
+  before = stall.lay_out(progression)
+  repeat = pressed % before.size
+  from = Cell { step: before[repeat].start, pitch: before[repeat].pitch }
+  to = Cell { step: from.step - scribble.start + eighth % steps_per_bar, pitch: from.pitch + rows }
+  moved = drag(Song { ..song, progression, lead: [], stalls: [stall] }, :stall(0), [
+    from,
+    at(0, "C2"),
+    to,
+  ])
+  after = moved.stalls[0].lay_out(progression)
+  expect after[repeat].pitch == chords.at(progression, to.step).nearest(to.pitch)
+  if after[repeat].pitch == from.pitch {
+    expect after.map(note => note.pitch) == before.map(note => note.pitch)
+  }
+}
