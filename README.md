@@ -17,7 +17,8 @@ It's written in Stet, whose pages are experimental. It has been tried only in Ch
   slider sets how much room the lead gets. Point at an awning to read what it does, and why.
 - Choose a part beside **Write**. Drag to draw, move or stretch a note, and click one to erase it.
   A shortened awning is stretched by the end of its cloth or of its outline, and the written note
-  ends where you let go. The keyboard can do the same, as the guide at the foot of the page says.
+  ends where you let go, unless that's the eighth that you took it by. The keyboard can do the same,
+  as the guide at the foot of the page says.
 - A song is 8 to 32 bars of eighth notes from C2 to C6, with a chord over each bar and up to six
   stalls. A stall's booth sets its sound, the length of its loop and the changes that it permits.
   A shorter loop loses its later bars, and the page warns if that costs any notes.
@@ -172,6 +173,9 @@ Where a file leaves room for doubt:
 
 - A note that's drawn inside a longer one takes its tail. That goes for a lead that's switched off
   too, whose notes can't be seen until the press puts it back.
+- A note that lands in the same bar, on the pitch that it had there before any folding, keeps its
+  pitch in every bar, just as if it had been dragged level. If it hasn't moved in time either,
+  nothing changes, and there's no step to undo.
 - When a click or a tap closes **Start from…**, **Length** or the tune's dialog, by a choice or from
   outside, the second half of a double click does nothing to what lay behind. That's a press on the
   same spot within half a second, or a later one that the system still counts as double, which may

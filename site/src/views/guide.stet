@@ -24,6 +24,7 @@ pub view Guide() {
         "Choose a part beside “Write”, and draw in the market. "
         "A stall is a loop, so a note that you draw in one repeat shows up in them all. "
         "If it follows the chords, each note takes the nearest note of its bar’s chord. "
+        "One that you drag, and that snaps back in its own bar, keeps its pitch in every bar. "
         "Press a bar’s number to play from there."
       </p>
       <p>

@@ -1,13 +1,13 @@
 // A gesture is one press, drag and release. It's applied afresh to the song as it was at the press,
 // so a note that's dragged across others leaves them as they were.
-import ../music/notes { Note }
+import ../music/notes { Note, steps_per_bar }
 import ../music/pitches { highest, lowest }
 import ../music/songs { Song }
 import ../rules/arranging { Awning }
 import ./parts { Cell, Part }
 
 // The note in hand, as it's written in its loop, and the repeat of it that was pressed. `index` is
-// its place in the loop at the press. It has another in a preview, so that's only used to erase it.
+// its place in the loop at the press. It has another in a preview, so only `apply` may use that.
 pub data Held { index: Size, written: Note, laid_out: Note }
 
 pub type Grip = empty_cell | body(Held) | end(Held)
@@ -77,7 +77,12 @@ pub fn Gesture.apply(self, song: Song) -> Song {
   }
 
   var changed = copy song
-  if @grip is :body(held) | :end(held) { @part.erase(edit changed, held.index) }
+  if @grip is :body(held) | :end(held) {
+    // Writing it afresh could trim or reorder the notes that it already sounds with.
+    if @note(song) == @part.notes(song)[held.index] { return changed }
+    @part.erase(edit changed, held.index)
+  }
+
   if @note(song) is some(note) { @part.write(edit changed, note) }
   changed
 }
@@ -119,16 +124,22 @@ fn Gesture.drawn_note(self, song: Song) -> Note {
 
 fn Gesture.moved_note(self, song: Song, held: Held) -> Note {
   note = held.written
-  start = @moved_start(song, held).step % @part.loop_steps(song)
+  step = @moved_start(song, held).step
+  start = step % @part.loop_steps(song)
 
   // A sideways move keeps the pitch as it was written, even if that's out of the key or the chord.
-  pitch = if @to.pitch == @from.pitch { note.pitch } else { @pitch(song) }
+  // So does one that snaps back in its own bar, since other bars fit the written pitch differently.
+  is_in_own_bar = step / steps_per_bar == held.laid_out.start / steps_per_bar
+  is_level = @to.pitch == @from.pitch or is_in_own_bar and @pitch(song) == held.laid_out.pitch
+  pitch = if is_level { note.pitch } else { @pitch(song) }
   Note { start, end: start + note.length(), pitch }
 }
 
-// The note ends where it's let go, whether it was taken by its outline's end or by its cloth's.
+// The note ends where it's let go, whether it was taken by its outline's end or by its cloth's,
+// unless that's where it was taken.
 fn Gesture.stretched_note(self, song: Song, held: Held) -> Note {
   note = held.written
+  if @to.step == @from.step { return note }
   repeat_start = held.laid_out.start - note.start
   end = @to.step + 1 - repeat_start
   Note { ..note, end: end.clamp(note.start + 1, @part.loop_steps(song)) }

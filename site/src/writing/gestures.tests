@@ -2,7 +2,6 @@ import ../helpers { g4, one_note_song }
 import ../music/chords { Progression }
 import ../music/examples
 import ../music/notation { line, pitch }
-import ../music/notes { steps_per_bar }
 import ../music/stalls { Bars, Stall }
 import ../rules/folding { Permits }
 
@@ -139,7 +138,8 @@ test "however an awning is folded, either of its ends sets where the written not
   for shape in [outline, cloth] {
     from = Cell { step: shape.end - 1, pitch: shape.pitch }
     after = drag(before, :stall(0), [from, to], is_at_edge: true)
-    expect after.stalls[0].notes == if to == from { [] } else { [Note { ..written, end }] }
+    stretched = if to.step == from.step { written } else { Note { ..written, end } }
+    expect after.stalls[0].notes == if to == from { [] } else { [stretched] }
   }
 }
 
