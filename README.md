@@ -9,7 +9,7 @@ It's written in Stet, whose pages are experimental. It has been tried only in Ch
     stet run --watch      # serves the page, and prints its address
     stet prove            # proves the rules
     stet test             # runs the tests, some of which need Chromium
-    stet test --scripts   # also measures the real sound, opens huge files and crashes the browser
+    stet test --scripts   # also tries real sound, huge files, full storage, double clicks and a crash
 
 ## Using it
 
@@ -58,6 +58,11 @@ near the train, but the figures under the market still count the whole song.
    changes nothing.
 7. **Let ring never changes a written note.** Switching it off gives back exactly the sound that
    there was, and a song in which no stall rings sounds and exports as it did before the switch.
+8. **No drag breaks the page, or harms a note that it only passed over.** Where a note is let go
+   settles the result, and putting it back where it was changes nothing.
+9. **Start from… and opening a tune never cost you saved work of your own,** except by the list's
+   limit of ten.
+10. **A double click on a menu's choice does only what a single click does.**
 
 The first three hold in every bar, at every length, wherever playing starts, and with Let ring on.
 
@@ -233,8 +238,10 @@ file. These are **proved** for every song of any length:
   as a note starts, and let go when its last note ends or it has to be struck again.
 - Drawing, moving, stretching or erasing a note of the lead changes no stall, and doing so in a stall
   changes nothing outside it. The note that's put down goes in. No note is lost or changed but the
-  one that was picked up, and those that sound at the same time as the one put down. Which note a
-  press picks up, and that it follows the drag to where it's let go, are only tested.
+  one that was picked up, and those that sound at the same time as the one put down. A note that's
+  dragged, and let go on the eighth where it was taken at the pitch that it had there, leaves the
+  song exactly as it was. Which note a press picks up, which pitch it snaps to, and that it follows
+  the drag to where it's let go, are only tested.
 
 Of Earlier songs (rule 4), it's **proved** that a song which is put away goes to the top, unaltered
 and with the time that was given. A built-in choice changes nothing. The list never has more than ten
@@ -285,8 +292,14 @@ The proofs stop there. These are **only tested**:
 - Which of the notes that start together is kept, where each ends, and that notes which are left out
   never stand in the way of a shift. Those are compared with a slow model of the five rules.
 - That an exported lead comes back note for note, and that a refused or cancelled file changes nothing.
-- That Start from… or a tune puts away the song that it replaces, that an entry opens as it was, and
-  that Undo and Redo leave the list alone.
+- That Start from… or a tune puts away the song that it replaces, apart from a try, that an entry
+  opens as it was, and that Undo and Redo leave the list alone.
+- That no saved song is replaced without being kept (rule 9), as the storage fills and empties.
+  `test/full.mjs` fills Chromium's real storage.
+- That no drag panics or depends on the way that it took, and that a note which snaps back at another
+  time in its bar keeps its pitch in every bar.
+- That a double click or tap does nothing behind a menu (rule 10). `test/double_click.mjs` makes quick
+  and slow ones over each kind of control.
 - Playing from a bar, the scrolling, and the warning that a shorter song cut the lead.
 - The drawing, the figures, the explanations, the controls, how a note trims those that it lands on,
   undo and saving. `test/crash.mjs` kills Chromium just after a change, and just after a song is put
