@@ -102,8 +102,10 @@ async function openTab({ messages, send }, url) {
     }
   }
 
-  const resize = (width, height) =>
-    send("Emulation.setDeviceMetricsOverride", { width, height, deviceScaleFactor: 1, mobile: false }, sessionId)
+  function resize(width, height) {
+    const metrics = { width, height, deviceScaleFactor: 1, mobile: false }
+    return send("Emulation.setDeviceMetricsOverride", metrics, sessionId)
+  }
 
   await load()
   return { click, forget, load, resize, run }

@@ -14,20 +14,22 @@ await tab.resize(1400, 1000)
 async function locate(selector, text = "") {
   for (;;) {
     await new Promise(requestAnimationFrame)
-    const found = [...document.querySelectorAll(selector)].find(it => it.textContent.trim().startsWith(text))
+    const found = [...document.querySelectorAll(selector)]
+      .find(it => it.textContent.trim().startsWith(text))
     if (!found) continue
 
-    await Promise.allSettled(document.getAnimations().filter(it => it.effect.target.contains(found)).map(it => it.finished))
+    const openings = document.getAnimations().filter(it => it.effect.target.contains(found))
+    await Promise.allSettled(openings.map(it => it.finished))
     const box = found.getBoundingClientRect()
     return { x: box.x + 10, y: box.y + box.height / 2 }
   }
 }
 
 function offerTune() {
-  const track = [0, 0x90, 72, 80, 0x98, 0, 0x80, 72, 0, 0, 0xff, 0x2f, 0]
-  const parts = ["MThd", new Uint8Array([0, 0, 0, 6, 0, 0, 0, 1, 0, 96]), "MTrk", new Uint8Array([0, 0, 0, 13, ...track])]
+  const header = new Uint8Array([0, 0, 0, 6, 0, 0, 0, 1, 0, 96])
+  const track = new Uint8Array([0, 0, 0, 12, 0, 0x90, 72, 80, 96, 0x80, 72, 0, 0, 0xff, 0x2f, 0])
   const chosen = new DataTransfer()
-  chosen.items.add(new File(parts, "tune.mid"))
+  chosen.items.add(new File(["MThd", header, "MTrk", track], "tune.mid"))
   const field = document.querySelector("input[type=file]")
   field.files = chosen.files
   field.dispatchEvent(new Event("change", { bubbles: true }))
@@ -78,8 +80,10 @@ const cases = [
 ]
 
 for (const [name, ...target] of cases) {
-  test(`a double click that closes the ${name} at ${target.at(-1)} does what one click does`, async () => {
+  test(`closing the ${name} at ${target.at(-1)}, a double click does what one click does`, async () => {
     const once = await closePopup(popups[name], target)
-    for (const pause of [50, 700]) assert.deepEqual(await closePopup(popups[name], target, pause), once)
+    for (const pause of [50, 700]) {
+      assert.deepEqual(await closePopup(popups[name], target, pause), once)
+    }
   })
 }

@@ -22,7 +22,7 @@ function fill() {
 
 // Neither tempo can be saved, since it's a digit longer than 91. At 104 the song is a built-in one.
 for (const unsaved of ["100", "104"]) {
-  test(`a saved song outlasts Start from… after a change to ${unsaved} bpm isn't saved`, async () => {
+  test(`a saved song outlasts Start from… after an unsaved change to ${unsaved} bpm`, async () => {
     await tab.forget()
     await tab.run(setSlider, "Tempo", "91")
     await tab.run(fill)

@@ -23,7 +23,12 @@ claim never uses Speaker.start except [player.sound_only, player.audition]
 claim never uses Speaker.silence except [player.silence]
 
 view Page() {
-  <main class="dark" on.keydown={commands.press(event)} on.mousedown={shield.press(event)} on.pointerup={shield.release(event)}>
+  <main
+    class="dark"
+    on.keydown={commands.press(event)}
+    on.mousedown={shield.press(event)}
+    on.pointerup={shield.release(event)}
+  >
     <header class="masthead">
       <hgroup>
         <h1>"Make Way for the " <em>"Melody"</em></h1>

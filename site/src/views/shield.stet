@@ -15,7 +15,8 @@ var covered: page.Rect? = none
 // Whether the latest press was made while a popup was open, or carried on a run of clicks that was.
 var is_popup_press = false
 
-// An open popup is drawn above it, so it does no harm after a click that leaves one open.
+// An open popup is drawn above it, so it does no harm after a click that leaves one open. A press
+// on it mustn't take the focus from where the popup gave it back.
 pub view Shield() {
   if @covered is some(spot) {
     <div
