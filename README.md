@@ -4,7 +4,7 @@ A web page for arranging backing loops around a tune. The loops are market stall
 railway laid through them. Backing notes fold out of the train's way like awnings, and spread out
 again behind it. The page synthesizes its own sound.
 
-It's written in Stet, whose pages are experimental. It has been tried only in Chromium.
+It's written in Stet, whose pages are experimental.
 
     stet run --watch      # serves the page, and prints its address
     stet prove            # proves the rules
@@ -130,11 +130,6 @@ from drums (channel 10). You choose a part, and the bar to start from, which bec
 5. If what's kept doesn't fit C2 to C6, it all moves by the fewest octaves that make it fit. Nothing
    snaps to a key.
 
-**These rules lose things.** Sixteenths are thinned to one note an eighth. Triplets are bent onto
-eighths, and of three in a beat only two may be left. A melody that shares its part with an
-accompaniment comes out mixed with it: any backing note that starts by itself is taken, and cuts the
-melody's note short. Give the melody a track or a channel of its own first.
-
 - The tune replaces the lead, and switches it on. The song grows to hold it, and never shrinks. The
   file's first tempo, if any, is rounded, held to 50–180, and becomes the song's. Stalls, existing
   chords and the clearance stay.
@@ -165,9 +160,8 @@ Where a file leaves room for doubt:
 
 ### Sound
 
-- A change is heard from the next eighth that's sent to the speaker, which is up to 0.76 s later at
-  the slowest tempo. Until then the old notes go on. A note that should then be sounding is struck
-  there, even if all that's left of it is its ringing.
+- A change is heard from the next eighth that's sent to the speaker. A note that should then be
+  sounding is struck there, even if all that's left of it is its ringing.
 - If two notes of a stall overlap on one pitch, they sound as one, which is struck again where the
   later begins.
 - There's no reverb, since a tail would linger in the lead's way. For the same reason, Play waits a
@@ -176,17 +170,13 @@ Where a file leaves room for doubt:
 
 ### Writing and saving
 
-- A note that's drawn inside a longer one takes its tail. That goes for a lead that's switched off
-  too, whose notes can't be seen until the press puts it back.
+- A note that's drawn inside a longer one takes its tail.
 - A note that lands in the same bar, on the pitch that it had there before any folding, keeps its
   pitch in every bar, just as if it had been dragged level. If it hasn't moved in time either,
   nothing changes, and there's no step to undo.
 - When a click or a tap closes **Start from…**, **Length** or the tune's dialog, by a choice or from
   outside, the second half of a double click does nothing to what lay behind. That's a press on the
-  same spot within half a second, or a later one that the system still counts as double, which may
-  sound a note but writes none. The browser's own drop-down lists, such as a bar's chord, aren't
-  covered, since the page isn't told where those were clicked.
-- Undo is forgotten at a reload, and when another tab changes the song.
+  same spot within half a second, or a later one that the system still counts as double.
 - A saved song in which two stalls share a cloth can't be read, unless it was saved before cloths
   were checked. Then its stalls are dyed afresh.
 
@@ -308,9 +298,40 @@ The proofs stop there. These are **only tested**:
 These are **checked at run time**, when a song is read or changed: each stall has its own cloth, its
 notes fit in its loop, and the lead plays one note at a time and ends within the song. A saved song
 that breaks one can't be read. The page then warns of that, and opens the first example, or any song
-that an earlier build left. If the list of earlier songs can't be read, it starts again empty. A
-build from before Length can't read a longer song, or a list that has one. One from before Let ring
-plays every stall dry, and forgets the switches when it saves.
+that an earlier build left.
+
+## Limits
+
+The page has been tried only in Chromium, and never with a MIDI file from a music program.
+
+**Writing and playing**
+
+- A click on an empty cell erases a note that's where the new one would snap to.
+- While a part is chosen, a swipe or a pinch over the market writes a note.
+- Writing in a lead that's switched off puts it back, and can cut notes that you couldn't see.
+- The browser's own drop-down lists, such as a bar's chord, aren't shielded from a double click,
+  since the page isn't told where they were clicked.
+- A double click on a menu that's slower than half a second writes nothing, but may sound a note.
+- A change can take 0.76 s to be heard at the slowest tempo. Until then the old notes go on.
+- A clear note can be struck again, or stop ringing, if another of its stall moves onto its pitch.
+  The figures still count it as untouched.
+
+**Keeping your work**
+
+- Make up a tune doesn't put the song away, so only Undo brings the old lead back.
+- Undo is forgotten at a reload, and when another tab changes the song.
+- A shorter Length gives no warning of the chords that it loses.
+- If any of Earlier songs can't be read, the whole list starts again empty.
+- A build from before Length can't read a longer song, or a list that has one. One from before Let
+  ring forgets those switches when it saves.
+
+**Opening a tune**
+
+- Sixteenths are thinned to one note an eighth. Triplets are bent onto eighths, and may lose a note.
+- A melody needs a track or a channel of its own. Otherwise any backing note that starts by itself
+  is taken, and cuts the melody's note short.
+- In a file, a key that's struck twice and let go once lengthens later notes of its pitch.
+- Of two tracks' time signatures at one tick, the earlier track's wins, so a waltz can open as 4/4.
 
 ## The code
 
