@@ -1,9 +1,8 @@
 import json
 import test_tabs { BrowserTab, TabStorageArea, css, open_blank_tab, open_tab, wait }
-import ./helpers {
-  drawn_awnings, drawn_lead, figures, full_song, g4, late_stalls, number, one_note_song, open_song,
-  small_song, stalls_with,
-}
+import ./helpers/readings { drawn_awnings, drawn_lead, figures, late_stalls, number, stalls_with }
+import ./helpers/sample_songs { full_song, g4, one_note_song, small_song }
+import ./helpers/steps { open_song }
 import ./music/songs { Song }
 import ./rules/arranging
 import ./sound/midi

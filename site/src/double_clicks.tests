@@ -1,6 +1,9 @@
 // When a click closes a menu, a list or the dialog, a second one does nothing to what lay behind.
 import test_tabs { BrowserTab, css, open_tab, wait }
-import ./helpers { FakeSpeaker, choose, click_at, g4, offer, point_at, saved_song, spans }
+import ./helpers/fake_speaker { FakeSpeaker }
+import ./helpers/readings { saved_song }
+import ./helpers/sample_songs { g4, spans }
+import ./helpers/steps { choose, click_at, offer, point_at }
 import ./music/examples { Example, morning_market }
 import ./music/songs { Song }
 import ./sound/speaker { Speaker }

@@ -2,10 +2,10 @@
 import json
 import random
 import test_tabs { BrowserTab, css, open_tab }
-import ./helpers {
-  FakeSpeaker, choose, click_at, drawn_lead, earlier_songs, open_song, open_tune, saved_song,
-  small_song, spans,
-}
+import ./helpers/fake_speaker { FakeSpeaker }
+import ./helpers/readings { drawn_lead, earlier_songs, saved_song }
+import ./helpers/sample_songs { small_song, spans }
+import ./helpers/steps { choose, click_at, open_song, open_tune }
 import ./music/examples { Example, morning_market }
 import ./music/notation { line }
 import ./music/songs { Song }

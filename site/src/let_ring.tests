@@ -1,9 +1,9 @@
 // Let ring, as a person meets it on the page.
 import test_tabs { BrowserTab, css, open_tab }
-import ./helpers {
-  FakeSpeaker, broken_chord, drawn_awnings, drawn_tails, figures, listen, open_song, point_at,
-  ringing_song, saved_song, set_length, spans, stalls_with,
-}
+import ./helpers/fake_speaker { FakeSpeaker, listen }
+import ./helpers/readings { drawn_awnings, drawn_tails, figures, saved_song, stalls_with }
+import ./helpers/sample_songs { broken_chord, ringing_song, spans }
+import ./helpers/steps { open_song, point_at, set_length }
 import ./music/examples { Example }
 import ./music/notation { chord, line }
 import ./music/notes { Note }

@@ -1,5 +1,5 @@
 import random
-import ../helpers { broken_chord, ringing_song, small_song, spans }
+import ../helpers/sample_songs { broken_chord, ringing_song, small_song, spans }
 import ../music/notation { line, progression }
 import ../music/songs { Song }
 import ../music/stalls { Stall }

@@ -1,6 +1,6 @@
 import codec
 import sha256
-import ../helpers { full_song, g4, one_note_song }
+import ../helpers/sample_songs { full_song, g4, one_note_song }
 import ../music/examples { Example }
 import ../music/notation { line }
 import ../music/songs { Song }

@@ -1,10 +1,10 @@
 import random
 import tasks
 import test_tabs { BrowserTab, css, open_blank_tab }
-import ../helpers {
-  FakeSpeaker, drawn_awnings, full_song, g4, listen, number, one_note_song, open_song, set_length,
-  small_song,
-}
+import ../helpers/fake_speaker { FakeSpeaker, listen }
+import ../helpers/readings { drawn_awnings, number }
+import ../helpers/sample_songs { full_song, g4, one_note_song, small_song }
+import ../helpers/steps { open_song, set_length }
 import ../music/notation { line }
 import ../music/notes { Note }
 import ../music/pitches

@@ -1,9 +1,9 @@
 import json
 import test_tabs { BrowserTab, css }
-import ../helpers {
-  FakeSpeaker, drawn_awnings, drawn_lead, figures, g4, late_stalls, listen, one_note_song,
-  open_song, small_song,
-}
+import ../helpers/fake_speaker { FakeSpeaker, listen }
+import ../helpers/readings { drawn_awnings, drawn_lead, figures, late_stalls }
+import ../helpers/sample_songs { g4, one_note_song, small_song }
+import ../helpers/steps { open_song }
 import ../music/notation { line }
 import ../music/songs { Song }
 import ../music/stalls { Stall }

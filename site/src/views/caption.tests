@@ -1,5 +1,6 @@
 import test_tabs { BrowserTab, css }
-import ../helpers { g4, one_note_song, open_song, point_at, small_song }
+import ../helpers/sample_songs { g4, one_note_song, small_song }
+import ../helpers/steps { open_song, point_at }
 import ../music/notation { line }
 import ../rules/folding { Permits }
 

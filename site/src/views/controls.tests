@@ -1,7 +1,7 @@
 import test_tabs { BrowserTab, css, open_tab }
-import ../helpers {
-  figures, g4, number, one_note_song, open_song, saved_song, set_length, small_song,
-}
+import ../helpers/readings { figures, number, saved_song }
+import ../helpers/sample_songs { g4, one_note_song, small_song }
+import ../helpers/steps { open_song, set_length }
 import ../music/examples { morning_market }
 import ../music/notation { chord }
 import ../music/notes { Note }

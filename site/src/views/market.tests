@@ -1,8 +1,8 @@
 import test_tabs { BrowserTab, css, open_blank_tab, open_tab }
-import ../helpers {
-  FakeSpeaker, drawn_awnings, drawn_lead, g4, listen, one_note_song, open_song, point_at,
-  set_length,
-}
+import ../helpers/fake_speaker { FakeSpeaker, listen }
+import ../helpers/readings { drawn_awnings, drawn_lead }
+import ../helpers/sample_songs { g4, one_note_song }
+import ../helpers/steps { open_song, point_at, set_length }
 import ../music/songs { Song }
 import ../music/stalls { Stall }
 import ../sound/speaker { Speaker }

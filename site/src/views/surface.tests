@@ -1,10 +1,10 @@
 import json
 import random
 import test_tabs { BrowserTab, css, open_tab }
-import ../helpers {
-  FakeSpeaker, click_at, drawn_awnings, drawn_lead, figures, g4, one_note_song, open_song, point_at,
-  saved_song, small_song, spans, spot,
-}
+import ../helpers/fake_speaker { FakeSpeaker }
+import ../helpers/readings { drawn_awnings, drawn_lead, figures, saved_song }
+import ../helpers/sample_songs { g4, one_note_song, small_song, spans }
+import ../helpers/steps { click_at, open_song, point_at, spot }
 import ../music/examples { Example, morning_market }
 import ../music/notation { line, pitch }
 import ../music/pitches

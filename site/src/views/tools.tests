@@ -1,6 +1,8 @@
 import json
 import test_tabs { BrowserTab, css, open_blank_tab, open_tab, wait }
-import ../helpers { choose, full_song, open_song, saved_song, small_song }
+import ../helpers/readings { saved_song }
+import ../helpers/sample_songs { full_song, small_song }
+import ../helpers/steps { choose, open_song }
 import ../music/examples { Example }
 import ../music/shelves { Shelf }
 

@@ -1,5 +1,6 @@
 import test_tabs { BrowserTab, css, open_tab }
-import ../helpers { drawn_lead, earlier_songs, figures, offer, open_tune, saved_song }
+import ../helpers/readings { drawn_lead, earlier_songs, figures, saved_song }
+import ../helpers/steps { offer, open_tune }
 import ../music/examples { Example, morning_market }
 import ../music/notation { line }
 import ../music/songs { Song }

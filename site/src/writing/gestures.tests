@@ -1,4 +1,4 @@
-import ../helpers { g4, one_note_song }
+import ../helpers/sample_songs { g4, one_note_song }
 import ../music/chords { Progression }
 import ../music/examples
 import ../music/notation { line, pitch }
