@@ -1,6 +1,6 @@
 // Let ring, as a person meets it on the page.
 import test_tabs { BrowserTab, css, open_tab }
-import ./helpers/fake_speaker { FakeSpeaker, listen }
+import ./helpers/fake_speaker { FakeSpeaker, listen, soundings }
 import ./helpers/readings { drawn_awnings, drawn_tails, figures, saved_song, stalls_with }
 import ./helpers/sample_songs { broken_chord, ringing_song, spans }
 import ./helpers/steps { open_song, point_at, set_length }
@@ -36,24 +36,17 @@ fn heard(tab: BrowserTab, first_bar: Int, last_bar: Int) -> List<Text> {
 
   // Play would wait for a note that was sounded as it was written.
   listen(300ms)
-  before = Speaker.start.calls.size
+  before = soundings().size
   top = Speaker.now() - F64(first_bar - 1) * 8.0 / 6.0
   tab.click(if first_bar == 1 { "Play" } else { "Play from bar {first_bar}" })
   listen(1334ms * (last_bar - first_bar + 1) + 200ms)
   tab.click("Stop")
 
   var parts: List<List<Note>> = [[], []]
-  for call in Speaker.start.calls[before..] {
-    (tone, time) = (call.args.tone, call.args.time)
-    start = eighths(time - top)
+  for it in soundings()[before..] {
+    start = eighths(it.from - top)
     if start >= 8 * last_bar { continue }
-    ending = Speaker.silence.calls.first_where(it => it.args.tone == tone and it.args.time > time)
-      else panic("it never ended")
-    parts[tone.channel].push(Note {
-      start,
-      end: eighths(ending.args.time - top),
-      pitch: tone.pitch,
-    })
+    parts[it.tone.channel].push(Note { start, end: eighths(it.end() - top), pitch: it.tone.pitch })
   }
 
   parts.map(part => spans(part.sorted_by(note => (note.start, note.pitch))))

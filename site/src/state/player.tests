@@ -1,7 +1,7 @@
 import random
 import tasks
 import test_tabs { BrowserTab, css, open_blank_tab }
-import ../helpers/fake_speaker { FakeSpeaker, listen }
+import ../helpers/fake_speaker { FakeSpeaker, listen, soundings }
 import ../helpers/readings { drawn_awnings, number }
 import ../helpers/sample_songs { full_song, g4, one_note_song, small_song }
 import ../helpers/steps { open_song, set_length }
@@ -16,19 +16,18 @@ with test_tabs, Speaker = FakeSpeaker {}
 
 // Lists the channel and pitch of all that the speaker sounds, this many seconds into the music.
 fn heard_at(seconds: F64) -> Text {
-  time = Speaker.start.calls[0].args.time + seconds
-  var held = List<Tone>()
-  for call in Speaker.start.calls {
-    if call.args.time <= time { held.push(call.args.tone) }
-  }
-
-  for call in Speaker.silence.calls {
-    if call.args.time <= time {
-      _ = held.remove(held.find(call.args.tone) else panic("it never started"))
+  all = soundings()
+  time = all[0].from + seconds
+  var held = List<Text>()
+  for it in all {
+    if it.until is some(until) and until <= time {
+      expect it.from <= time
+    } else if it.from <= time {
+      held.push("{it.tone.channel}:{pitches.name(it.tone.pitch)}")
     }
   }
 
-  held.map(tone => "{tone.channel}:{pitches.name(tone.pitch)}").sorted().join(" ")
+  held.sorted().join(" ")
 }
 
 // A step of the small song takes a quarter of a second.
@@ -199,16 +198,10 @@ test "Stop leaves nothing sounding, and Play starts from the top" {
 // Lists each pair of a lead tone and another tone that overlap in time, within this many semitones.
 // The lead is known by its flute, since a note that's sounded as it's written borrows its channel.
 fn clashes(clearance: Int) -> List<Text> {
-  var endings = Speaker.silence.calls.map(call => (call.args.tone, call.args.time))
-  var spans = List<(Tone, F64, F64)>()
-  for call in Speaker.start.calls {
-    found = endings.find_where(ending => ending.0 == call.args.tone) else panic("it never ended")
-    spans.push((call.args.tone, call.args.time, endings.remove(found).1))
-  }
-
+  heard = soundings().map(it => (it.tone, it.from, it.end()))
   var pairs = List<Text>()
-  for i, (lead, from, until) in spans {
-    for j, (other, start, end) in spans {
+  for i, (lead, from, until) in heard {
+    for j, (other, start, end) in heard {
       is_close = (lead.pitch - other.pitch).abs() <= clearance
       if i != j and lead.instrument == :flute and is_close and max(from, start) < min(until, end) {
         pairs.push("{pitches.name(other.pitch)} on {pitches.name(lead.pitch)}")
