@@ -2,7 +2,7 @@ import json
 import test_tabs { BrowserTab, TabStorageArea, css, open_blank_tab, open_tab, wait }
 import ./helpers/readings { drawn_awnings, drawn_lead, figures, late_stalls, number, stalls_with }
 import ./helpers/sample_songs { full_song, g4, one_note_song, small_song }
-import ./helpers/steps { open_song }
+import ./helpers/steps { choose, open_song, press_keys }
 import ./music/songs { Song }
 import ./rules/arranging
 import ./sound/midi
@@ -158,8 +158,7 @@ test "Morning Market comes in late if it's opened afresh, but not if it was save
   tab.store(:unsent, "song", old_morning_market.utf8())
   tab.reload()
   expect late_stalls(tab) == [] and figures(tab) == "0 105 5 7 22 5"
-  tab.click("Start from…")
-  tab.click("Morning Market")
+  choose(tab, "Morning Market")
   expect late_stalls(tab) == ["Silk"] and figures(tab) == "0 105 7 5 22 5"
   expect drawn_awnings(tab, 0).has("E4@28×0.5") and drawn_awnings(tab, 0).has("E4@44×0.5")
 }
@@ -174,8 +173,7 @@ test "no stall rings in a song that was saved before there was a switch" {
 test "old stalls that shared a cloth each get their own, so the pen writes in the chosen one" {
   tab = open_old_song(3)
   tab.click("Write Silk")
-  for key in ["up", "enter", "enter"] { tab.press_in(css("#market"), key) }
-
+  press_keys(tab, "up enter enter")
   expect tab.texts(css(".pen[aria-pressed=true]")) == ["Silk"]
   expect drawn_awnings(tab, 0) == ["C4@1"] and drawn_awnings(tab, 1) == ["C5@0"]
 }
@@ -210,8 +208,7 @@ test "the real synthesizer plays the first example without a fault" {
 test "each example opens, and Undo brings back the song that it replaced" {
   (title, tempo) = each(("Night Train", "84"), ("Rush Hour", "138"), ("An empty street", "104"))
   tab = open_song(small_song)
-  tab.click("Start from…")
-  tab.click(title)
+  choose(tab, title)
   expect tab.value("Tempo") == tempo
   tab.click("Undo")
   expect figures(tab) == "0 4 1 1 2 3"

@@ -3,7 +3,7 @@ import test_tabs { BrowserTab, css, open_tab }
 import ./helpers/fake_speaker { FakeSpeaker, listen, soundings }
 import ./helpers/readings { drawn_awnings, drawn_tails, figures, saved_song, stalls_with }
 import ./helpers/sample_songs { broken_chord, ringing_song, spans }
-import ./helpers/steps { open_song, point_at, set_length }
+import ./helpers/steps { choose, drag, open_song, point_at, set_length, tick }
 import ./music/examples { Example }
 import ./music/notation { chord, line }
 import ./music/notes { Note }
@@ -13,10 +13,6 @@ import ./sound/sequencer
 import ./sound/speaker { Speaker }
 
 with test_tabs, Speaker = FakeSpeaker {}
-
-fn flip(tab: BrowserTab, stall: Str) {
-  tab.click(css("[aria-label={stall}] label", text: "Let ring"))
-}
 
 fn download(tab: BrowserTab) -> List<u8> {
   tab.click("Download MIDI")
@@ -81,7 +77,7 @@ test "a broken chord rings to each bar line, and plays as it was written with th
   tab = open_song(broken_chord)
   expect_to_play(tab, repeated(rung_chord))
   expect figures(tab) == "0 32 0 0 0 0"
-  flip(tab, "Tea")
+  tick(tab, "Tea", "Let ring")
   expect_to_play(tab, repeated("C3:1-1 E3:3-3 G3:5-6 C3:7-7"))
 }
 
@@ -133,10 +129,7 @@ test "a drag on a tail writes a new note, and leaves the old one as it was writt
   set_time_limit(120s)
   tab = open_song(broken_chord)
   tab.click("Write Tea")
-  point_at(tab, 5.5, "E3")
-  tab.pointer_down()
-  point_at(tab, 6.5, "E3")
-  tab.pointer_up()
+  drag(tab, [(5.5, "E3"), (6.5, "E3")])
   expect spans(saved_song(tab).stalls[0].notes) == "C3:1-1 E3:3-3 G3:5-6 E3:6-7 C3:7-7"
   bar = "C3:1-6 E3:3-5 G3:5-8 E3:6-8 C3:7-8"
   expect exported(tab, 8) == ["", repeated(bar)] and heard(tab, 1, 1) == ["", bar]
@@ -147,25 +140,24 @@ test "the switch is one step to undo, is saved with the song, and gives back the
   tab = open_tab("/")
   tab.click("Lead on the line")
   dry = download(tab)
-  flip(tab, "Mangoes")
+  tick(tab, "Mangoes", "Let ring")
   tab.click("Undo")
   expect stalls_with(tab, "Let ring") == [] and not tab.is_checked("Lead on the line")
   tab.click("Redo")
   expect stalls_with(tab, "Let ring") == ["Mangoes"]
   tab.reload()
   expect stalls_with(tab, "Let ring") == ["Mangoes"]
-  for label in ["Start from…", "Night Train", "Start from…"] { tab.click(label) }
-
-  tab.click(css(".earlier [role=menuitem]"))
+  choose(tab, "Night Train")
+  choose(tab, css(".earlier [role=menuitem]"))
   expect stalls_with(tab, "Let ring") == ["Mangoes"] and download(tab) != dry
-  flip(tab, "Mangoes")
+  tick(tab, "Mangoes", "Let ring")
   expect download(tab) == dry
 }
 
 test "each stall has the switch and the lead doesn't, and it's off in the examples and new stalls" {
   tab = open_song(broken_chord)
-  for label in ["Start from…", each(Example.all).title, "Open a stall"] { tab.click(label) }
-
+  choose(tab, each(Example.all).title)
+  tab.click("Open a stall")
   expect tab.count(css("label", text: "Let ring")) == saved_song(tab).stalls.size
   expect stalls_with(tab, "Let ring") == []
 }
@@ -178,7 +170,7 @@ test "the ringing is drawn as a tail after each awning, and pointing at it finds
   point_at(tab, 7.9, "E3")
   expect tab.attribute(css("#market"), "data-grip") == "draw"
   expect tab.texts(css(".caption")) == ["E3 in bar 1, eighth 8"]
-  flip(tab, "Tea")
+  tick(tab, "Tea", "Let ring")
   expect drawn_awnings(tab, 0) == ["C3@0", "E3@2", "G3@4", "C3@6"] and drawn_tails(tab) == []
 }
 

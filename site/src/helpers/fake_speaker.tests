@@ -18,8 +18,8 @@ pub fn listen(time: Duration) {
   for _ in 0..time.ms() / 50 { wait(50ms) }
 }
 
-// A tone from its start to its silence, in the speaker's seconds. Stop can silence a tone that's been
-// sent but hasn't begun, so `until` may be the earlier.
+// A tone from its start to its silence, in the speaker's seconds. Stop can silence a tone that's
+// been sent but hasn't begun, so `until` may be the earlier.
 pub data Sounding { tone: Tone, from: F64, until: F64? = none }
 
 pub fn Sounding.end(self) -> F64 { @until else panic("it never ended") }

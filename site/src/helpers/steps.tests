@@ -33,6 +33,11 @@ pub fn set_length(tab: BrowserTab, bars: Int) {
   tab.click(css("[role=option]", text: "{bars} bars"))
 }
 
+// Flips a switch or a permit in a stall's booth.
+pub fn tick(tab: BrowserTab, stall: Str, label: Str) {
+  tab.click(css("[aria-label={stall}] label", text: label))
+}
+
 // Finds a place in the market, which has 8 steps to a sign, and 49 rows with a row's margin.
 pub fn spot(tab: BrowserTab, steps: F64, pitch: Str) -> (F64, F64) {
   market = tab.bounding_box(css("#market"))
@@ -45,8 +50,18 @@ pub fn point_at(tab: BrowserTab, steps: F64, pitch: Str) {
   tab.point_at(css("#market"), x, y)
 }
 
-pub fn click_at(tab: BrowserTab, steps: F64, pitch: Str) {
-  point_at(tab, steps, pitch)
+// Presses at the first of these places, passes through the others and lets go at the last.
+pub fn drag(tab: BrowserTab, way: [(F64, Text)]) {
+  point_at(tab, way[0].0, way[0].1)
   tab.pointer_down()
+  for (steps, pitch) in way[1..] { point_at(tab, steps, pitch) }
+
   tab.pointer_up()
+}
+
+pub fn click_at(tab: BrowserTab, steps: F64, pitch: Text) { drag(tab, [(steps, pitch)]) }
+
+// Each word is a key, which is pressed in the market.
+pub fn press_keys(tab: BrowserTab, keys: Str) {
+  for key in keys.words() { tab.press_in(css("#market"), key) }
 }

@@ -4,7 +4,7 @@ import test_tabs { BrowserTab, css, open_blank_tab }
 import ../helpers/fake_speaker { FakeSpeaker, listen, soundings }
 import ../helpers/readings { drawn_awnings, number }
 import ../helpers/sample_songs { full_song, g4, one_note_song, small_song }
-import ../helpers/steps { open_song, set_length }
+import ../helpers/steps { open_song, press_keys, set_length, tick }
 import ../music/notation { line }
 import ../music/notes { Note }
 import ../music/pitches
@@ -233,8 +233,7 @@ test "a quick Stop and Play doesn't start the lead over the last of a backing no
 test "Play doesn't start the lead over a note that was sounded as it was written" {
   tab = open_song(call_and_answer)
   tab.click("Write Tea")
-  for key in ["up", "enter", "enter", "space"] { tab.press_in(css("#market"), key) }
-
+  press_keys(tab, "up enter enter space")
   listen(1s)
   tab.click("Stop")
   expect Speaker.start.calls.size == 4 and clashes(2) == []
@@ -243,11 +242,9 @@ test "Play doesn't start the lead over a note that was sounded as it was written
 test "a note that's written just after Stop isn't sounded over the last of the lead" {
   tab = open_song(Song { ..call_and_answer, lead: line("C5 - - -") })
   tab.click("Write Tea")
-  for key in ["up", "space"] { tab.press_in(css("#market"), key) }
-
+  press_keys(tab, "up space")
   listen(900ms)
-  for key in ["space", "enter"] { tab.press_in(css("#market"), key) }
-
+  press_keys(tab, "space enter")
   expect Speaker.start.calls.last()?.args.tone.pitch == 72 and clashes(2) == []
 }
 
@@ -256,7 +253,7 @@ test "however playing, stopping and writing follow each other, the lead has its 
   tab = open_song(Song { ..call_and_answer, tempo: 180, lead: line("C5 ".repeat(64)) })
   tab.set_frame_rate(1)
   tab.click("Write Tea")
-  tab.press_in(css("#market"), "up")
+  press_keys(tab, "up")
   var dice = random.new(each(1, 2))
   for _ in 0..40 {
     listen(50ms * dice.below(4))
@@ -300,9 +297,9 @@ fn meddle(tab: BrowserTab, meddling: Meddling) {
     :switch_lead => tab.click("Lead on the line")
     :new_tune => tab.click("Make up a tune")
     :mute => tab.click("Mute Umbrellas")
-    :switch_permit => tab.click(css("[aria-label=Umbrellas] label", text: "Move it an octave"))
+    :switch_permit => tick(tab, "Umbrellas", "Move it an octave")
     :undo => tab.press("ctrl+z")
-    :restart => for key in ["p", "p"] { tab.press_in(css("#market"), key) }
+    :restart => press_keys(tab, "p p")
   }
 }
 
@@ -335,7 +332,7 @@ test "whenever Let ring is flipped while the music plays, the lead has its clear
   var dice = random.new(1)
   for _ in 0..20 {
     listen(50ms * (1 + dice.below(8)))
-    tab.click(css("label", text: "Let ring"))
+    tick(tab, "Tea", "Let ring")
   }
 
   tab.click("Stop")

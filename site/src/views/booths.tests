@@ -1,19 +1,14 @@
-import json
 import test_tabs { BrowserTab, css }
 import ../helpers/fake_speaker { FakeSpeaker, listen }
-import ../helpers/readings { drawn_awnings, drawn_lead, figures, late_stalls }
+import ../helpers/readings { drawn_awnings, drawn_lead, figures, late_stalls, saved_song }
 import ../helpers/sample_songs { g4, one_note_song, small_song }
-import ../helpers/steps { open_song }
+import ../helpers/steps { choose, open_song, press_keys, tick }
 import ../music/notation { line }
 import ../music/songs { Song }
 import ../music/stalls { Stall }
 import ../sound/speaker { Speaker }
 
 with test_tabs, Speaker = FakeSpeaker {}
-
-fn tick(tab: BrowserTab, stall: Str, label: Str) {
-  tab.click(css("[aria-label={stall}] label", text: label))
-}
 
 test "as each permit is withdrawn, a note takes the next gentlest way" {
   tab = open_song(small_song)
@@ -45,8 +40,8 @@ test "only the examples' pads may come in late, and a new stall may not" {
     ("An empty street", ""),
   )
   tab = open_song(small_song)
-  for label in ["Start from…", title, "Open a stall"] { tab.click(label) }
-
+  choose(tab, title)
+  tab.click("Open a stall")
   expect late_stalls(tab).join(" ") == pad
 }
 
@@ -93,7 +88,7 @@ test "after a trip to another length of loop, a person has all their notes or ha
   tab = open_song(Song { ..small_song, stalls: [Stall { ..small_song.stalls[2], bars: 4, notes }] })
   for length in [each("1 bar", "2 bars", "8 bars"), "4 bars"] { tab.type("Loop of Fish", length) }
 
-  saved = json.decode_saved<Song>(tab.stored(:unsent, "song") else "")
+  saved = saved_song(tab)
   is_intact = notes.all(note => saved.stalls[0].notes.has(note))
   expect is_intact != tab.has_text(css("body"), "cut notes from Fish")
 }
@@ -107,8 +102,7 @@ test "erasing the lead restores every note" {
 test "new notes snap to the chosen key" {
   tab = open_song(Song { ..small_song, lead: [] })
   tab.type("Snap new notes to", "C major / A minor")
-  for key in ["up", "up", "enter", "enter"] { tab.press_in(css("#market"), key) }
-
+  press_keys(tab, "up up enter enter")
   expect drawn_lead(tab) == ["D5@0+1"]
 }
 
@@ -137,8 +131,7 @@ test "a pen that was put down doesn't pick up a stall of the next song" {
   tab = open_song(small_song)
   tab.click("Write Silk")
   tab.click("Remove Silk")
-  tab.click("Start from…")
-  tab.click("Rush Hour")
+  choose(tab, "Rush Hour")
   expect tab.texts(css(".pen[aria-pressed=true]")) == ["Just look"]
 }
 

@@ -20,7 +20,7 @@ fn point_along(tab: BrowserTab, slider: Str, part: F64) {
   tab.point_at(slider, x, y)
 }
 
-fn drag(tab: BrowserTab, slider: Str, path: [F64]) {
+fn drag_slider(tab: BrowserTab, slider: Str, path: [F64]) {
   point_along(tab, slider, path[0])
   tab.pointer_down()
   for part in path[1..] { point_along(tab, slider, part) }
@@ -30,8 +30,8 @@ fn drag(tab: BrowserTab, slider: Str, path: [F64]) {
 
 test "each of two drags of a slider is a step to undo" {
   tab = open_song(Song { ..small_song, clearance: 3 })
-  drag(tab, "Clearance", [3, 4, 5].map(semitones => F64(semitones) / 12.0))
-  drag(tab, "Clearance", [5, 7, 9].map(semitones => F64(semitones) / 12.0))
+  drag_slider(tab, "Clearance", [3, 4, 5].map(semitones => F64(semitones) / 12.0))
+  drag_slider(tab, "Clearance", [5, 7, 9].map(semitones => F64(semitones) / 12.0))
   expect tab.value("Clearance") == "9"
   tab.click("Undo")
   expect tab.value("Clearance") == "5"
@@ -47,8 +47,8 @@ fn handle(tab: BrowserTab, slider: Str, handling: Handling) {
   from = ((tab.value(slider).to_float() else panic("it's a number")) - least) / (most - least)
   way = if from < 0.5 { 1.0 } else { -1.0 }
   match handling {
-    :drag => drag(tab, slider, [from, from + 0.2 * way, from + 0.4 * way])
-    :drag_off_the_end => drag(tab, slider, [from, from + 0.2 * way, 0.5 + 0.7 * way])
+    :drag => drag_slider(tab, slider, [from, from + 0.2 * way, from + 0.4 * way])
+    :drag_off_the_end => drag_slider(tab, slider, [from, from + 0.2 * way, 0.5 + 0.7 * way])
     :swipe => {
       (x, y) = along(tab, slider, from)
       tab.finger_down(slider, x, y)

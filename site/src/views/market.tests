@@ -2,7 +2,7 @@ import test_tabs { BrowserTab, css, open_blank_tab, open_tab }
 import ../helpers/fake_speaker { FakeSpeaker, listen }
 import ../helpers/readings { drawn_awnings, drawn_lead }
 import ../helpers/sample_songs { g4, one_note_song }
-import ../helpers/steps { open_song, point_at, set_length }
+import ../helpers/steps { drag, open_song, point_at, set_length }
 import ../music/songs { Song }
 import ../music/stalls { Stall }
 import ../sound/speaker { Speaker }
@@ -37,10 +37,7 @@ test "the last bar of a longer song is drawn, and can be written in" {
   tab = open_song(song_of(12))
   tab.scroll_by(css("#scroller"), 2000.0, 0.0)
   expect drawn_awnings(tab, 0) == ["G4@28", "G4@92"]
-  point_at(tab, 94.5, "G4")
-  tab.pointer_down()
-  point_at(tab, 95.5, "G4")
-  tab.pointer_up()
+  drag(tab, [(94.5, "G4"), (95.5, "G4")])
   expect drawn_lead(tab) == ["G4@94+2"] and drawn_awnings(tab, 0) == ["G4@28", "G4@92×0.5"]
   expect tab.texts(css(".caption"))[0].starts_with("Tea: G4 in bar 12 is right on the lead’s G4.")
 }

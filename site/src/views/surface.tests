@@ -4,7 +4,7 @@ import test_tabs { BrowserTab, css, open_tab }
 import ../helpers/fake_speaker { FakeSpeaker }
 import ../helpers/readings { drawn_awnings, drawn_lead, figures, saved_song }
 import ../helpers/sample_songs { g4, one_note_song, small_song, spans }
-import ../helpers/steps { click_at, open_song, point_at, spot }
+import ../helpers/steps { click_at, drag, open_song, point_at, press_keys, spot }
 import ../music/examples { Example, morning_market }
 import ../music/notation { line, pitch }
 import ../music/pitches
@@ -14,16 +14,9 @@ import ../music/stalls { Stall }
 
 with test_tabs, Speaker = FakeSpeaker {}
 
-fn drag(tab: BrowserTab, from: (F64, Str), to: (F64, Str)) {
-  point_at(tab, from.0, from.1)
-  tab.pointer_down()
-  point_at(tab, to.0, to.1)
-  tab.pointer_up()
-}
-
 test "a drawn lead note is heard, the stalls make way for it, and one Undo takes it back" {
   tab = open_song(small_song)
-  drag(tab, (8.5, "G3"), (9.5, "G3"))
+  drag(tab, [(8.5, "G3"), (9.5, "G3")])
   expect drawn_lead(tab) == ["D5@2+2", "C5@4+3", "G3@8+2"] and figures(tab) == "0 2 1 1 2 5"
   expect Speaker.start.calls.map(call => call.args.tone.pitch) == [55]
   tab.click("Undo")
@@ -32,21 +25,21 @@ test "a drawn lead note is heard, the stalls make way for it, and one Undo takes
 
 test "a note is moved by its middle, stretched by its end and erased by a click" {
   tab = open_song(small_song)
-  drag(tab, (3.3, "D5"), (1.3, "G5"))
-  drag(tab, (6.8, "C5"), (9.5, "C5"))
+  drag(tab, [(3.3, "D5"), (1.3, "G5")])
+  drag(tab, [(6.8, "C5"), (9.5, "C5")])
   expect drawn_lead(tab) == ["G5@0+2", "C5@4+6"]
-  drag(tab, (0.5, "G5"), (0.5, "G5"))
+  drag(tab, [(0.5, "G5"), (0.5, "G5")])
   expect drawn_lead(tab) == ["C5@4+6"]
 }
 
 test "a stall is written in only once it's chosen" {
   tab = open_song(small_song)
   tab.click("Just look")
-  drag(tab, (9.5, "A3"), (9.5, "A3"))
+  drag(tab, [(9.5, "A3"), (9.5, "A3")])
   expect tab.is_disabled("Undo")
   tab.click("Write Silk")
-  drag(tab, (9.5, "A3"), (9.5, "A3"))
-  drag(tab, (5.3, "E5"), (5.3, "E5"))
+  drag(tab, [(9.5, "A3"), (9.5, "A3")])
+  drag(tab, [(5.3, "E5"), (5.3, "E5")])
   expect drawn_awnings(tab, 1) == ["E5@6", "A3@9"]
 }
 
@@ -71,10 +64,6 @@ test "a second finger is ignored, and a canceled touch writes nothing" {
   expect drawn_lead(tab) == ["D5@2+2", "C5@4+3", "C5@10+1"]
   tab.cancel_touch()
   expect drawn_lead(tab) == ["D5@2+2", "C5@4+3"]
-}
-
-fn press_keys(tab: BrowserTab, keys: Str) {
-  for key in keys.words() { tab.press_in(css("#market"), key) }
 }
 
 test "the keyboard can draw, stretch, move and erase" {
@@ -114,7 +103,7 @@ test "a shortened awning is stretched by its cloth's end, with the pointer or th
   tab.click("Write Tea")
   expect drawn_awnings(tab, 0) == ["G4@8×0.75"]
   if each(true, false) {
-    drag(tab, (13.8, "G4"), (11.5, "G4"))
+    drag(tab, [(13.8, "G4"), (11.5, "G4")])
   } else {
     press_keys(tab, "up" + " down".repeat(5) + " right".repeat(13) + " shift+enter left left enter")
   }
@@ -137,33 +126,32 @@ test "writing in a lead that's switched off puts it back" {
   expect tab.is_checked("Lead on the line") and drawn_lead(tab) == ["C5@0+1", "D5@2+2", "C5@4+3"]
 }
 
-// Drags in a straight line from each corner to the next, through every row and eighth on the way.
+// Gives the way in a straight line from each corner to the next, through every row and eighth.
 // A corner is an eighth, counted from 1, and a pitch.
-fn glide(tab: BrowserTab, corners: [(Int, Str)]) {
-  point_at(tab, F64(corners[0].0) - 0.7, corners[0].1)
-  tab.pointer_down()
+fn straight(corners: [(Int, Str)]) -> List<(F64, Text)> {
+  var way: List<(F64, Text)> = [(F64(corners[0].0) - 0.7, corners[0].1)]
   for i in 1..corners.size {
     (from, to) = (corners[i - 1], corners[i])
     (across, up) = (to.0 - from.0, pitch(to.1) - pitch(from.1))
     moves = max(across.abs(), up.abs())
     for move in 1..=moves {
       eighth = from.0 + across * move / moves
-      point_at(tab, F64(eighth) - 0.7, pitches.name(pitch(from.1) + up * move / moves))
+      way.push((F64(eighth) - 0.7, pitches.name(pitch(from.1) + up * move / moves)))
     }
   }
 
-  tab.pointer_up()
+  way
 }
 
 test "a part's last note is dragged across others, and harms none of them" {
   set_time_limit(120s)
   tab = open_tab("/")
-  glide(tab, [(59, "D5"), (29, "G4")])
+  drag(tab, straight([(59, "D5"), (29, "G4")]))
   others = morning_market.lead[..morning_market.lead.size - 1]
   expect saved_song(tab).lead == (others + [g4(29, 32)]).sorted_by(note => note.start)
   for label in ["As written", "Write Mangoes"] { tab.click(label) }
 
-  glide(tab, [(8, "C5"), (2, "G5")])
+  drag(tab, straight([(8, "C5"), (2, "G5")]))
   expect saved_song(tab).stalls[1].notes == line("G4 C5+G5 E5 G5 E5 C5 E5")
 }
 
@@ -177,20 +165,8 @@ test "the keyboard takes a note across another, and leaves that one alone" {
 
 test "a note that covers two others on its way leaves them both" {
   tab = open_song(Song { ..Example.empty.song(), lead: line("C4 . . . D4 E4 . . | G4 - . . C5") })
-  glide(tab, [(9, "G4"), (9, "A4"), (2, "A4")])
+  drag(tab, straight([(9, "G4"), (9, "A4"), (2, "A4")]))
   expect spans(saved_song(tab).lead) == "C4:1-1 A4:2-3 D4:5-5 E4:6-6 C5:13-13"
-}
-
-// Drags by way of these places, and returns what that saved before it's undone.
-fn try_drag(tab: BrowserTab, from: (F64, Str), way: [(F64, Text)]) -> Song {
-  point_at(tab, from.0, from.1)
-  tab.pointer_down()
-  for (steps, name) in way { point_at(tab, steps, name) }
-
-  tab.pointer_up()
-  after = saved_song(tab)
-  tab.press("ctrl+z")
-  after
 }
 
 test "where a note is let go settles the result, whatever it passed on the way" {
@@ -203,13 +179,19 @@ test "where a note is let go settles the result, whatever it passed on the way" 
   for label in ["As written", each("Write the lead", "Write Tea")] { tab.click(label) }
 
   // They're the last note, the body and the end of the one before it, and an empty cell.
-  grips = [(7.3, "D4"), (5.3, "C4"), (6.8, "C4"), (4.5, "A4")]
+  grips: List<(F64, Text)> = [(7.3, "D4"), (5.3, "C4"), (6.8, "C4"), (4.5, "A4")]
   var dice = random.new(1)
   for turn in 0..12 {
     way = List.filled_by(4, _ => (F64(dice.below(8)) + 0.5, pitches.name(64 + dice.below(4))))
     from = grips[turn % grips.size]
-    expect try_drag(tab, from, way) == try_drag(tab, from, way[3..])
-    expect saved_song(tab) == before
+    var results = List<Song>()
+    for rest in [way, way[3..]] {
+      drag(tab, [from] + rest)
+      results.push(saved_song(tab))
+      tab.press("ctrl+z")
+    }
+
+    expect results[0] == results[1] and saved_song(tab) == before
   }
 }
 
@@ -218,7 +200,7 @@ test "a note that's nudged, and snaps back, changes no bar and leaves no step to
   for label in ["Lead on the line", "Write Silk"] { tab.click(label) }
 
   if each(true, false) {
-    glide(tab, [(12, "D4"), (12, "E♭4")])
+    drag(tab, straight([(12, "D4"), (12, "E♭4")]))
   } else {
     press_keys(tab, "up" + " down".repeat(10) + " right".repeat(8) + " enter up enter")
   }
@@ -232,7 +214,7 @@ test "a note that snaps back to its pitch, but later in its bar, moves as if it 
   tab = open_tab("/")
   for label in ["Lead on the line", "Write Mangoes"] { tab.click(label) }
 
-  glide(tab, [(11, "D5"), (12, "E♭5")])
+  drag(tab, straight([(11, "D5"), (12, "E♭5")]))
   song = saved_song(tab)
   expect song.stalls[1].notes == line("G4 C5 . E5+G5 E5 C5 E5 C5")
   played = spans(song.stalls[1].lay_out(song.progression))

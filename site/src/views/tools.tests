@@ -1,10 +1,9 @@
 import json
 import test_tabs { BrowserTab, css, open_blank_tab, open_tab, wait }
-import ../helpers/readings { saved_song }
+import ../helpers/readings { earlier_songs, saved_song }
 import ../helpers/sample_songs { full_song, small_song }
 import ../helpers/steps { choose, open_song }
 import ../music/examples { Example }
-import ../music/shelves { Shelf }
 
 with test_tabs
 
@@ -21,10 +20,7 @@ fn listed(tab: BrowserTab) -> List<Text> {
   entries
 }
 
-fn saved_tempos(tab: BrowserTab) -> List<Int> {
-  saved = tab.stored(:unsent, "earlier_songs") else return []
-  json.decode_saved<Shelf>(saved).entries.map(it => it.song.tempo)
-}
+fn saved_tempos(tab: BrowserTab) -> List<Int> { earlier_songs(tab).map(song => song.tempo) }
 
 fn put_away_at_tempo(tab: BrowserTab, tempo: Int) {
   tab.type("Tempo", "{tempo}")

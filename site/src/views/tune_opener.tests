@@ -1,6 +1,6 @@
 import test_tabs { BrowserTab, css, open_tab }
 import ../helpers/readings { drawn_lead, earlier_songs, figures, saved_song }
-import ../helpers/steps { offer, open_tune }
+import ../helpers/steps { choose, offer, open_tune }
 import ../music/examples { Example, morning_market }
 import ../music/notation { line }
 import ../music/songs { Song }
@@ -78,10 +78,9 @@ test "after a refused choice, another can be made" {
 
 test "an exported lead comes back, the song as it was is put away, and one Undo restores it" {
   tab = open_tab("/")
-  for label in ["Start from…", "Night Train", "Download MIDI", "Start from…", "Morning Market"] {
-    tab.click(label)
-  }
-
+  choose(tab, "Night Train")
+  tab.click("Download MIDI")
+  choose(tab, "Morning Market")
   tab.type("Tempo", "91")
   tab.click("Lead on the line")
   offer(tab, tab.downloads()[0].body)
