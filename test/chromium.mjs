@@ -107,8 +107,19 @@ async function openTab({ messages, send }, url) {
     return send("Emulation.setDeviceMetricsOverride", metrics, sessionId)
   }
 
+  // Gives these bytes to Open a tune…, as if they were a file that someone had picked.
+  function offerTune(bytes) {
+    return run(base64 => {
+      const chosen = new DataTransfer()
+      chosen.items.add(new File([Uint8Array.from(atob(base64), it => it.charCodeAt(0))], "tune.mid"))
+      const field = document.querySelector("input[type=file]")
+      field.files = chosen.files
+      field.dispatchEvent(new Event("change", { bubbles: true }))
+    }, bytes.toString("base64"))
+  }
+
   await load()
-  return { click, forget, load, resize, run }
+  return { click, forget, load, offerTune, resize, run }
 }
 
 export async function openSite(site) {

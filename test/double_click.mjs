@@ -5,6 +5,7 @@ import assert from "node:assert/strict"
 import { after, test } from "node:test"
 import { setTimeout as sleep } from "node:timers/promises"
 import { openSite } from "./chromium.mjs"
+import { midiFile } from "./midi_files.mjs"
 
 const tab = await openSite(process.env.SITE)
 after(tab.close)
@@ -25,15 +26,7 @@ async function locate(selector, text = "") {
   }
 }
 
-function offerTune() {
-  const header = new Uint8Array([0, 0, 0, 6, 0, 0, 0, 1, 0, 96])
-  const track = new Uint8Array([0, 0, 0, 12, 0, 0x90, 72, 80, 96, 0x80, 72, 0, 0, 0xff, 0x2f, 0])
-  const chosen = new DataTransfer()
-  chosen.items.add(new File(["MThd", header, "MTrk", track], "tune.mid"))
-  const field = document.querySelector("input[type=file]")
-  field.files = chosen.files
-  field.dispatchEvent(new Event("change", { bubbles: true }))
-}
+const oneNote = midiFile([0, 0x90, 72, 80, 96, 0x80, 72, 0], { format: 0 })
 
 async function describePage() {
   for (let frames = 0; frames < 3; frames++) await new Promise(requestAnimationFrame)
@@ -49,7 +42,7 @@ const press = async (...target) => tab.click(await tab.run(locate, ...target))
 const popups = {
   menu: { open: () => press("button", "Start from…"), selector: "[role=menu]" },
   list: { open: () => press("#length"), selector: "[role=listbox]" },
-  dialog: { open: () => tab.run(offerTune), selector: "dialog" },
+  dialog: { open: () => tab.offerTune(oneNote), selector: "dialog" },
 }
 
 // The second click, if there is one, comes after this many milliseconds.

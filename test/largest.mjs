@@ -3,6 +3,7 @@
 import assert from "node:assert/strict"
 import { after, test } from "node:test"
 import { openSite } from "./chromium.mjs"
+import { midiFile } from "./midi_files.mjs"
 
 const tab = await openSite(process.env.SITE)
 after(tab.close)
@@ -10,23 +11,13 @@ after(tab.close)
 // Each takes a second or two. Work that grew with the square of a file's size would take minutes.
 const timeout = 30_000
 
-// This runs in the page. Each of the file's tracks is `head`, and then `events` over and over.
-async function openTune(trackCount, head, events, repeats) {
-  const bytes = (number, size) => Array.from({ length: size }, (_, i) => number >> 8 * (size - 1 - i))
-  const chunk = (kind, body) => [kind, new Uint8Array(bytes(body.length, 4)), new Uint8Array(body)]
-  const track = chunk("MTrk", [...head, ...Array(repeats).fill(events).flat(), 0, 0xff, 0x2f, 0])
-  const header = chunk("MThd", [0, 1, ...bytes(trackCount, 2), 0, 96])
-  const chosen = new DataTransfer()
-  chosen.items.add(new File([...header, ...Array(trackCount).fill(track).flat()], "tune.mid"))
-
+// This runs in the page, once it has been offered a file.
+async function takeLastPart() {
   async function appearing(selector) {
     while (!document.querySelector(selector)) await new Promise(requestAnimationFrame)
     return document.querySelector(selector)
   }
 
-  const field = document.querySelector("input[type=file]")
-  field.files = chosen.files
-  field.dispatchEvent(new Event("change", { bubbles: true }))
   const list = await appearing(".parts:has(label)")
 
   // The list draws only the rows in sight, and learns their heights as it goes.
@@ -41,9 +32,11 @@ async function openTune(trackCount, head, events, repeats) {
   return [last.textContent, (await appearing(".toast")).textContent.trim()]
 }
 
-async function expectToOpen(file, lastPart, notice) {
+// Each of the file's tracks is `head`, and then `events` over and over.
+async function expectToOpen([trackCount, head, events, repeats], lastPart, notice) {
   await tab.forget()
-  const [listed, shown] = await tab.run(openTune, ...file)
+  await tab.offerTune(midiFile([...head, ...Array(repeats).fill(events).flat()], { trackCount }))
+  const [listed, shown] = await tab.run(takeLastPart)
   assert.equal(listed, lastPart)
   assert(shown.startsWith(notice), shown)
 }

@@ -1,4 +1,5 @@
 // Songs for the tests to share, and short ways to write their notes.
+import random
 import ../music/examples { Example }
 import ../music/notation { line, progression }
 import ../music/notes { Note }
@@ -85,6 +86,22 @@ pub fn ringing_song(notes: List<Note>, loop_bars: Bars = 1) -> Song {
 }
 
 pub const broken_chord = ringing_song(line("C3 . E3 . G3 - C3"))
+
+// Its stalls' notes are thrown into two bars and two octaves, so many land on each other.
+pub fn crowded_song(seed: u64) -> Song {
+  var dice = random.new(seed), stalls = List<Stall>()
+  for stall in small_song.stalls {
+    var notes = List<Note>()
+    for _ in 0..10 {
+      start = dice.below(12)
+      notes.push(Note { start, end: start + 1 + dice.below(5), pitch: 60 + dice.below(16) })
+    }
+
+    stalls.push(Stall { ..stall, notes, follows_chords: true })
+  }
+
+  Song { ..small_song, tempo: 150, lead: line(". . D5 - C5 - - . | G4 - . F4 - . C5"), stalls }
+}
 
 // Names each note with its first and last eighths, counted from 1, as in "C3:1-6".
 pub fn spans(notes: [Note]) -> Text {

@@ -1,5 +1,5 @@
 import random
-import ../helpers/sample_songs { broken_chord, ringing_song, small_song, spans }
+import ../helpers/sample_songs { broken_chord, crowded_song, ringing_song, spans }
 import ../music/notation { line, progression }
 import ../music/songs { Song }
 import ../music/stalls { Stall }
@@ -84,17 +84,14 @@ fn on_a_piano(dry: [Note], lead: [Note], clearance: Int) -> List<Note> {
   held
 }
 
-// Its notes are thrown into little more than an octave, so many meet each other and the lead.
-fn crowded_song(seed: u64) -> Song {
-  var dice = random.new(seed), stalls = List<Stall>(), lead = List<Note>()
-  for stall in small_song.stalls {
-    notes = List.filled_by(dice.below(10), _ => {
-      start = dice.below(12)
-      Note { start, end: start + 1 + dice.below(5), pitch: 60 + dice.below(14) }
-    })
-
-    permits = Permits { ..stall.permits, late: dice.below(2) == 0 }
-    stalls.push(Stall { ..stall, bars: 2, notes, permits })
+// Thins out a crowded song, and loops it through nine bars with other permits, chords and a lead.
+fn crowded_loops(seed: u64) -> Song {
+  var song = crowded_song(seed), dice = random.new(~seed), lead = List<Note>()
+  for edit stall in song.stalls {
+    stall.notes.truncate(dice.below(stall.notes.size + 1))
+    stall.bars = 2
+    stall.follows_chords = dice.below(3) > 0
+    stall.permits.late = dice.below(2) == 0
   }
 
   for start in 0..72 by 3 {
@@ -103,14 +100,14 @@ fn crowded_song(seed: u64) -> Song {
   }
 
   chords = progression("Cmaj Dmaj Amin7 ".repeat(3))
-  Song { ..small_song, progression: chords, lead, clearance: dice.below(5), stalls }
+  Song { ..song, progression: chords, lead, clearance: dice.below(5) }
 }
 
 test "the switch does what a pedal would to the dry sound, in its stall alone" (
   seed: u64,
   version: Version,
 ) {
-  var song = crowded_song(seed), expected = arranging.score(song, version)
+  var song = crowded_loops(seed), expected = arranging.score(song, version)
   index = Int(seed % 3)
   song.stalls[index].lets_ring = true
   lead: List<Note> = if version == :making_way { song.lead } else { [] }
@@ -119,7 +116,7 @@ test "the switch does what a pedal would to the dry sound, in its stall alone" (
 }
 
 test "the tails that are drawn are the ringing that's heard" (seed: u64) {
-  var song = crowded_song(seed)
+  var song = crowded_loops(seed)
   song.stalls[0].lets_ring = true
   awnings = arranging.awnings(song, song.stalls[0])
   var spread = List<Note>(), folded = List<Note>()

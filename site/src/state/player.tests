@@ -3,7 +3,7 @@ import tasks
 import test_tabs { BrowserTab, css, open_blank_tab }
 import ../helpers/fake_speaker { FakeSpeaker, listen, soundings }
 import ../helpers/readings { drawn_awnings, number }
-import ../helpers/sample_songs { full_song, g4, one_note_song, small_song }
+import ../helpers/sample_songs { crowded_song, full_song, g4, one_note_song, small_song }
 import ../helpers/steps { open_song, press_keys, set_length, tick }
 import ../music/notation { line }
 import ../music/notes { Note }
@@ -365,22 +365,6 @@ test "flipping the signal doesn't strike a note again that both versions are hol
   expect heard_at(0.8) == "1:C5" and Speaker.start.calls.size == 1
 }
 
-// Its stalls' notes are thrown into two bars and two octaves, so many land on each other.
-fn jumbled_song(seed: u64) -> Song {
-  var dice = random.new(seed), stalls = List<Stall>()
-  for stall in small_song.stalls {
-    var notes = List<Note>()
-    for _ in 0..10 {
-      start = dice.below(12)
-      notes.push(Note { start, end: start + 1 + dice.below(5), pitch: 60 + dice.below(16) })
-    }
-
-    stalls.push(Stall { ..stall, notes, follows_chords: true })
-  }
-
-  Song { ..small_song, tempo: 150, lead: line(". . D5 - C5 - - . | G4 - . F4 - . C5"), stalls }
-}
-
 // Names each pitch that a part has a note begin on, once for each step at which it does.
 fn strikes(song: Song, version: Version) -> Set<Text> {
   score = arranging.score(song, version)
@@ -400,7 +384,7 @@ fn strikes(song: Song, version: Version) -> Set<Text> {
 
 test "however notes pile up, a pitch is struck once wherever any of them begins" {
   set_time_limit(120s)
-  song = jumbled_song(each(1, 2, 3))
+  song = crowded_song(each(1, 2, 3))
   tab = open_song(song)
   tab.set_frame_rate(1)
   tab.click("Play")
@@ -412,7 +396,7 @@ test "however notes pile up, a pitch is struck once wherever any of them begins"
 
 test "however the signal is flipped, a held pitch is struck again only where a note begins" {
   set_time_limit(120s)
-  song = jumbled_song(each(1, 2, 3))
+  song = crowded_song(each(1, 2, 3))
   tab = open_song(song)
   tab.set_frame_rate(1)
   tab.click("Play")
