@@ -1,8 +1,10 @@
 // The things that a person does on the page.
 import json
-import test_tabs { BrowserTab, css, open_blank_tab }
+import test_tabs { BrowserTab, css, open_blank_tab, open_tab }
+import ../music/examples { morning_market }
 import ../music/notation
 import ../music/songs { Song }
+import ./readings { earlier_songs, saved_song }
 
 // A blank tab can't be given :unsent storage, so the song is left where earlier builds saved it.
 pub fn open_song(song: Song) -> BrowserTab {
@@ -64,4 +66,21 @@ pub fn click_at(tab: BrowserTab, steps: F64, pitch: Text) { drag(tab, [(steps, p
 // Each word is a key, which is pressed in the market.
 pub fn press_keys(tab: BrowserTab, keys: Str) {
   for key in keys.words() { tab.press_in(css("#market"), key) }
+}
+
+// Its song is one that would be put away, and it has a step to undo and one to redo.
+pub fn open_worked_song() -> BrowserTab {
+  tab = open_tab("/")
+  tab.type("Tempo", "91")
+  for label in ["Lead on the line", "Undo"] { tab.click(label) }
+
+  tab
+}
+
+// This is for a tab from `open_worked_song`, and uses up its step to undo.
+pub fn expect_nothing_changed(tab: BrowserTab) {
+  expect tab.count(css("dialog")) == 0 and earlier_songs(tab) == []
+  expect saved_song(tab) == Song { ..morning_market, tempo: 91 } and tab.is_enabled("Redo")
+  tab.click("Undo")
+  expect saved_song(tab) == morning_market and tab.is_disabled("Undo")
 }

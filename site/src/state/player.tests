@@ -6,7 +6,6 @@ import ../helpers/readings { drawn_awnings, number }
 import ../helpers/sample_songs { crowded_song, full_song, g4, one_note_song, small_song }
 import ../helpers/steps { open_song, press_keys, set_length, tick }
 import ../music/notation { line }
-import ../music/notes { Note }
 import ../music/pitches
 import ../music/songs { Song }
 import ../music/stalls { Stall }

@@ -1,4 +1,4 @@
-import test_tabs { BrowserTab, css }
+import test_tabs { css }
 import ../helpers/fake_speaker { FakeSpeaker, listen }
 import ../helpers/readings { drawn_awnings, drawn_lead, figures, late_stalls, saved_song }
 import ../helpers/sample_songs { g4, one_note_song, small_song }

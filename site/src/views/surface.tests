@@ -1,6 +1,6 @@
 import json
 import random
-import test_tabs { BrowserTab, css, open_tab }
+import test_tabs { css, open_tab }
 import ../helpers/fake_speaker { FakeSpeaker }
 import ../helpers/readings { drawn_awnings, drawn_lead, figures, saved_song }
 import ../helpers/sample_songs { g4, one_note_song, small_song, spans }

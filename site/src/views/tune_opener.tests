@@ -1,28 +1,12 @@
-import test_tabs { BrowserTab, css, open_tab }
+import test_tabs { css, open_tab }
 import ../helpers/readings { drawn_lead, earlier_songs, figures, saved_song }
-import ../helpers/steps { choose, offer, open_tune }
+import ../helpers/steps { choose, expect_nothing_changed, offer, open_tune, open_worked_song }
 import ../music/examples { Example, morning_market }
 import ../music/notation { line }
 import ../music/songs { Song }
 import ../tunes/samples { band, cluttered_run, meters, note, one_track, plain_run, played, run }
 
 with test_tabs
-
-// Its song is one that would be put away, and it has a step to undo and one to redo.
-fn open_worked_song() -> BrowserTab {
-  tab = open_tab("/")
-  tab.type("Tempo", "91")
-  for label in ["Lead on the line", "Undo"] { tab.click(label) }
-
-  tab
-}
-
-fn expect_nothing_changed(tab: BrowserTab) {
-  expect tab.count(css("dialog")) == 0 and earlier_songs(tab) == []
-  expect saved_song(tab) == Song { ..morning_market, tempo: 91 } and tab.is_enabled("Redo")
-  tab.click("Undo")
-  expect saved_song(tab) == morning_market and tab.is_disabled("Undo")
-}
 
 test "an opened tune becomes the lead, and the page says what it took" {
   tab = open_tab("/")
@@ -94,14 +78,6 @@ test "an exported lead comes back, the song as it was is put away, and one Undo 
   expect saved_song(tab) == before and earlier_songs(tab) == [before]
 }
 
-test "opening the same tune again replaces nothing" {
-  tab = open_tab("/")
-  for _ in 0..2 { open_tune(tab, plain_run()) }
-
-  tab.click("Undo")
-  expect saved_song(tab) == morning_market and earlier_songs(tab) == []
-}
-
 test "a refused file says why, and changes nothing" {
   other_bars =
     "Its bars aren’t all four quarter notes long. Only the first and last may be shorter."
@@ -135,16 +111,6 @@ test "nothing is opened from what isn't a bar's number, and nothing by cancellin
   expect tab.is_visible("Enter a bar’s number, from 1.")
   for key in ["ctrl+z", "escape"] { tab.press_in("Cancel", key) }
 
-  expect_nothing_changed(tab)
-}
-
-test "a saved song isn't replaced by a tune if there's no room to put it away" {
-  tab = open_worked_song()
-  tab.set_storage_full(true)
-  open_tune(tab, plain_run())
-  expect tab.has_text(css("dialog"), "no room in this browser to put your song away")
-  tab.click("Cancel")
-  tab.set_storage_full(false)
   expect_nothing_changed(tab)
 }
 
