@@ -7,7 +7,7 @@ import ./helpers/fake_speaker { FakeSpeaker }
 import ./helpers/readings { drawn_lead, earlier_songs, saved_song }
 import ./helpers/sample_songs { full_song, small_song, spans }
 import ./helpers/steps {
-  choose, click_at, expect_nothing_changed, open_song, open_tune, open_worked_song,
+  choose, click_at, expect_nothing_changed, open_song, open_tune, open_worked_song, spot,
 }
 import ./music/examples { Example, morning_market }
 import ./music/notation { line }
@@ -327,6 +327,62 @@ test "tries at a tune need no room, but work that was saved after one does" {
   tab.press("ctrl+z")
   open_tune(tab, rising_file())
   expect tab.texts(css("dialog .alert")) == [no_room] and saved_song(tab).tempo == 90
+}
+
+test "after a reload a try is put away like any song, but a new one still isn't" {
+  set_time_limit(120s)
+  (first, second) = (one_track(note("C4", 0, 960)), one_track(note("E4", 0, 960)))
+  tab = open_tab("/")
+  tab.type("Tempo", "91")
+  open_tune(tab, first)
+  tab.reload()
+  open_tune(tab, second)
+  with_first = Song { ..at_91, lead: line("C4 - - -") }
+  expect earlier_songs(tab) == [with_first, at_91]
+  open_tune(tab, first)
+  expect saved_song(tab) == with_first and earlier_songs(tab) == [with_first, at_91]
+}
+
+test "with no room, a change to a saved built-in song is listed until a reload" {
+  set_time_limit(120s)
+  tab = open_tab("/")
+  choose(tab, "Night Train")
+  tab.set_storage_full(true)
+  click_at(tab, 28.5, "G4")
+  choose(tab, "Rush Hour")
+  [only] = listed(tab) else panic("there isn't just one entry")
+  expect tab.value("Tempo") == "138" and only.starts_with("Lanterns, Tea, Jasmine, Noodles ")
+  tab.reload()
+  expect saved_song(tab) == Example.night.song() and tab.value("Tempo") == "84"
+  expect listed(tab) == []
+}
+
+test "a list that couldn't be saved is saved once there's room, though nothing is added to it" {
+  tab = open_tab("/")
+  tab.set_storage_full(true)
+  put_away_at_tempo(tab, 91)
+  tab.set_storage_full(false)
+  choose(tab, "Rush Hour")
+  expect earlier_songs(tab) == [at_91]
+}
+
+test "choosing the open song says nothing, unless a finger is changing it just then" {
+  tab = open_tab("/")
+  choose(tab, "Morning Market")
+  expect not tab.has_text(css("body"), "Opened")
+  (x, y) = spot(tab, 28.5, "G4")
+  tab.finger_down(css("#market"), x, y)
+  choose(tab, "Morning Market")
+  expect tab.has_text(css("body"), "Opened") and tab.is_disabled("Undo")
+}
+
+test "Make up a tune puts nothing away, and one Undo brings back the old lead" {
+  tab = open_tab("/")
+  tab.type("Tempo", "91")
+  tab.click("Make up a tune")
+  expect saved_song(tab).lead != at_91.lead and listed(tab) == []
+  tab.click("Undo")
+  expect saved_song(tab) == at_91
 }
 
 type Move = tune | tempo | undo | redo | example

@@ -217,3 +217,20 @@ test "a tail doesn't spread out again until the train is past all of it" {
   listen(1500ms)
   expect drawn_tails(tab)[0] == "C4@1+7"
 }
+
+test "the notes after a dropped one keep their own tails, which are drawn if muted but chosen" {
+  set_time_limit(120s)
+  var song = Song { ..ringing_song(line("C4 G4 C5"), loop_bars: 8), lead: line("C4 . . . . B4") }
+  song.stalls[0].permits = Permits { octave: false, chord_note: false }
+  tab = open_song(song)
+  expect_to_play(tab, "G4:2-8 C5:3-5", lead: "C4:1-1 B4:6-6")
+  expect figures(tab) == "0 2 0 0 0 1" and drawn_tails(tab) == ["G4@2+6", "C5@3+2"]
+  tab.click("As written")
+  expect figures(tab) == "2 3 0 0 0 0" and tab.count(css(".crowding")) == 2
+  for label in ["Write Tea", "Mute Tea"] { tab.click(label) }
+
+  expect tab.count(css(".awning")) == 3 and tab.count(css(".crowding")) == 2
+  expect figures(tab) == "0 0 0 0 0 0" and exported(tab, 8) == ["C4:1-1 B4:6-6"]
+  tab.click("Just look")
+  expect tab.count(css(".awning")) == 0
+}

@@ -2,6 +2,7 @@ import test_tabs { BrowserTab, css }
 import ../helpers/sample_songs { g4, one_note_song, small_song }
 import ../helpers/steps { open_song, point_at }
 import ../music/notation { line }
+import ../music/stalls { Stall }
 import ../rules/folding { Permits }
 
 with test_tabs
@@ -80,4 +81,18 @@ test "pointing anywhere else names the place" {
   tab = open_song(small_song)
   expect story(tab, 2.5, "D5") == "Lead: D5 in bar 1, eighth 3"
   expect story(tab, 63.5, "C6") == "C6 in bar 8, eighth 8"
+}
+
+test "of two awnings on a cell, it's the chosen stall's, or else the last that isn't muted" {
+  var song = one_note_song(g4(1, 2), [], permits: Permits {})
+  song.stalls.push(Stall { ..song.stalls[0], name: "Figs", cloth: 1 })
+  (labels, stall) = each<(List<Text>, Text)>(
+    (["Just look"], "Figs"),
+    (["Write Tea"], "Tea"),
+    (["Just look", "Mute Figs"], "Tea"),
+  )
+  tab = open_song(song)
+  for label in labels { tab.click(label) }
+
+  expect story(tab, 0.5, "G4") == "{stall}: G4 in bar 1 is clear of the lead, and plays as written."
 }

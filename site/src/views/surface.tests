@@ -8,9 +8,10 @@ import ../helpers/steps { click_at, drag, open_song, point_at, press_keys, spot 
 import ../music/examples { Example, morning_market }
 import ../music/notation { line, pitch }
 import ../music/pitches
-import ../sound/speaker { Speaker }
 import ../music/songs { Song }
 import ../music/stalls { Stall }
+import ../rules/folding { Permits }
+import ../sound/speaker { Speaker }
 
 with test_tabs, Speaker = FakeSpeaker {}
 
@@ -219,4 +220,30 @@ test "a note that snaps back to its pitch, but later in its bar, moves as if it 
   expect song.stalls[1].notes == line("G4 C5 . E5+G5 E5 C5 E5 C5")
   played = spans(song.stalls[1].lay_out(song.progression))
   expect ["E5:4-4", "D5:12-12", "F5:36-36", "F5:52-52"].all(note => played.contains(note))
+}
+
+test "while the train is far off, an awning isn't found where it will fold to" {
+  set_time_limit(120s)
+  song = Song { ..one_note_song(g4(41, 42), [g4(41, 42)], permits: Permits {}), tempo: 50 }
+  tab = open_song(song)
+  tab.set_frame_rate(4)
+  for label in ["Write Tea", "Play"] { tab.click(label) }
+
+  point_at(tab, 40.5, "G3")
+  expect tab.texts(css(".caption")) == ["G3 in bar 6, eighth 1"]
+  click_at(tab, 40.5, "G3")
+  expect spans(saved_song(tab).stalls[0].notes) == "G3:41-41 G4:41-42"
+  for label in ["Stop", "Undo"] { tab.click(label) }
+
+  expect saved_song(tab) == song
+  click_at(tab, 40.5, "G3")
+  expect saved_song(tab).stalls[0].notes == []
+}
+
+test "a click on an empty cell erases a note that's where the new one would snap to" {
+  tab = open_tab("/")
+  for label in ["As written", "Write Silk"] { tab.click(label) }
+
+  click_at(tab, 3.5, "F4")
+  expect spans(saved_song(tab).stalls[0].notes) == "C5:1-8"
 }

@@ -1,10 +1,13 @@
 import test_tabs { css, open_tab }
 import ../helpers/readings { drawn_lead, earlier_songs, figures, saved_song }
+import ../helpers/sample_songs { spans }
 import ../helpers/steps { choose, expect_nothing_changed, offer, open_tune, open_worked_song }
 import ../music/examples { Example, morning_market }
 import ../music/notation { line }
 import ../music/songs { Song }
-import ../tunes/samples { band, cluttered_run, meters, note, one_track, plain_run, played, run }
+import ../tunes/samples {
+  band, cluttered_run, event, meta, meters, note, one_track, plain_run, played, run,
+}
 
 with test_tabs
 
@@ -25,6 +28,14 @@ test "a hymn that closes its pickup with a short last bar opens" {
   tab = open_tab("/")
   open_tune(tab, one_track(meters("1/4@0 4/4@480 3/4@2400") + played(hymn)))
   expect drawn_lead(tab) == ["G4@6+2", "C5@8+8", "E5@16+6"]
+}
+
+test "a key that's struck twice and let go once lengthens the later notes of its pitch" {
+  (extra_strike, track_end) = (event(0, "90 3c 50"), meta(3840, 0x2f, []))
+  tab = open_tab("/")
+  open_tune(tab, one_track(played("C4:0-480 C4:960-1440 C4:1920-2400") + [extra_strike, track_end]))
+  expect spans(saved_song(tab).lead) == "C4:1-4 C4:5-8 C4:9-16"
+  expect tab.is_visible("Took 3 notes from Track 1, and left out 1.")
 }
 
 test "the page says how far a tune was moved" {
