@@ -4,7 +4,7 @@ import ./sound/speaker { Speaker }
 import ./sound/synth { Synth }
 import ./state/commands
 import ./state/player
-import ./state/studio
+import ./state/saving
 import ./views/booths { Booths }
 import ./views/caption { Caption }
 import ./views/controls { SignalBox }
@@ -37,7 +37,7 @@ view Page() {
       <Siding/>
       <SongTools/>
     </header>
-    if studio.is_unreadable {
+    if saving.is_unreadable {
       <p class="alert warning" role="alert">
         "The song that’s saved in this browser can’t be read, so another is open. "
         "If you change anything, this one will be saved in its place."

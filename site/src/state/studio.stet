@@ -1,6 +1,4 @@
 // The song that's open, and all that follows from it. Each change is saved, and can be undone.
-import json
-import page
 import storage
 import extra/undo { History }
 import ../music/examples
@@ -9,6 +7,7 @@ import ../music/songs { Song }
 import ../rules/arranging { Version }
 import ../rules/tails
 import ../writing/gestures { Gesture }
+import ./saving
 
 // A control that makes a burst of changes, which are undone together.
 pub type Dial = clearance | tempo | name(stall: Size)
@@ -16,18 +15,6 @@ pub type Dial = clearance | tempo | name(stall: Size)
 // The song as a tune left it. If that couldn't be saved, the storage still has the one from before,
 // which was put away then if it needed to be.
 data Try { song: Song, stored_before: Song }
-
-const song_key = "song"
-
-// Earlier builds saved the song here, where a crash could take it. It's only ever read.
-live saved_earlier =
-  storage.slot(song_key, examples.morning_market, on.outside_change: forget_history())
-
-live saved =
-  storage.slot(song_key, @saved_earlier.value, area: :unsent, on.outside_change: forget_history())
-
-pub live is_unreadable =
-  @saved.is_unreadable or @saved.found is none and @saved_earlier.is_unreadable
 
 live shelf = storage.slot("earlier_songs", Shelf(), area: :unsent)
 
@@ -42,7 +29,7 @@ pub var version = Version.making_way
 // A gesture is seen and heard while it's under way, and saved when it's finished.
 pub var gesture: Gesture? = none
 
-pub live song = if @gesture is some(gesture) { gesture.preview(@saved.value) } else { @saved.value }
+pub live song = if @gesture is some(gesture) { gesture.preview(saving.latest) } else { saving.latest }
 pub live step_count = @song.step_count()
 pub live railway = @song.railway()
 pub live score = arranging.score(@song, @version)
@@ -58,11 +45,11 @@ pub live awning_tails =
 pub fn compare(chosen: Version) { @version = chosen }
 
 pub fn change(make_change: fn(edit Song), dial: Dial? = none) {
-  var changed = copy @saved.value
+  var changed = copy saving.latest
   make_change(edit changed)
-  if changed == @saved.value { return }
+  if changed == saving.latest { return }
 
-  if dial is none or dial != @last_dial { @history.record(@saved.value) }
+  if dial is none or dial != @last_dial { @history.record(saving.latest) }
   save(changed)
   @last_dial = dial
 }
@@ -78,10 +65,10 @@ pub fn start_from(next: Song) -> Bool {
 // Does the same for a song that has had a tune laid in it, but doesn't put away the last try.
 pub fn try_tune(next: Song) -> Bool {
   // Nothing is put away here, so this may be the only copy of someone's work, and isn't a try.
-  if next == @saved.value { return true }
+  if next == saving.latest { return true }
 
   if not put_song_away(@last_try) { return false }
-  @last_try = Try { song: next, stored_before: stored_song() }
+  @last_try = Try { song: next, stored_before: saving.stored() }
   change(it => it = copy next)
   true
 }
@@ -89,7 +76,7 @@ pub fn try_tune(next: Song) -> Bool {
 // Returns false if there's no room, and the song has to stay open.
 fn put_song_away(spare: Try?) -> Bool {
   // After a failed save the two differ, and the stored one may need keeping if the open one won't.
-  (open, stored) = (copy @saved.value, stored_song())
+  (open, stored) = (copy saving.latest, saving.stored())
   is_open_spare = examples.is_built_in(open) or open == spare?.song
   if is_open_spare and (stored == spare?.song or stored == spare?.stored_before) { return true }
 
@@ -105,15 +92,6 @@ fn put_song_away(spare: Try?) -> Bool {
   true
 }
 
-// Returns the song that a reload would open. A slot can't say, as it holds what it failed to save.
-fn stored_song() -> Song {
-  stored_in(:unsent) else stored_in(:local) else examples.morning_market
-}
-
-fn stored_in(area: page.StorageArea) -> Song? {
-  json.try_decode<Song>(try Storage.get(area, song_key))
-}
-
 // The next change is a step of its own, even if it's made with the same dial.
 pub fn end_burst() { @last_dial = none }
 
@@ -127,23 +105,23 @@ pub fn finish_gesture() {
 }
 
 pub fn undo() {
-  var earlier = copy @saved.value
+  var earlier = copy saving.latest
   if @history.undo(edit earlier) { save(earlier) }
 }
 
 pub fn redo() {
-  var later = copy @saved.value
+  var later = copy saving.latest
   if @history.redo(edit later) { save(later) }
 }
 
 fn save(changed: Song) {
   @gesture = none
-  @saved.set(changed)
+  saving.save(changed)
   @last_dial = none
 }
 
 // Another tab has changed the song, and Undo mustn't erase its work.
-fn forget_history() {
+pub fn forget_history() {
   @gesture = none
   @history.clear()
   @last_dial = none

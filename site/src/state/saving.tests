@@ -1,9 +1,9 @@
 // The open song is saved in the browser, and one that an earlier build saved still opens.
 import json
 import test_tabs { BrowserTab, TabStorageArea, css, open_blank_tab, open_tab }
-import ./helpers/readings { drawn_awnings, drawn_lead, figures, late_stalls, stalls_with }
-import ./helpers/sample_songs { g4, one_note_song, small_song }
-import ./helpers/steps { choose, open_song, press_keys }
+import ../helpers/readings { drawn_awnings, drawn_lead, figures, late_stalls, stalls_with }
+import ../helpers/sample_songs { g4, one_note_song, small_song }
+import ../helpers/steps { choose, open_song, press_keys }
 
 with test_tabs
 
