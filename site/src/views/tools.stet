@@ -7,6 +7,7 @@ import widgets/toasts
 import ../music/examples { Example }
 import ../music/songs { Song }
 import ../sound/midi
+import ../state/replacing
 import ../state/studio
 
 pub const no_room = "There’s no room in this browser to put your song away, so it stays open."
@@ -18,7 +19,7 @@ pub view SongTools() {
       for example in Example.all {
         <MenuItem on.click={start_from(example.song(), example.title)}>{example.title}</MenuItem>
       }
-      if not studio.earlier_songs.is_empty() { <EarlierSongs/> }
+      if not replacing.earlier_songs.is_empty() { <EarlierSongs/> }
     </Menu>
     <button class="ghost" disabled={not studio.can_undo} on.click={studio.undo()}>
       <Icon name={icons.undo_2}/>"Undo"
@@ -40,7 +41,7 @@ pub view SongTools() {
 view EarlierSongs() {
   <div class="earlier" role="group" aria-labelledby="earlier-songs">
     <div id="earlier-songs">"Earlier songs"</div>
-    for i, entry in studio.earlier_songs key i {
+    for i, entry in replacing.earlier_songs key i {
       names = stall_names(entry.song)
       <MenuItem on.click={start_from(entry.song, names)}>
         <span>{names}</span>
@@ -56,11 +57,10 @@ fn stall_names(song: Song) -> Text {
 }
 
 fn start_from(song: Song, title: Str) {
-  if song == studio.song { return }
-  if studio.start_from(song) {
-    toasts.show("Opened “{title}”. Undo brings back what you had.")
-  } else {
-    toasts.show(no_room, kind: :error)
+  match replacing.start_from(song) {
+    :opened => toasts.show("Opened “{title}”. Undo brings back what you had.")
+    :unchanged => {}
+    :no_room => toasts.show(no_room, kind: :error)
   }
 }
 

@@ -4,6 +4,7 @@ import icons { Icon }
 import uploads
 import widgets/dialog
 import widgets/toasts
+import ../state/replacing
 import ../state/studio
 import ../tunes/files { FilePart, Flaw, MidiFile, max_file_size }
 import ../tunes/fitting { BarNumber, Tune }
@@ -59,7 +60,7 @@ view PartDialog(file: MidiFile) {
       return
     }
 
-    if not studio.try_tune(tune.laid_in(studio.song)) {
+    if replacing.try_tune(tune.laid_in(studio.song)) == :no_room {
       @problem = no_room
       return
     }
