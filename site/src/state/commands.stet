@@ -1,5 +1,6 @@
 // The keyboard's shortcuts.
 import widgets/shortcuts { Command, Listener }
+import ./arrangement
 import ./player
 import ./studio
 
@@ -20,7 +21,7 @@ pub fn press(event: KeyEvent) {
     :play | :compare if event.repeat => {}
     :play => player.play_or_stop()
     :compare =>
-      studio.compare(if studio.version == :as_written { :making_way } else { :as_written })
+      arrangement.compare(if arrangement.version == :as_written { :making_way } else { :as_written })
     :undo => studio.undo()
     :redo => studio.redo()
   }

@@ -4,6 +4,7 @@ import ../music/stalls { Cloth }
 import ../rules/arranging { Awning }
 import ../writing/gestures { Gesture }
 import ../writing/parts { Cell, Part }
+import ./arrangement
 import ./player
 import ./studio
 
@@ -51,9 +52,9 @@ pub live ready: Gesture? = if @part is some(part) and @cursor is some(cell) {
 
 // Returns a part's notes as they look just now.
 pub fn drawn(of: Part) -> List<Awning> {
-  :stall(index) = of else return studio.railway.lead.map(written => Awning { written, fold: :keep })
-  List.filled_by(studio.awnings[index].size, i => {
-    (awning, tail) = (studio.awnings[index][i], studio.awning_tails[index].get(i))
+  :stall(index) = of else return arrangement.railway.lead.map(written => Awning { written, fold: :keep })
+  List.filled_by(arrangement.awnings[index].size, i => {
+    (awning, tail) = (arrangement.awnings[index][i], arrangement.awning_tails[index].get(i))
     if player.is_folded(awning.written, tail) { awning } else { Awning { ..awning, fold: :keep } }
   })
 }

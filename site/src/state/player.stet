@@ -8,6 +8,7 @@ import ../rules/passing
 import ../rules/tails { Tail }
 import ../sound/speaker { Speaker }
 import ../sound/tones { Tone }
+import ./arrangement
 import ./studio
 
 // The speaker is told of a step between this many seconds ahead, which leaves time for a fade.
@@ -41,7 +42,7 @@ live step_seconds = 60.0 / F64(studio.song.tempo * steps_per_beat)
 // an awning's tail too.
 pub fn is_folded(written: Note, tail: Tail?) -> Bool {
   note = if tail is some(it) { Note { ..written, end: it.reach() } } else { written }
-  studio.version == :making_way
+  arrangement.version == :making_way
     and (not @is_playing or passing.is_near(note, @step, studio.step_count))
 }
 
@@ -104,11 +105,11 @@ task follow_the_music {
 
 fn send_next_step() {
   next = if @next_step < studio.step_count { @next_step } else { 0 }
-  due = tones.at(studio.score, next)
+  due = tones.at(arrangement.score, next)
 
   // A tone has to be let go before it's struck again.
   held_over =
-    due.filter(tone => @sounding.has(tone) and not tones.is_struck(studio.score, tone, next))
+    due.filter(tone => @sounding.has(tone) and not tones.is_struck(arrangement.score, tone, next))
   sound_only(held_over, @next_step_time)
   sound_only(due, @next_step_time)
   @steps_sent += 1

@@ -1,8 +1,6 @@
-// The song that's open, and all that follows from it. Each change is saved, and can be undone.
+// The song that's open, and the changes to it. Each is saved, and can be undone.
 import extra/undo { History }
 import ../music/songs { Song }
-import ../rules/arranging { Version }
-import ../rules/tails
 import ../writing/gestures { Gesture }
 import ./saving
 
@@ -11,8 +9,6 @@ pub type Dial = clearance | tempo | name(stall: Size)
 
 var history = History<Song>.new(max_steps: 200)
 var last_dial: Dial? = none
-
-pub var version = Version.making_way
 
 // A gesture is seen and heard while it's under way, and saved when it's finished.
 pub var gesture: Gesture? = none
@@ -24,18 +20,8 @@ pub live song = if @gesture is some(gesture) {
 }
 
 pub live step_count = @song.step_count()
-pub live railway = @song.railway()
-pub live score = arranging.score(@song, @version)
 pub live can_undo = @history.can_undo()
 pub live can_redo = @history.can_redo()
-
-// There's a list for each stall.
-pub live awnings = @song.stalls.map(stall => arranging.awnings(@song, stall))
-
-pub live awning_tails =
-  List.filled_by(@song.stalls.size, i => tails.of(@song.stalls[i], @awnings[i], @railway))
-
-pub fn compare(chosen: Version) { @version = chosen }
 
 pub fn change(make_change: fn(edit Song), dial: Dial? = none) {
   var changed = copy saving.latest

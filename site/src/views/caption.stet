@@ -2,6 +2,7 @@
 import ../music/notes { steps_per_bar }
 import ../music/pitches
 import ../rules/explaining
+import ../state/arrangement
 import ../state/pen
 import ../state/studio
 import ../writing/gestures
@@ -11,7 +12,7 @@ pub view Caption() {
   <p class="caption" aria-live="polite">
     if pen.cursor is some(cell) {
       <Story cell={cell}/>
-    } else if studio.railway.lead.is_empty() {
+    } else if arrangement.railway.lead.is_empty() {
       "There’s no lead on the line, so every stall plays just as it was written."
     } else {
       "Press Play, and flip the signal to compare. Point at any awning to see why it folds."
@@ -23,13 +24,13 @@ view Story(cell: Cell) {
   if awning_at(cell) is some((index, found)) {
     stall = studio.song.stalls[index]
     <b class="cloth-{stall.cloth}">"{stall.title()}: "</b>
-    awning = studio.awnings[index][found]
-    {explaining.explain(awning, stall.permits, studio.railway)}
-    if awning.fold == :keep and studio.awning_tails[index].get(found)?.is_in_the_way == true {
+    awning = arrangement.awnings[index][found]
+    {explaining.explain(awning, stall.permits, arrangement.railway)}
+    if awning.fold == :keep and arrangement.awning_tails[index].get(found)?.is_in_the_way == true {
       " Its tail would crowd the lead. To make way, it stops ringing early."
     }
   } else {
-    if studio.railway.lead.any(note => cell.is_on(note)) { <b>"Lead: "</b> }
+    if arrangement.railway.lead.any(note => cell.is_on(note)) { <b>"Lead: "</b> }
     "{pitches.name(cell.pitch)} in bar {cell.step / steps_per_bar + 1}, eighth {cell.step % steps_per_bar + 1}"
   }
 }

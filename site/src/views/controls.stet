@@ -6,6 +6,7 @@ import ../music/notes { Length, max_bars, min_bars }
 import ../rules/arranging { Version }
 import ../rules/folding { max_clearance }
 import ../music/songs { max_tempo, min_tempo }
+import ../state/arrangement
 import ../state/player
 import ../state/studio
 
@@ -40,8 +41,8 @@ pub view SignalBox() {
 view VersionButton(version: Version, label: Str) {
   <button
     class="plain version-{version.name}"
-    aria-pressed={studio.version == version}
-    on.click={studio.compare(version)}
+    aria-pressed={arrangement.version == version}
+    on.click={arrangement.compare(version)}
   >
     {label}
   </button>

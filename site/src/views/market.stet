@@ -3,6 +3,7 @@ import page
 import ../music/notes { Note, min_bars, steps_per_bar, steps_per_beat }
 import ../music/pitches { highest, lowest, octave }
 import ../music/stalls { Stall }
+import ../state/arrangement
 import ../state/pen
 import ../state/player
 import ../state/studio
@@ -29,7 +30,7 @@ live drawn_until = @drawn_from + (min_bars + 3) * steps_per_bar
 pub view Market() {
   var is_at_signs = false
 
-  live rails = Route.through(studio.railway.lead, studio.step_count)
+  live rails = Route.through(arrangement.railway.lead, studio.step_count)
   live bars = studio.song.bars()
 
   // The view doesn't move under someone who's writing, or reaching for a sign.
@@ -55,9 +56,9 @@ pub view Market() {
       <Surface>
         <svg viewBox="0 0 {plan.width(studio.step_count)} {plan.height}" aria-hidden="true">
           <Ground/>
-          <Ballast railway={studio.railway}/>
+          <Ballast railway={arrangement.railway}/>
           if @rails is some(rails) { <Rails route={rails}/> }
-          <LeadNotes railway={studio.railway}/>
+          <LeadNotes railway={arrangement.railway}/>
           for i, stall in studio.song.stalls key i { <StallAwnings index={i} stall={stall}/> }
           if pen.cursor is some(cell) { <Cursor cell={cell}/> }
         </svg>
@@ -114,8 +115,8 @@ view StallAwnings(index: Size, stall: Stall) {
 
   if @is_chosen or not stall.is_muted {
     <g class="stall cloth-{stall.cloth}" class.faint={pen.choice is :stall(_) and not @is_chosen}>
-      for i, awning in studio.awnings[index] if is_drawn(awning.written) key i {
-        tail = studio.awning_tails[index].get(i)
+      for i, awning in arrangement.awnings[index] if is_drawn(awning.written) key i {
+        tail = arrangement.awning_tails[index].get(i)
 
         // The key stops the awnings from sliding into each other's places when one is added.
         <Canopy
@@ -124,7 +125,7 @@ view StallAwnings(index: Size, stall: Stall) {
           tail={tail}
           is_folded={player.is_folded(awning.written, tail)}
           is_crowding={
-            studio.version == :as_written and (awning.fold != :keep or tail?.is_in_the_way == true)
+            arrangement.version == :as_written and (awning.fold != :keep or tail?.is_in_the_way == true)
           }
         />
       }

@@ -1,9 +1,10 @@
 import ../rules/tallies { Tally }
+import ../state/arrangement
 import ../state/studio
 
 pub view TallyBoard() {
-  live crowding = tallies.crowding(studio.score, studio.railway)
-  live tally = Tally.of(studio.song, studio.version)
+  live crowding = tallies.crowding(arrangement.score, arrangement.railway)
+  live tally = Tally.of(studio.song, arrangement.version)
 
   <dl class="tally">
     <div class={if @crowding == 0 { "clear" } else { "crowded" }}>

@@ -7,6 +7,7 @@ import widgets/toasts
 import ../music/examples { Example }
 import ../music/songs { Song }
 import ../sound/midi
+import ../state/arrangement
 import ../state/replacing
 import ../state/studio
 
@@ -65,7 +66,7 @@ fn start_from(song: Song, title: Str) {
 }
 
 fn download() {
-  bytes = midi.encode(studio.score, studio.song.tempo, studio.step_count)
-  name = "melody-{studio.version.name.replace("_", "-")}.mid"
+  bytes = midi.encode(arrangement.score, studio.song.tempo, studio.step_count)
+  name = "melody-{arrangement.version.name.replace("_", "-")}.mid"
   Files.download(File([Uint8Array(bytes)], name, type: "audio/midi"))
 }
