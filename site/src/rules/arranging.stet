@@ -7,14 +7,26 @@ import ../music/stalls { Stall }
 import ./folding { Fold, Railway }
 import ./gentleness
 import ./ringing
+import ./tails { Tail }
 
 // The two sides of the comparison switch.
 pub type Version = as_written | making_way
 
-// An awning is one backing note, and what it does when the lead comes by.
-pub data Awning { written: Note, fold: Fold }
+// An awning is one repeat of a backing note, and what it does when the lead comes by. Only drawing
+// needs its tail, so it has none until `tails.attach`, and none then if its stall doesn't ring.
+pub data Awning { written: Note, fold: Fold, tail: Tail? = none }
 
 pub fn Awning.heard(self) -> Note? { @fold.apply(@written) }
+
+// The note as it's written, and all that its tail can cover.
+pub fn Awning.extent(self) -> Note { Note { ..@written, end: @tail?.reach() else @written.end } }
+
+// A note folds just when it would crowd the lead, and its tail can crowd it too.
+pub fn Awning.is_crowding(self, version: Version) -> Bool {
+  version == :as_written and (@fold != :keep or @has_tail_in_the_way())
+}
+
+pub fn Awning.has_tail_in_the_way(self) -> Bool { @tail?.is_in_the_way == true }
 
 pub data Track { name: Text, instrument: Instrument, notes: List<Note>, is_muted: Bool = false }
 pub data Score { lead: Track, backing: List<Track> }

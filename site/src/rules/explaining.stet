@@ -13,7 +13,7 @@ pub fn explain(awning: Awning, permits: Permits, railway: Railway) -> Text {
 
   // A late note waits for the last of the lead's notes that it would crowd.
   lead = (if awning.fold is :late(_) { crowded.last() } else { crowded.first() })
-    else return "{subject} is clear of the lead, and plays as written."
+    else return "{subject} is clear of the lead, and plays as written.{about_tail(awning)}"
 
   var sentences: List<Text> = [
     "{subject} is {gap(note, lead)} the lead’s {pitches.name(lead.pitch)}.",
@@ -22,6 +22,12 @@ pub fn explain(awning: Awning, permits: Permits, railway: Railway) -> Text {
   is_end_free = crowded.all(it => it.end < note.end)
   sentences.extend(obstacles(permits, is_end_free)[..options_passed_over(awning)])
   sentences.join(" ")
+}
+
+// It's said only of a note that's clear, since any other has its fold to explain.
+fn about_tail(awning: Awning) -> Str {
+  if not awning.has_tail_in_the_way() { return "" }
+  " Its tail would crowd the lead. To make way, it stops ringing early."
 }
 
 fn gap(note: Note, lead: Note) -> Text {

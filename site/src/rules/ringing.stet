@@ -16,11 +16,16 @@ pub fn ring(struck: [Note], railway: Railway) -> List<Note> {
     }
   }
 
-  strikes = Set.of(struck.map(note => (Int(note.start), note.pitch)))
+  strikes = strikes_of(struck)
   struck.map(note => Note { ..note, end: ringing_end(note, strikes, railway) })
 }
 
-fn ringing_end(note: Note, strikes: Set<(Int, Pitch)>, railway: Railway) -> End {
+// Each strike is a step and a pitch.
+pub fn strikes_of(struck: [Note]) -> Set<(Int, Pitch)> {
+  Set.of(struck.map(note => (Int(note.start), note.pitch)))
+}
+
+pub fn ringing_end(note: Note, strikes: Set<(Int, Pitch)>, railway: Railway) -> End {
   claim note.end <= result and (result - 1) / 8 == (note.end - 1) / 8
   claim every step in note.end..result {
     step % 8 != 0

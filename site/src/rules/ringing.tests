@@ -120,10 +120,10 @@ test "the tails that are drawn are the ringing that's heard" (seed: u64) {
   song.stalls[0].lets_ring = true
   awnings = arranging.awnings(song, song.stalls[0])
   var spread = List<Note>(), folded = List<Note>()
-  for i, tail in tails.of(song.stalls[0], awnings, song.railway()) {
-    written = awnings[i].written
+  for awning in tails.attach(song.stalls[0], awnings, song.railway()) {
+    (written, some(tail)) = (awning.written, awning.tail) else panic("it has no tail")
     spread.push(Note { ..written, end: tail.spread })
-    heard = awnings[i].heard() else continue
+    heard = awning.heard() else continue
     folded.push(Note { ..heard, end: heard.end + tail.folded - written.end })
   }
 

@@ -11,22 +11,22 @@ pub data Tail { spread: End, folded: End, is_in_the_way: Bool = false }
 
 pub fn Tail.reach(self) -> End { max(@spread, @folded) }
 
-// A stall that lets ring has one for each awning, even if it has no length. Any other has none.
-pub fn of(stall: Stall, awnings: [Awning], railway: Railway) -> List<Tail> {
-  if not stall.lets_ring { return [] }
+// If the stall lets ring, each of its awnings gets a tail, even one that has no length.
+pub fn attach(stall: Stall, take awnings: List<Awning>, railway: Railway) -> List<Awning> {
+  if not stall.lets_ring { return awnings }
 
-  var tails = awnings.map(it => Tail { spread: it.written.end, folded: it.written.end })
-  as_written = ringing.ring(awnings.map(it => it.written), no_railway)
-  making_way = ringing.ring(awnings.filter_map(it => it.heard()), railway)
-  var heard_count = 0
-  for i, awning in awnings {
-    (end, held) = (awning.written.end, as_written[i])
-    tails[i].spread = held.end
-    tails[i].is_in_the_way = held.end > end and railway.is_crowded_by(Note { ..held, start: end })
-    if awning.fold == :drop { continue }
-    tails[i].folded = max(end, making_way[heard_count].end)
-    heard_count += 1
+  written_strikes = ringing.strikes_of(awnings.map(it => it.written))
+  heard_strikes = ringing.strikes_of(awnings.filter_map(it => it.heard()))
+  for edit awning in awnings {
+    end = awning.written.end
+    spread = ringing.ringing_end(awning.written, written_strikes, no_railway)
+    is_in_the_way =
+      spread > end and railway.is_crowded_by(Note { ..awning.written, start: end, end: spread })
+
+    // A note that's dropped or shortened leaves nothing after its written end.
+    heard_end = awning.heard().map(note => ringing.ringing_end(note, heard_strikes, railway))
+    awning.tail = Tail { spread, folded: max(end, heard_end else end), is_in_the_way }
   }
 
-  tails
+  awnings
 }

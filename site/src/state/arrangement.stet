@@ -9,9 +9,7 @@ pub live railway = studio.song.railway()
 pub live score = arranging.score(studio.song, @version)
 
 // There's a list for each stall.
-pub live awnings = studio.song.stalls.map(stall => arranging.awnings(studio.song, stall))
-
-pub live awning_tails =
-  List.filled_by(studio.song.stalls.size, i => tails.of(studio.song.stalls[i], @awnings[i], @railway))
+pub live awnings =
+  studio.song.stalls.map(stall => tails.attach(stall, arranging.awnings(studio.song, stall), @railway))
 
 pub fn compare(chosen: Version) { @version = chosen }

@@ -53,10 +53,7 @@ pub live ready: Gesture? = if @part is some(part) and @cursor is some(cell) {
 // Returns a part's notes as they look just now.
 pub fn drawn(of: Part) -> List<Awning> {
   :stall(index) = of else return arrangement.railway.lead.map(written => Awning { written, fold: :keep })
-  List.filled_by(arrangement.awnings[index].size, i => {
-    (awning, tail) = (arrangement.awnings[index][i], arrangement.awning_tails[index].get(i))
-    if player.is_folded(awning.written, tail) { awning } else { Awning { ..awning, fold: :keep } }
-  })
+  arrangement.awnings[index].map(it => if player.is_folded(it) { it } else { Awning { ..it, fold: :keep } })
 }
 
 pub fn choose(next: Choice) {

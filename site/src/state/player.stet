@@ -2,10 +2,10 @@
 // is then, so a change is heard from the next step sent, even in the middle of a long note.
 import widgets/toasts
 import ../music/instruments { Instrument }
-import ../music/notes { Note, Step, steps_per_beat }
+import ../music/notes { Step, steps_per_beat }
 import ../music/pitches { Pitch }
+import ../rules/arranging { Awning }
 import ../rules/passing
-import ../rules/tails { Tail }
 import ../sound/speaker { Speaker }
 import ../sound/tones { Tone }
 import ./arrangement
@@ -40,10 +40,9 @@ live step_seconds = 60.0 / F64(studio.song.tempo * steps_per_beat)
 
 // While the music is stopped, every fold shows at once. While it plays, the train has to get past
 // an awning's tail too.
-pub fn is_folded(written: Note, tail: Tail?) -> Bool {
-  note = if tail is some(it) { Note { ..written, end: it.reach() } } else { written }
+pub fn is_folded(awning: Awning) -> Bool {
   arrangement.version == :making_way
-    and (not @is_playing or passing.is_near(note, @step, studio.step_count))
+    and (not @is_playing or passing.is_near(awning.extent(), @step, studio.step_count))
 }
 
 // Sounds a note as it's written, unless that would get in the way of the music.

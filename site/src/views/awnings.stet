@@ -1,7 +1,6 @@
 // Draws a backing note as a striped awning. A folded one leaves an outline where it was written.
 import ../music/notes { Note }
 import ../rules/arranging { Awning }
-import ../rules/tails { Tail }
 import ./plan
 
 const stripe_width = 5
@@ -40,7 +39,7 @@ fn stripes(note: Note, first: Int) -> Text {
   path
 }
 
-pub view Canopy(awning: Awning, tail: Tail?, is_folded: Bool, is_crowding: Bool) {
+pub view Canopy(awning: Awning, is_folded: Bool, is_crowding: Bool) {
   live note = awning.written
   live x = plan.left(@note.start)
   live hung = pose(awning, is_folded)
@@ -62,7 +61,7 @@ pub view Canopy(awning: Awning, tail: Tail?, is_folded: Bool, is_crowding: Bool)
     if awning.fold == :drop {
       <path class="cross" d="M{@x + 7} {plan.top(@note.pitch) + 2} l6 6 m0 -6 l-6 6"/>
     }
-    if tail is some(ringing) and ringing.reach() > @note.end {
+    if awning.tail is some(ringing) and ringing.reach() > @note.end {
       steps = (if is_folded { ringing.folded } else { ringing.spread }) - @note.end
       <rect
         class="tail"

@@ -24,11 +24,7 @@ view Story(cell: Cell) {
   if awning_at(cell) is some((index, found)) {
     stall = studio.song.stalls[index]
     <b class="cloth-{stall.cloth}">"{stall.title()}: "</b>
-    awning = arrangement.awnings[index][found]
-    {explaining.explain(awning, stall.permits, arrangement.railway)}
-    if awning.fold == :keep and arrangement.awning_tails[index].get(found)?.is_in_the_way == true {
-      " Its tail would crowd the lead. To make way, it stops ringing early."
-    }
+    {explaining.explain(arrangement.awnings[index][found], stall.permits, arrangement.railway)}
   } else {
     if arrangement.railway.lead.any(note => cell.is_on(note)) { <b>"Lead: "</b> }
     "{pitches.name(cell.pitch)} in bar {cell.step / steps_per_bar + 1}, eighth {cell.step % steps_per_bar + 1}"

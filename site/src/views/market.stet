@@ -116,17 +116,12 @@ view StallAwnings(index: Size, stall: Stall) {
   if @is_chosen or not stall.is_muted {
     <g class="stall cloth-{stall.cloth}" class.faint={pen.choice is :stall(_) and not @is_chosen}>
       for i, awning in arrangement.awnings[index] if is_drawn(awning.written) key i {
-        tail = arrangement.awning_tails[index].get(i)
-
         // The key stops the awnings from sliding into each other's places when one is added.
         <Canopy
           key={awning.written.start}
           awning={awning}
-          tail={tail}
-          is_folded={player.is_folded(awning.written, tail)}
-          is_crowding={
-            arrangement.version == :as_written and (awning.fold != :keep or tail?.is_in_the_way == true)
-          }
+          is_folded={player.is_folded(awning)}
+          is_crowding={awning.is_crowding(arrangement.version)}
         />
       }
     </g>
