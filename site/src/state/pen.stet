@@ -1,7 +1,7 @@
 // The part that's being written, and where the pointer or the keyboard's cursor is in the market.
 import ../music/pitches { highest, lowest }
 import ../music/stalls { Cloth }
-import ../rules/arranging { Awning }
+import ../rules/drawing { DrawnAwning }
 import ../writing/gestures { Gesture }
 import ../writing/parts { Cell, Part }
 import ./arrangement
@@ -51,9 +51,11 @@ pub live ready: Gesture? = if @part is some(part) and @cursor is some(cell) {
 }
 
 // Returns a part's notes as they look just now.
-pub fn drawn(of: Part) -> List<Awning> {
-  :stall(index) = of else return arrangement.railway.lead.map(written => Awning { written, fold: :keep })
-  arrangement.awnings[index].map(it => if player.is_folded(it) { it } else { Awning { ..it, fold: :keep } })
+pub fn drawn(of: Part) -> List<DrawnAwning> {
+  match of {
+    :lead => drawing.of_lead(arrangement.railway.lead)
+    :stall(index) => arrangement.awnings[index].map(awning => player.as_drawn(awning))
+  }
 }
 
 pub fn choose(next: Choice) {

@@ -5,6 +5,7 @@ import ../music/instruments { Instrument }
 import ../music/notes { Step, steps_per_beat }
 import ../music/pitches { Pitch }
 import ../rules/arranging { Awning }
+import ../rules/drawing { DrawnAwning }
 import ../rules/passing
 import ../sound/speaker { Speaker }
 import ../sound/tones { Tone }
@@ -40,9 +41,10 @@ live step_seconds = 60.0 / F64(studio.song.tempo * steps_per_beat)
 
 // While the music is stopped, every fold shows at once. While it plays, the train has to get past
 // an awning's tail too.
-pub fn is_folded(awning: Awning) -> Bool {
-  arrangement.version == :making_way
+pub fn as_drawn(awning: Awning) -> DrawnAwning {
+  is_folded = arrangement.version == :making_way
     and (not @is_playing or passing.is_near(awning.extent(), @step, studio.step_count))
+  DrawnAwning { awning, is_folded }
 }
 
 // Sounds a note as it's written, unless that would get in the way of the music.

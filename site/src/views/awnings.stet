@@ -1,6 +1,6 @@
 // Draws a backing note as a striped awning. A folded one leaves an outline where it was written.
 import ../music/notes { Note }
-import ../rules/arranging { Awning }
+import ../rules/drawing { DrawnAwning }
 import ./plan
 
 const stripe_width = 5
@@ -11,22 +11,12 @@ const hem = 7.5
 // Where the cloth hangs, and how far it's squeezed across and rolled up.
 data Pose { x: Int, y: Int, across: F64 = 1.0, down: F64 = 1.0 }
 
-fn pose(awning: Awning, is_folded: Bool) -> Pose {
-  note = awning.written
-  spread = Pose { x: plan.left(note.start), y: plan.top(note.pitch) }
-  if not is_folded { return spread }
-
-  match awning.fold {
-    :keep => spread
-    :shorten(end) => Pose { ..spread, across: F64(end - note.start) / F64(note.length()) }
-    :late(start) => Pose {
-      ..spread,
-      x: plan.left(start),
-      across: F64(note.end - start) / F64(note.length()),
-    }
-    :octave(to) | :chord_note(to) => Pose { ..spread, y: plan.top(to) }
-    :drop => Pose { ..spread, down: 0.0 }
-  }
+fn pose(drawn: DrawnAwning) -> Pose {
+  note = drawn.awning.written
+  cloth = drawn.cloth()
+    else return Pose { x: plan.left(note.start), y: plan.top(note.pitch), down: 0.0 }
+  across = F64(cloth.length()) / F64(note.length())
+  Pose { x: plan.left(cloth.start), y: plan.top(cloth.pitch), across }
 }
 
 // Returns a path of every other stripe, each with a scalloped hem.
@@ -39,13 +29,13 @@ fn stripes(note: Note, first: Int) -> Text {
   path
 }
 
-pub view Canopy(awning: Awning, is_folded: Bool, is_crowding: Bool) {
-  live note = awning.written
+pub view Canopy(drawn: DrawnAwning, is_crowding: Bool) {
+  live note = drawn.awning.written
   live x = plan.left(@note.start)
-  live hung = pose(awning, is_folded)
+  live hung = pose(drawn)
 
-  <g class="awning" class.folded={is_folded} class.crowding={is_crowding}>
-    if awning.fold != :keep {
+  <g class="awning" class.folded={drawn.is_folded} class.crowding={is_crowding}>
+    if drawn.awning.fold != :keep {
       <rect
         class="outline"
         x={@x}
@@ -55,14 +45,14 @@ pub view Canopy(awning: Awning, is_folded: Bool, is_crowding: Bool) {
         rx="2"
       />
     }
-    if awning.fold is :octave(to) | :chord_note(to) {
+    if drawn.awning.fold is :octave(to) | :chord_note(to) {
       <path class="rope" d="M{@x + 1} {plan.middle(@note.pitch)} V{plan.middle(to)}"/>
     }
-    if awning.fold == :drop {
+    if drawn.awning.fold == :drop {
       <path class="cross" d="M{@x + 7} {plan.top(@note.pitch) + 2} l6 6 m0 -6 l-6 6"/>
     }
-    if awning.tail is some(ringing) and ringing.reach() > @note.end {
-      steps = (if is_folded { ringing.folded } else { ringing.spread }) - @note.end
+    if drawn.awning.extent().end > @note.end {
+      steps = drawn.tail_end() - @note.end
       <rect
         class="tail"
         width={plan.step_width}

@@ -1,6 +1,7 @@
 // Tells the story of the note that's under the cursor.
 import ../music/notes { steps_per_bar }
 import ../music/pitches
+import ../rules/arranging { Awning }
 import ../rules/explaining
 import ../state/arrangement
 import ../state/pen
@@ -21,23 +22,24 @@ pub view Caption() {
 }
 
 view Story(cell: Cell) {
-  if awning_at(cell) is some((index, found)) {
+  if awning_at(cell) is some((index, awning)) {
     stall = studio.song.stalls[index]
     <b class="cloth-{stall.cloth}">"{stall.title()}: "</b>
-    {explaining.explain(arrangement.awnings[index][found], stall.permits, arrangement.railway)}
+    {explaining.explain(awning, stall.permits, arrangement.railway)}
   } else {
     if arrangement.railway.lead.any(note => cell.is_on(note)) { <b>"Lead: "</b> }
     "{pitches.name(cell.pitch)} in bar {cell.step / steps_per_bar + 1}, eighth {cell.step % steps_per_bar + 1}"
   }
 }
 
-// Returns the positions of the stall and of its awning. The chosen stall counts as the topmost.
-fn awning_at(cell: Cell) -> (Size, Size)? {
-  var topmost: (Size, Size)? = none
+// Returns the stall's place, and its awning. The chosen stall counts as the topmost.
+fn awning_at(cell: Cell) -> (Size, Awning)? {
+  var topmost: (Size, Awning)? = none
   for index, stall in studio.song.stalls {
-    found = gestures.find_awning(pen.drawn(:stall(index)), cell) else continue
-    if pen.part == :stall(index) { return (index, found) }
-    if not stall.is_muted { topmost = (index, found) }
+    drawn = pen.drawn(:stall(index))
+    found = gestures.find_awning(drawn, cell) else continue
+    if pen.part == :stall(index) { return (index, drawn[found].awning) }
+    if not stall.is_muted { topmost = (index, drawn[found].awning) }
   }
 
   topmost

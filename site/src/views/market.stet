@@ -108,19 +108,18 @@ view Ground() {
   }
 }
 
-fn is_drawn(note: Note) -> Bool { note.end > @drawn_from and note.start < @drawn_until }
+fn is_in_view(note: Note) -> Bool { note.end > @drawn_from and note.start < @drawn_until }
 
 view StallAwnings(index: Size, stall: Stall) {
   live is_chosen = pen.choice == :stall(stall.cloth)
 
   if @is_chosen or not stall.is_muted {
     <g class="stall cloth-{stall.cloth}" class.faint={pen.choice is :stall(_) and not @is_chosen}>
-      for i, awning in arrangement.awnings[index] if is_drawn(awning.written) key i {
+      for i, awning in arrangement.awnings[index] if is_in_view(awning.written) key i {
         // The key stops the awnings from sliding into each other's places when one is added.
         <Canopy
           key={awning.written.start}
-          awning={awning}
-          is_folded={player.is_folded(awning)}
+          drawn={player.as_drawn(awning)}
           is_crowding={awning.is_crowding(arrangement.version)}
         />
       }

@@ -3,7 +3,7 @@
 import ../music/notes { Note, steps_per_bar }
 import ../music/pitches { highest, lowest }
 import ../music/songs { Song }
-import ../rules/arranging { Awning }
+import ../rules/drawing { DrawnAwning }
 import ./parts { Cell, Part }
 
 // The note in hand, as it's written in its loop, and the repeat of it that was pressed. `index` is
@@ -21,17 +21,17 @@ pub type Gesture {
 }
 
 // Finds the awning whose cloth is over a cell, or else the one whose outline is.
-pub fn find_awning(awnings: [Awning], cell: Cell) -> Size? {
-  under_cloth = awnings.find_last_where(awning => awning.heard() is some(note) and cell.is_on(note))
+pub fn find_awning(drawn: [DrawnAwning], cell: Cell) -> Size? {
+  under_cloth = drawn.find_last_where(it => it.cloth() is some(note) and cell.is_on(note))
   if under_cloth is not none { return under_cloth }
-  awnings.find_last_where(awning => cell.is_on(awning.written))
+  drawn.find_last_where(it => cell.is_on(it.awning.written))
 }
 
 // `drawn` has the part's notes as they're shown, in the order that they're laid out.
 pub fn Gesture.new(
   song: Song,
   part: Part,
-  drawn: [Awning],
+  drawn: [DrawnAwning],
   cell: Cell,
   is_at_edge: Bool,
 ) -> Gesture {
@@ -39,10 +39,10 @@ pub fn Gesture.new(
     else find_awning(drawn, Cell { ..cell, pitch: part.snap(song, cell) })
     else return Gesture { part, grip: :empty_cell, from: cell, to: cell }
 
-  awning = drawn[found]
+  awning = drawn[found].awning
   index = part.written_place(song, found)
   held = Held { index, written: part.notes(song)[index], laid_out: awning.written }
-  cloth = awning.heard() else awning.written
+  cloth = drawn[found].cloth() else awning.written
   is_at_end = is_at_edge and (cell.step == awning.written.end - 1 or cell.step == cloth.end - 1)
   Gesture { part, grip: if is_at_end { :end(held) } else { :body(held) }, from: cell, to: cell }
 }

@@ -3,6 +3,7 @@ import ../music/chords { Progression }
 import ../music/examples
 import ../music/notation { line, pitch }
 import ../music/stalls { Bars, Stall }
+import ../rules/arranging
 import ../rules/folding { Permits }
 
 // Its first two bars are C major and G major.
@@ -19,13 +20,15 @@ fn Cell.within(self, progression: Progression) -> Cell {
   Cell { ..self, step: @step % (progression.size * steps_per_bar) }
 }
 
-fn drag(before: Song, part: Part, path: [Cell], is_at_edge: Bool = false) -> Song {
-  drawn = match part {
-    :lead => before.lead.map(written => Awning { written, fold: :keep })
-    :stall(index) => arranging.awnings(before, before.stalls[index])
-  }
+// Every fold shows, as it does while the music is stopped.
+fn drawn_in(shown: Song, part: Part) -> List<DrawnAwning> {
+  :stall(index) = part else return drawing.of_lead(shown.lead)
+  awnings = arranging.awnings(shown, shown.stalls[index])
+  awnings.map(awning => DrawnAwning { awning, is_folded: true })
+}
 
-  var gesture = Gesture(before, part, drawn, path[0], is_at_edge)
+fn drag(before: Song, part: Part, path: [Cell], is_at_edge: Bool = false) -> Song {
+  var gesture = Gesture(before, part, drawn_in(before, part), path[0], is_at_edge)
   for cell in path { gesture.drag_to(cell) }
 
   gesture.apply(before)
@@ -215,11 +218,11 @@ test "a note that's put back where it was changes nothing, however it's held or 
 ) {
   stall = Stall { ..song.stalls[0], bars, notes: scribbles.map(it => it.note()) }
   before = Song { ..song, progression, lead: [crowding.note()], stalls: [stall] }
-  awnings = arranging.awnings(before, stall)
-  aimed_at = awnings[pressed % awnings.size]
+  drawn = drawn_in(before, :stall(0))
+  aimed_at = drawn[pressed % drawn.size].awning
   cloth = aimed_at.heard() else aimed_at.written
   from = Cell { step: cloth.end - 1, pitch: cloth.pitch }
-  taken = awnings[find_awning(awnings, from) else panic("it's on an awning")].written
+  taken = drawn[find_awning(drawn, from) else panic("it's on an awning")].awning.written
   snaps_back = chords.at(progression, taken.start).nearest(taken.pitch + rows) == taken.pitch
   to = if snaps_back { Cell { ..from, pitch: from.pitch + rows } } else { from }
   expect drag(before, :stall(0), [from, at(0, "C2"), to], is_at_edge: is_at_edge) == before
