@@ -67,9 +67,9 @@ pub fn point_at(cell: Cell, at_edge: Bool = false) {
   @pointed_at = cell
   @is_at_edge = at_edge
   var gesture = copy studio.gesture else return
-  before = gesture.pitch(studio.song)
+  before = gesture.pitch()
   gesture.drag_to(cell)
-  if gesture.pitch(studio.song) != before { audition(gesture) }
+  if gesture.pitch() != before { audition(gesture) }
   studio.preview(gesture)
 }
 
@@ -93,5 +93,5 @@ pub fn leave() {
 }
 
 fn audition(gesture: Gesture) {
-  player.audition(gesture.part.instrument(studio.song), gesture.pitch(studio.song))
+  player.audition(gesture.part.instrument(studio.song), gesture.pitch())
 }

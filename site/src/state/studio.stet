@@ -10,14 +10,11 @@ pub type Dial = clearance | tempo | name(stall: Size)
 var history = History<Song>.new(max_steps: 200)
 var last_dial: Dial? = none
 
-// A gesture is seen and heard while it's under way, and saved when it's finished.
+// A gesture is seen and heard while it's under way, and saved when it's finished. It holds the song
+// that it began in, so any other change has to end it.
 pub var gesture: Gesture? = none
 
-pub live song = if @gesture is some(gesture) {
-  gesture.preview(saving.latest)
-} else {
-  saving.latest
-}
+pub live song = if @gesture is some(gesture) { gesture.preview() } else { saving.latest }
 
 pub live step_count = @song.step_count()
 pub live can_undo = @history.can_undo()
@@ -42,7 +39,7 @@ pub fn cancel_gesture() { @gesture = none }
 
 pub fn finish_gesture() {
   finished = @gesture.take() else return
-  change(it => it = finished.apply(it))
+  change(it => it = finished.apply())
 }
 
 pub fn undo() {

@@ -131,7 +131,7 @@ view StallAwnings(index: Size, stall: Stall) {
 view Cursor(cell: Cell) {
   <g transform="translate({plan.left(cell.step)} 0)">
     if pen.ready is some(gesture) and gesture.grip == :empty_cell and studio.gesture is none {
-      y = plan.top(gesture.pitch(studio.song))
+      y = plan.top(gesture.pitch())
       <rect class="nib" y={y} width={plan.step_width} height={plan.row_height} rx="2"/>
     }
     <rect

@@ -6,13 +6,15 @@ import ../music/songs { Song }
 import ../rules/drawing { DrawnAwning }
 import ./parts { Cell, Part }
 
-// The note in hand, as it's written in its loop, and the repeat of it that was pressed. `index` is
-// its place in the loop at the press. It has another in a preview, so only `apply` may use that.
-pub data Held { index: Size, written: Note, laid_out: Note }
+// The note in hand. `index` is its place in the loop, `in_loop` is the note that's there, and
+// `repeat` is the repeat of it that was pressed, as that's laid out before any folding.
+pub data Held { index: Size, in_loop: Note, repeat: Note }
 
 pub type Grip = empty_cell | body(Held) | end(Held)
 
 pub type Gesture {
+  // The song at the press, which is the only one that `Held.index` is good for.
+  song: Song,
   pub readonly part: Part,
   pub readonly grip: Grip,
   from: Cell,
@@ -37,14 +39,20 @@ pub fn Gesture.new(
 ) -> Gesture {
   found = find_awning(drawn, cell)
     else find_awning(drawn, Cell { ..cell, pitch: part.snap(song, cell) })
-    else return Gesture { part, grip: :empty_cell, from: cell, to: cell }
+    else return Gesture { song, part, grip: :empty_cell, from: cell, to: cell }
 
   awning = drawn[found].awning
-  index = part.written_place(song, found)
-  held = Held { index, written: part.notes(song)[index], laid_out: awning.written }
+  index = part.place_in_loop(song, found)
+  held = Held { index, in_loop: part.notes(song)[index], repeat: awning.written }
   cloth = drawn[found].cloth() else awning.written
   is_at_end = is_at_edge and (cell.step == awning.written.end - 1 or cell.step == cloth.end - 1)
-  Gesture { part, grip: if is_at_end { :end(held) } else { :body(held) }, from: cell, to: cell }
+  Gesture {
+    song,
+    part,
+    grip: if is_at_end { :end(held) } else { :body(held) },
+    from: cell,
+    to: cell,
+  }
 }
 
 pub fn Gesture.drag_to(edit self, cell: Cell) {
@@ -53,45 +61,45 @@ pub fn Gesture.drag_to(edit self, cell: Cell) {
 }
 
 // A note that's pressed may yet be dragged, so it isn't erased until the release.
-pub fn Gesture.preview(self, song: Song) -> Song {
-  if @note(song) is none { song } else { @apply(song) }
+pub fn Gesture.preview(self) -> Song {
+  if @note() is none { @song } else { @apply() }
 }
 
-pub fn Gesture.apply(self, song: Song) -> Song {
-  claim changes_only(@part, song, result)
+pub fn Gesture.apply(self) -> Song {
+  claim changes_only(@part, @song, result)
 
   // A note that's neither in hand nor sounding with the one that's put down is never lost.
-  claim every i, other in @part.notes(song) {
+  claim every i, other in @part.notes(@song) {
     is_in_hand = @grip is :body(held) | :end(held) and held.index == i
-    is_met = @note(song) is some(note) and note.start < other.end and other.start < note.end
+    is_met = @note() is some(note) and note.start < other.end and other.start < note.end
     is_in_hand or is_met or @part.notes(result).has(other)
   }
 
-  claim if @note(song) is some(note) { @part.notes(result).has(note) }
+  claim if @note() is some(note) { @part.notes(result).has(note) }
 
   // A note that's let go on the eighth where it was taken, at the pitch that it had, changes
   // nothing.
-  claim if @grip is :body(held) | :end(held) and is_note_of(held, @part, song) {
-    is_put_back = @has_moved and @to.step == @from.step and @pitch(song) == held.laid_out.pitch
-    if is_put_back { result == song }
+  claim if @grip is :body(held) | :end(held) and is_note_of(held, @part, @song) {
+    is_put_back = @has_moved and @to.step == @from.step and @pitch() == held.repeat.pitch
+    if is_put_back { result == @song }
   }
 
-  var changed = copy song
+  var changed = copy @song
   if @grip is :body(held) | :end(held) {
     // Writing it afresh could trim or reorder the notes that it already sounds with.
-    if @note(song) == @part.notes(song)[held.index] { return changed }
+    if @note() == @part.notes(@song)[held.index] { return changed }
     @part.erase(edit changed, held.index)
   }
 
-  if @note(song) is some(note) { @part.write(edit changed, note) }
+  if @note() is some(note) { @part.write(edit changed, note) }
   changed
 }
 
 // It's one of the part's notes, and was pressed in one of its repeats.
 spec fn is_note_of(held: Held, part: Part, song: Song) -> Bool {
-  part.notes(song).get(held.index) == held.written
-    and held.laid_out.start < song.step_count()
-    and held.laid_out.start % part.loop_steps(song) == held.written.start
+  part.notes(song).get(held.index) == held.in_loop
+    and held.repeat.start < song.step_count()
+    and held.repeat.start % part.loop_steps(song) == held.in_loop.start
 }
 
 // Writing the lead leaves every stall's loop as it was, to be restored when the lead goes. Writing
@@ -106,65 +114,65 @@ spec fn changes_only(part: Part, before: Song, after: Song) -> Bool {
 }
 
 // Returns the note that goes into the loop. There's none after a click on a note, which erases it.
-fn Gesture.note(self, song: Song) -> Note? {
+fn Gesture.note(self) -> Note? {
   match @grip {
-    :empty_cell => @drawn_note(song)
+    :empty_cell => @drawn_note()
     _ if not @has_moved => none
-    :body(held) => @moved_note(song, held)
-    :end(held) => @stretched_note(song, held)
+    :body(held) => @moved_note(held)
+    :end(held) => @stretched_note(held)
   }
 }
 
-fn Gesture.drawn_note(self, song: Song) -> Note {
-  loop_steps = @part.loop_steps(song)
+fn Gesture.drawn_note(self) -> Note {
+  loop_steps = @part.loop_steps(@song)
   first = @from.step % loop_steps
   last = (first + @to.step - @from.step).clamp(0, loop_steps - 1)
-  Note { start: min(first, last), end: max(first, last) + 1, pitch: @pitch(song) }
+  Note { start: min(first, last), end: max(first, last) + 1, pitch: @pitch() }
 }
 
-fn Gesture.moved_note(self, song: Song, held: Held) -> Note {
-  note = held.written
-  step = @moved_start(song, held).step
-  start = step % @part.loop_steps(song)
+fn Gesture.moved_note(self, held: Held) -> Note {
+  note = held.in_loop
+  step = @moved_start(held).step
+  start = step % @part.loop_steps(@song)
 
   // A sideways move keeps the pitch as it was written, even if that's out of the key or the chord.
   // So does one that snaps back in its own bar, since other bars fit the written pitch differently.
-  is_in_own_bar = step / steps_per_bar == held.laid_out.start / steps_per_bar
-  is_level = @to.pitch == @from.pitch or is_in_own_bar and @pitch(song) == held.laid_out.pitch
-  pitch = if is_level { note.pitch } else { @pitch(song) }
+  is_in_own_bar = step / steps_per_bar == held.repeat.start / steps_per_bar
+  is_level = @to.pitch == @from.pitch or is_in_own_bar and @pitch() == held.repeat.pitch
+  pitch = if is_level { note.pitch } else { @pitch() }
   Note { start, end: start + note.length(), pitch }
 }
 
 // The note ends where it's let go, whether it was taken by its outline's end or by its cloth's,
 // unless that's where it was taken.
-fn Gesture.stretched_note(self, song: Song, held: Held) -> Note {
-  note = held.written
+fn Gesture.stretched_note(self, held: Held) -> Note {
+  note = held.in_loop
   if @to.step == @from.step { return note }
-  repeat_start = held.laid_out.start - note.start
+  repeat_start = held.repeat.start - note.start
   end = @to.step + 1 - repeat_start
-  Note { ..note, end: end.clamp(note.start + 1, @part.loop_steps(song)) }
+  Note { ..note, end: end.clamp(note.start + 1, @part.loop_steps(@song)) }
 }
 
 // Returns the cell in which a moved note begins. It stops short of the end of its repeat, by all of
 // its written length, even if the song's end has cut what's drawn.
-fn Gesture.moved_start(self, song: Song, held: Held) -> Cell {
-  loop_steps = @part.loop_steps(song)
-  step = (held.laid_out.start + @to.step - @from.step).clamp(0, song.step_count() - 1)
+fn Gesture.moved_start(self, held: Held) -> Cell {
+  loop_steps = @part.loop_steps(@song)
+  step = (held.repeat.start + @to.step - @from.step).clamp(0, @song.step_count() - 1)
   repeat_end = step - step % loop_steps + loop_steps
   Cell {
-    step: min(step, repeat_end - held.written.length()),
-    pitch: (held.laid_out.pitch + @to.pitch - @from.pitch).clamp(lowest, highest),
+    step: min(step, repeat_end - held.in_loop.length()),
+    pitch: (held.repeat.pitch + @to.pitch - @from.pitch).clamp(lowest, highest),
   }
 }
 
 // Returns the pitch of the note in hand.
-pub fn Gesture.pitch(self, song: Song) -> pitches.Pitch {
+pub fn Gesture.pitch(self) -> pitches.Pitch {
   match @grip {
     :empty_cell => {
-      repeat_start = @from.step - @from.step % @part.loop_steps(song)
-      @part.snap(song, Cell { ..@from, step: @to.step.clamp(repeat_start, @from.step) })
+      repeat_start = @from.step - @from.step % @part.loop_steps(@song)
+      @part.snap(@song, Cell { ..@from, step: @to.step.clamp(repeat_start, @from.step) })
     }
-    :body(held) if @to.pitch != @from.pitch => @part.snap(song, @moved_start(song, held))
-    :body(held) | :end(held) => held.laid_out.pitch
+    :body(held) if @to.pitch != @from.pitch => @part.snap(@song, @moved_start(held))
+    :body(held) | :end(held) => held.repeat.pitch
   }
 }

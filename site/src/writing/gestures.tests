@@ -31,7 +31,7 @@ fn drag(before: Song, part: Part, path: [Cell], is_at_edge: Bool = false) -> Son
   var gesture = Gesture(before, part, drawn_in(before, part), path[0], is_at_edge)
   for cell in path { gesture.drag_to(cell) }
 
-  gesture.apply(before)
+  gesture.apply()
 }
 
 test "a drag in either direction draws a note, which snaps to the key" {

@@ -24,8 +24,8 @@ pub fn Part.notes(self, song: Song) -> List<Note> {
   if self is :stall(index) { song.stalls[index].notes } else { song.lead }
 }
 
-// Given a place among the notes that are drawn, returns that note's place among those written.
-pub fn Part.written_place(self, song: Song, place: Size) -> Size {
+// Given a place among the notes that are drawn, returns that note's place in the loop.
+pub fn Part.place_in_loop(self, song: Song, place: Size) -> Size {
   :stall(index) = self else return place
   song.stalls[index].place_in_loop(place, song.progression)
 }
