@@ -46,13 +46,8 @@ pub fn Gesture.new(
   held = Held { index, in_loop: part.notes(song)[index], repeat: awning.written }
   cloth = drawn[found].cloth() else awning.written
   is_at_end = is_at_edge and (cell.step == awning.written.end - 1 or cell.step == cloth.end - 1)
-  Gesture {
-    song,
-    part,
-    grip: if is_at_end { :end(held) } else { :body(held) },
-    from: cell,
-    to: cell,
-  }
+  grip = if is_at_end { Grip.end(held) } else { Grip.body(held) }
+  Gesture { song, part, grip, from: cell, to: cell }
 }
 
 pub fn Gesture.drag_to(edit self, cell: Cell) {
@@ -66,6 +61,11 @@ pub fn Gesture.preview(self) -> Song {
 }
 
 pub fn Gesture.apply(self) -> Song {
+  spec is_let_go_where_taken = @grip is :body(held) | :end(held)
+    and @has_moved
+    and @to.step == @from.step
+    and @pitch() == held.repeat.pitch
+
   claim changes_only(@part, @song, result)
 
   // A note that's neither in hand nor sounding with the one that's put down is never lost.
@@ -75,19 +75,14 @@ pub fn Gesture.apply(self) -> Song {
     is_in_hand or is_met or @part.notes(result).has(other)
   }
 
-  claim if @note() is some(note) { @part.notes(result).has(note) }
-
   // A note that's let go on the eighth where it was taken, at the pitch that it had, changes
-  // nothing.
-  claim if @grip is :body(held) | :end(held) and is_note_of(held, @part, @song) {
-    is_put_back = @has_moved and @to.step == @from.step and @pitch() == held.repeat.pitch
-    if is_put_back { result == @song }
-  }
+  // nothing. Any other that's put down goes in.
+  claim if is_let_go_where_taken { result == @song }
+  claim if not is_let_go_where_taken and @note() is some(note) { @part.notes(result).has(note) }
 
   var changed = copy @song
   if @grip is :body(held) | :end(held) {
-    // Writing it afresh could trim or reorder the notes that it already sounds with.
-    if @note() == @part.notes(@song)[held.index] { return changed }
+    if @is_put_back(held) { return changed }
     @part.erase(edit changed, held.index)
   }
 
@@ -95,11 +90,12 @@ pub fn Gesture.apply(self) -> Song {
   changed
 }
 
-// It's one of the part's notes, and was pressed in one of its repeats.
-spec fn is_note_of(held: Held, part: Part, song: Song) -> Bool {
-  part.notes(song).get(held.index) == held.in_loop
-    and held.repeat.start < song.step_count()
-    and held.repeat.start % part.loop_steps(song) == held.in_loop.start
+// A note is put back if it's let go where it was taken, even by a cloth's end that isn't the note's
+// own, or if it lands as it was. It mustn't be written afresh, which could trim or reorder the
+// notes that it already sounds with.
+fn Gesture.is_put_back(self, held: Held) -> Bool {
+  is_where_taken = @to.step == @from.step and @pitch() == held.repeat.pitch
+  @has_moved and (is_where_taken or @note() == @part.notes(@song)[held.index])
 }
 
 // Writing the lead leaves every stall's loop as it was, to be restored when the lead goes. Writing
@@ -113,7 +109,7 @@ spec fn changes_only(part: Part, before: Song, after: Song) -> Bool {
   }
 }
 
-// Returns the note that goes into the loop. There's none after a click on a note, which erases it.
+// Returns the note that's put down in the loop. There's none after a click, which erases a note.
 fn Gesture.note(self) -> Note? {
   match @grip {
     :empty_cell => @drawn_note()
@@ -131,23 +127,22 @@ fn Gesture.drawn_note(self) -> Note {
 }
 
 fn Gesture.moved_note(self, held: Held) -> Note {
-  note = held.in_loop
   step = @moved_start(held).step
   start = step % @part.loop_steps(@song)
-
-  // A sideways move keeps the pitch as it was written, even if that's out of the key or the chord.
-  // So does one that snaps back in its own bar, since other bars fit the written pitch differently.
-  is_in_own_bar = step / steps_per_bar == held.repeat.start / steps_per_bar
-  is_level = @to.pitch == @from.pitch or is_in_own_bar and @pitch() == held.repeat.pitch
-  pitch = if is_level { note.pitch } else { @pitch() }
-  Note { start, end: start + note.length(), pitch }
+  pitch = if @is_level(held, step) { held.in_loop.pitch } else { @pitch() }
+  Note { start, end: start + held.in_loop.length(), pitch }
 }
 
-// The note ends where it's let go, whether it was taken by its outline's end or by its cloth's,
-// unless that's where it was taken.
+// A level move keeps the loop's own pitch, even if that's out of the key or the chord. One that
+// snaps back in its own bar is level too, since other bars fit the loop's pitch differently.
+fn Gesture.is_level(self, held: Held, landing_step: Int) -> Bool {
+  is_in_own_bar = landing_step / steps_per_bar == held.repeat.start / steps_per_bar
+  @to.pitch == @from.pitch or is_in_own_bar and @pitch() == held.repeat.pitch
+}
+
+// The note ends where it's let go, whether it was taken by its outline's end or by its cloth's.
 fn Gesture.stretched_note(self, held: Held) -> Note {
   note = held.in_loop
-  if @to.step == @from.step { return note }
   repeat_start = held.repeat.start - note.start
   end = @to.step + 1 - repeat_start
   Note { ..note, end: end.clamp(note.start + 1, @part.loop_steps(@song)) }
