@@ -51,7 +51,7 @@ pub live ready: Gesture? = if @part is some(part) and @cursor is some(cell) {
 }
 
 // Returns a part's notes as they look just now.
-pub fn drawn(of: Part) -> List<DrawnAwning> {
+fn drawn(of: Part) -> List<DrawnAwning> {
   match of {
     :lead => drawing.of_lead(arrangement.railway.lead)
     :stall(index) => arrangement.awnings[index].map(awning => player.as_drawn(awning))

@@ -31,14 +31,13 @@ fn stripes(note: Note, first: Int) -> Text {
 
 pub view Canopy(drawn: DrawnAwning, is_crowding: Bool) {
   live note = drawn.awning.written
-  live x = plan.left(@note.start)
-  live hung = pose(drawn)
 
+  (x, hung) = (plan.left(@note.start), pose(drawn))
   <g class="awning" class.folded={drawn.is_folded} class.crowding={is_crowding}>
     if drawn.awning.fold != :keep {
       <rect
         class="outline"
-        x={@x}
+        x={x}
         y={plan.top(@note.pitch)}
         width={@note.length() * plan.step_width}
         height={plan.row_height}
@@ -46,10 +45,10 @@ pub view Canopy(drawn: DrawnAwning, is_crowding: Bool) {
       />
     }
     if drawn.awning.fold is :octave(to) | :chord_note(to) {
-      <path class="rope" d="M{@x + 1} {plan.middle(@note.pitch)} V{plan.middle(to)}"/>
+      <path class="rope" d="M{x + 1} {plan.middle(@note.pitch)} V{plan.middle(to)}"/>
     }
     if drawn.awning.fold == :drop {
-      <path class="cross" d="M{@x + 7} {plan.top(@note.pitch) + 2} l6 6 m0 -6 l-6 6"/>
+      <path class="cross" d="M{x + 7} {plan.top(@note.pitch) + 2} l6 6 m0 -6 l-6 6"/>
     }
     if drawn.awning.extent().end > @note.end {
       steps = drawn.tail_end() - @note.end
@@ -57,12 +56,12 @@ pub view Canopy(drawn: DrawnAwning, is_crowding: Bool) {
         class="tail"
         width={plan.step_width}
         height={hem}
-        style.transform="translate({plan.left(@note.end)}px, {@hung.y}px) scale({steps}, 1)"
+        style.transform="translate({plan.left(@note.end)}px, {hung.y}px) scale({steps}, 1)"
       />
     }
     <g
       class="cloth"
-      style.transform="translate({@hung.x}px, {@hung.y}px) scale({@hung.across}, {@hung.down})"
+      style.transform="translate({hung.x}px, {hung.y}px) scale({hung.across}, {hung.down})"
     >
       <path class="dyed" d={stripes(@note, 0)}/>
       <path class="pale" d={stripes(@note, 1)}/>

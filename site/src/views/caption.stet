@@ -5,6 +5,7 @@ import ../rules/arranging { Awning }
 import ../rules/explaining
 import ../state/arrangement
 import ../state/pen
+import ../state/player
 import ../state/studio
 import ../writing/gestures
 import ../writing/parts { Cell }
@@ -36,7 +37,9 @@ view Story(cell: Cell) {
 fn awning_at(cell: Cell) -> (Size, Awning)? {
   var topmost: (Size, Awning)? = none
   for index, stall in studio.song.stalls {
-    drawn = pen.drawn(:stall(index))
+    // No fold takes a cloth outside its written eighths.
+    at_step = arrangement.awnings[index].filter(it => it.written.sounds_at(cell.step))
+    drawn = at_step.map(awning => player.as_drawn(awning))
     found = gestures.find_awning(drawn, cell) else continue
     if pen.part == :stall(index) { return (index, drawn[found].awning) }
     if not stall.is_muted { topmost = (index, drawn[found].awning) }
