@@ -6,7 +6,7 @@ import ../music/notation
 import ../music/songs { Song }
 import ./readings { earlier_songs, saved_song }
 
-// A blank tab can't be given :unsent storage, so the song is left where earlier builds saved it.
+// A blank tab can't be given :unsent storage, so the song is left in the legacy slot.
 pub fn open_song(song: Song) -> BrowserTab {
   tab = open_blank_tab()
   tab.store(:local, "song", json.encode(song))

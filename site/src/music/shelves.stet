@@ -36,6 +36,7 @@ pub fn Shelf.put_away(edit self, song: Song, now: Moment) -> ignorable Bool {
   claim every entry in @entries { entry.song == song or before.has(entry) }
 
   // A song goes down a place only if a new one comes above it, and is lost only from the tenth.
+  // That place is a bare 9, so that a slip in `max_entries` can't pass this claim.
   claim every place, entry in before {
     is_passed = not is_built_in and every above in 0..=place { before[above].song != song }
     if is_passed {

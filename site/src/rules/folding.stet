@@ -101,17 +101,17 @@ pub fn choose(note: Note, chord: Chord, permits: Permits, railway: Railway) -> F
   end = railway.clear_until(note)
   if end == note.end { return :keep }
 
-  // These are the eighths that a cut would leave, and those that a late entry would.
+  // These count the eighths that would be left.
   start = railway.clear_from(note)
-  head = if permits.shorten { end - note.start } else { 0 }
-  tail = if permits.late { note.end - start } else { 0 }
-  if 2 * head >= note.length() { return :shorten(end) }
-  if 2 * tail >= note.length() { return :late(start) }
+  left_if_cut = if permits.shorten { end - note.start } else { 0 }
+  left_if_late = if permits.late { note.end - start } else { 0 }
+  if 2 * left_if_cut >= note.length() { return :shorten(end) }
+  if 2 * left_if_late >= note.length() { return :late(start) }
   if permits.octave and railway.refuge(note, -octave) is some(below) { return :octave(below) }
   if permits.octave and railway.refuge(note, octave) is some(above) { return :octave(above) }
   if permits.chord_note and railway.chord_refuge(note, chord) is some(to) { return :chord_note(to) }
-  if tail > head { return :late(start) }
-  if head > 0 { return :shorten(end) }
+  if left_if_late > left_if_cut { return :late(start) }
+  if left_if_cut > 0 { return :shorten(end) }
   :drop
 }
 

@@ -1,4 +1,5 @@
 // Lets a stall's notes ring on, as a piano's pedal does if it's lifted at every bar line.
+// The claims write a bar's 8 steps as a number, so that a slip in `steps_per_bar` can't pass them.
 import ../music/notes { End, Note, steps_per_bar }
 import ../music/pitches { Pitch }
 import ./folding { Railway }
@@ -48,10 +49,10 @@ pub fn ringing_end(note: Note, strikes: Set<(Int, Pitch)>, railway: Railway) -> 
   }
 
   if end == note.end { return end }
-  tail = Note { ..note, start: note.end, end }
-  cut = railway.clear_until(tail)
+  ringing_on = Note { ..note, start: note.end, end }
+  cut = railway.clear_until(ringing_on)
   if cut > note.end {
-    proof gentleness.free_notes_keep_away(Note { ..tail, end: cut }, railway)
+    proof gentleness.free_notes_keep_away(Note { ..ringing_on, end: cut }, railway)
   }
 
   cut

@@ -84,7 +84,7 @@ task send_steps {
   run while @is_playing
 
   loop {
-    // If the page has stalled, the music goes on from where it was, and doesn't rush to catch up.
+    // If the page has hung, the music goes on from where it was, and doesn't rush to catch up.
     now = Speaker.now()
     @next_step_time = max(@next_step_time, now + least_notice)
     if @next_step_time < now + most_notice { send_next_step() }

@@ -419,7 +419,7 @@ test "a browser with no sound says so" {
   expect tab.is_visible("This browser can’t make sound.") and tab.is_visible("Play")
 }
 
-test "after a stall, the music goes on from where it was" {
+test "after the page hangs, the music goes on from where it was" {
   open_song(small_song).click("Play")
   _ = tasks.sleep(10s)
   listen(1s)

@@ -75,7 +75,7 @@ test "a song that the first version saved opens as it was" {
   expect drawn_awnings(tab, 3) == ["C4@1"] and drawn_lead(tab) == ["D5@2+2"]
 }
 
-test "a song that the last build saved opens, and is left for a rollback to find" {
+test "a song in the legacy slot opens, and is left there for a rollback to find" {
   tab = open_blank_tab()
   tab.store(:local, "song", json.encode(small_song))
   tab.visit("/")
@@ -85,7 +85,7 @@ test "a song that the last build saved opens, and is left for a rollback to find
   expect figures(tab) == "0 8 0 1 2 0" and tab.stored(:local, "song") == json.encode(small_song)
 }
 
-// This is what the last build that had no late notes saved.
+// This was saved before a note could come in late.
 const old_morning_market: [u8] = embed "morning_market_before_late.json"
 
 test "Morning Market comes in late if it's opened afresh, but not if it was saved before" {

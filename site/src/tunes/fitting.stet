@@ -1,4 +1,6 @@
 // Fits a part of a MIDI file to the market's eighths and range, as a lead of one note at a time.
+// The claims of `fit` write an octave (12), a bar (8) and C2 to C6 (36 to 84) as numbers, so that a
+// slip in the code's constants can't pass them.
 import ../music/notes { Note, Step, max_steps, steps_per_bar }
 import ../music/pitches { highest, lowest, octave }
 import ../music/songs { Melody, Song, Tempo }

@@ -103,8 +103,9 @@ test "a lead with a note on every eighth of 32 bars comes back, and so does one 
   expect tune_of(midi.encode(arranging.score(song, :making_way), 104, 256)).lead == lead
 }
 
-// The ticket's five rules, one after another, with time in eighths. There's none if it's refused.
-fn by_the_ticket(file: MidiFile, first_bar: Int) -> List<Note>? {
+// A slow model of fitting. It takes the steps that README.md gives under “Opening a tune” one after
+// another, with time in eighths. There's none if it's refused.
+fn fit_slowly(file: MidiFile, first_bar: Int) -> List<Note>? {
   in_eighths = file.parts[0].notes.map(note => Timed {
     key: note.key,
     began: F64(2 * (note.down + file.padding)) / F64(file.ticks_per_quarter),
@@ -140,7 +141,7 @@ fn Timed.end(self) -> Int { max(rounded(@ended), @start() + 1) }
 // It's in millionths, so that equal misses on either side compare as equal.
 fn Timed.miss(self) -> Int { rounded(1_000_000.0 * (@began - F64(@start())).abs()) }
 
-test "crowded playing is fitted just as the ticket's rules say, at any number of ticks to a beat" {
+test "crowded playing is fitted just as the slow model has it, at any number of ticks to a beat" {
   var dice = random.new(u64(each(0..300)))
   ticks_per_quarter = [1, 3, 8, 25, 96][dice.below(5)]
   (low, spread) = (dice.below(68), 1 + dice.below(60))
@@ -157,7 +158,7 @@ test "crowded playing is fitted just as the ticket's rules say, at any number of
   file = MidiFile { ticks_per_quarter, padding, tempo: none, parts: [part] }
   for first_bar in [1, 2, 3, 33, 35] {
     lead: List<Note>? = some(fit(file, part, first_bar).lead) catch _ { none }
-    expect lead == by_the_ticket(file, first_bar)
+    expect lead == fit_slowly(file, first_bar)
   }
 }
 

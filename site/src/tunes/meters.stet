@@ -6,9 +6,10 @@ pub data Meter { from: Tick, beats: u8, unit: u32 }
 
 fn Meter.is_whole(self) -> Bool { @beats == @unit }
 
-// Returns the ticks that a pickup needs in front to make it a whole bar, or 0 if there's no pickup.
+// Refuses the file unless all of its bars are whole, but for a pickup and a short last bar. Returns
+// the padding, which is the ticks that a pickup needs in front to make it whole, or else 0.
 // The meters are in order, and no two are at the same tick.
-pub fn padding(meters: [Meter], ticks_per_quarter: TicksPerQuarter, parts: [FilePart]) -> Tick
+pub fn check_bars(meters: [Meter], ticks_per_quarter: TicksPerQuarter, parts: [FilePart]) -> Tick
     fails Flaw {
   spec whole_bar = 4 * ticks_per_quarter
 
@@ -34,9 +35,9 @@ pub fn padding(meters: [Meter], ticks_per_quarter: TicksPerQuarter, parts: [File
 
   bar_ticks = 4 * ticks_per_quarter
   last = meters.last() else return 0
-  if last.is_whole() { return pickup_padding(meters, bar_ticks) }
+  if last.is_whole() { return check_pickup(meters, bar_ticks) }
 
-  ticks = pickup_padding(meters[..meters.size - 1], bar_ticks)
+  ticks = check_pickup(meters[..meters.size - 1], bar_ticks)
   is_after_whole_bars = last.from > 0 and (ticks + last.from) % bar_ticks == 0
   if not is_after_whole_bars or not (0 < last.beats < last.unit) { fail Flaw.other_bars }
   end = last.from + (bar_ticks * last.beats).ceil_div(last.unit)
@@ -56,8 +57,8 @@ spec fn is_short_last_bar(meter: Meter, padding: Int, whole_bar: Int, parts: [Fi
     }
 }
 
-// Here only the first bar may be short.
-fn pickup_padding(meters: [Meter], bar_ticks: Int) -> Tick fails Flaw {
+// Does the same as `check_bars`, where only the first bar may be short.
+fn check_pickup(meters: [Meter], bar_ticks: Int) -> Tick fails Flaw {
   if meters.all(meter => meter.is_whole()) { return 0 }
   [pickup, second, ..] = meters else fail Flaw.other_bars
   is_one_short_bar = pickup.from == 0

@@ -49,7 +49,7 @@ pub fn read_file(bytes: [u8]) -> MidiFile fails Flaw {
   var parts = List<FilePart>()
   for i, track in tracks { parts.append(track.parts(i + 1)) }
 
-  padding = meters.padding(meters_of(tracks), ticks_per_quarter, parts)
+  padding = meters.check_bars(meters_of(tracks), ticks_per_quarter, parts)
   if parts.is_empty() { fail Flaw.no_parts }
   tempo = tracks.filter_map(track => track.first_tempo).min_by(mark => mark.tick)?.tempo
   MidiFile { ticks_per_quarter, padding, tempo, parts }

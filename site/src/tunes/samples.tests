@@ -93,7 +93,7 @@ pub fn several_tracks(tracks: [List<Event>]) -> List<u8> {
   header(1, tracks.size) + tracks.flat_map(events => track(events))
 }
 
-// These are the ticket's third case, with sixteenths and a note that's played loosely.
+// A run with sixteenths in it, which ends on a note that's played loosely.
 pub const run = "C5:0-360 D5:360-480 E5:480-600 F5:600-720 G5:720-840 A5:840-960 B4:965-1900"
 
 pub fn plain_run() -> List<u8> { one_track(played(run)) }
@@ -116,7 +116,7 @@ pub fn cluttered_run() -> List<u8> {
   header(0, 1) + track(played(run) + clutter, is_terse: true)
 }
 
-// This is the ticket's fifth case, at 200 beats a minute.
+// It has drums, forty bars of a voice and one piano chord, at 200 beats a minute.
 pub fn band() -> List<u8> {
   several_tracks([
     [tempo(0, 300_000)],
