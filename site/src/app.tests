@@ -15,6 +15,19 @@ test "a first visit shows a market that has already made way" {
   expect drawn_awnings(tab, 0)[..2] == ["E4@0×0.75", "C4@0"]
 }
 
+test "the steps that README.md gives a newcomer show the figures that it says" {
+  tab = open_tab("/")
+  for label in ["Play", "As written"] { tab.click(label) }
+
+  expect figures(tab) == "39 144 0 0 0 0"
+  tab.click("Making way")
+  expect figures(tab) == "0 105 7 5 22 5" and tab.value("Clearance") == "3"
+  tab.type("Clearance", "6")
+  expect figures(tab) == "0 82 7 7 37 11"
+  tab.click("Lead on the line")
+  expect figures(tab) == "0 144 0 0 0 0"
+}
+
 test "each kind of fold is drawn and counted" {
   tab = open_song(small_song)
   expect drawn_lead(tab) == ["D5@2+2", "C5@4+3"]
