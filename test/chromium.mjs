@@ -110,8 +110,9 @@ async function openTab({ messages, send }, url) {
   // Gives these bytes to Open a tune…, as if they were a file that someone had picked.
   function offerTune(bytes) {
     return run(base64 => {
+      const contents = Uint8Array.from(atob(base64), it => it.charCodeAt(0))
       const chosen = new DataTransfer()
-      chosen.items.add(new File([Uint8Array.from(atob(base64), it => it.charCodeAt(0))], "tune.mid"))
+      chosen.items.add(new File([contents], "tune.mid"))
       const field = document.querySelector("input[type=file]")
       field.files = chosen.files
       field.dispatchEvent(new Event("change", { bubbles: true }))

@@ -9,7 +9,8 @@ pub live railway = studio.song.railway()
 pub live score = arranging.score(studio.song, @version)
 
 // There's a list for each stall.
-pub live awnings =
-  studio.song.stalls.map(stall => tails.attach(stall, arranging.awnings(studio.song, stall), @railway))
+pub live awnings = studio.song.stalls.map(
+  stall => tails.attach(stall, arranging.awnings(studio.song, stall), @railway)
+)
 
 pub fn compare(chosen: Version) { @version = chosen }

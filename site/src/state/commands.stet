@@ -20,8 +20,9 @@ pub fn press(event: KeyEvent) {
   match chosen {
     :play | :compare if event.repeat => {}
     :play => player.play_or_stop()
-    :compare =>
-      arrangement.compare(if arrangement.version == :as_written { :making_way } else { :as_written })
+    :compare => arrangement.compare(
+      if arrangement.version == :as_written { :making_way } else { :as_written }
+    )
     :undo => studio.undo()
     :redo => studio.redo()
   }

@@ -16,6 +16,7 @@ pub live earlier_songs = @shelf.value.entries
 
 var last_try: Try? = none
 
+// `studio.song` differs from `saving.latest` only while a gesture is under way.
 pub fn start_from(next: Song) -> Outcome {
   if next == studio.song { return :unchanged }
   replace_song(next, saving.stored(), none)

@@ -33,6 +33,7 @@ pub view Canopy(drawn: DrawnAwning, is_crowding: Bool) {
   live note = drawn.awning.written
 
   (x, hung) = (plan.left(@note.start), pose(drawn))
+
   <g class="awning" class.folded={drawn.is_folded} class.crowding={is_crowding}>
     if drawn.awning.fold != :keep {
       <rect
